@@ -1,0 +1,51 @@
+// Turns what people type into neon letters, and finds a message in a row of them.
+import unicode
+
+// Something to be spelled. `text` is for reading, and only `letters` need a place on the sign.
+pub data Message { text: Text, letters: List<Char> } where letters.size > 0
+
+pub type TextError = no_letters | not_a_letter(Char)
+
+TextError is Shown {
+  fn text(self) -> Text {
+    match self {
+      :no_letters => "There are no letters in that."
+      :not_a_letter(c) if unicode.is_printable(c) => "The neon shop only bends letters, not '{c}'."
+      :not_a_letter(c) => "The neon shop only bends letters, not U+{Int(c).hex(4).upper_ascii()}."
+    }
+  }
+}
+
+// Spaces and punctuation help people to read a phrase, and take no room on a sign.
+fn is_filler(c: Char) -> Bool {
+  c.is_space() or c is '\'' | '’' | '-' | '.' | ',' | '!' | '?'
+}
+
+pub fn Message.parse(typed: Str) -> Message {
+  // Composing makes an accented letter one Char, however it was typed.
+  text = unicode.nfc(unicode.upper(unicode.words(typed).join(" ")))
+  letters = text.char_list().filter(c => not is_filler(c))
+  for c in letters {
+    if not unicode.is_letter(c) { fail TextError.not_a_letter(c) }
+  }
+
+  if letters.is_empty() { fail TextError.no_letters }
+  Message { text, letters }
+}
+
+pub fn to_text(letters: [Char]) -> Text { letters.map(letter => "{letter}").join("") }
+
+// Returns the earliest places in the row that spell the wanted letters in order. If the row runs
+// out first, there are fewer places than letters.
+pub fn earliest_places(row: [Char], wanted: [Char]) -> List<Size> {
+  var places = List<Size>()
+  for at, letter in row {
+    if places.size < wanted.size and wanted[places.size] == letter { places.push(at) }
+  }
+
+  places
+}
+
+pub fn holds_in_order(row: [Char], wanted: [Char]) -> Bool {
+  earliest_places(row, wanted).size == wanted.size
+}
