@@ -1,0 +1,96 @@
+// A wired sign, what it shows when fuses are pulled, and whether it solves a puzzle.
+import ./letters { Message }
+
+// A fuse is written as one digit under its letter.
+pub const max_fuses = 9
+
+pub type Fuse = Int where 1 <= it <= max_fuses
+pub type FuseCount = Int where 1 <= it <= max_fuses
+
+// A set of pulled fuses, with a bit for each. The lowest bit is fuse 1.
+pub type Pull = Int where 0 <= it < pull_count
+
+pub const pull_count = 1 << max_fuses
+
+// One letter of a sign, and the fuse that it's wired to.
+pub data Tube { letter: Char, fuse: Fuse }
+
+pub type Sign = List<Tube>
+
+pub fn wire(row: [Char], wiring: [Fuse]) -> Sign {
+  require row.size == wiring.size
+  claim result.size == row.size
+  claim every at, tube in result { tube.letter == row[at] and tube.fuse == wiring[at] }
+
+  List.filled_by(row.size, at => Tube { letter: row[at], fuse: wiring[at] })
+}
+
+pub fn row_of(sign: [Tube]) -> List<Char> { sign.map(tube => tube.letter) }
+
+pub fn is_pulled(pull: Pull, fuse: Fuse) -> Bool { ((pull >> (fuse - 1)) & 1) == 1 }
+
+pub fn Tube.is_lit(self, pull: Pull) -> Bool { not is_pulled(pull, @fuse) }
+
+// What a passer-by reads: every letter whose fuse is still in, from left to right.
+pub spec fn reading(sign: [Tube], pull: Pull) -> [Char] {
+  sign.filter(tube => not is_pulled(pull, tube.fuse)).map(tube => tube.letter)
+}
+
+pub spec fn can_spell(sign: [Tube], wanted: [Char]) -> Bool {
+  any pull in 0..pull_count { reading(sign, pull) == wanted }
+}
+
+pub spec fn is_solution(sign: [Tube], messages: [Message], fuses: Int) -> Bool {
+  (every tube in sign { tube.fuse <= fuses })
+    and (every message in messages { can_spell(sign, message.letters) })
+}
+
+pub fn lit_letters(sign: [Tube], pull: Pull) -> List<Char> {
+  claim result == reading(sign, pull)
+
+  var lit = List<Char>()
+  for at, tube in sign {
+    invariant lit == reading(sign[..at], pull)
+
+    if tube.is_lit(pull) { lit.push(tube.letter) }
+  }
+
+  lit
+}
+
+// Finds fuses to pull so that the sign spells exactly these letters. Counting upward means that a
+// fuse with no letters on it is never pulled.
+pub fn find_pull(sign: [Tube], wanted: [Char]) -> Pull? {
+  claim (result is not none) == can_spell(sign, wanted)
+  claim if result is some(pull) { reading(sign, pull) == wanted }
+
+  for pull in 0..pull_count {
+    if lit_letters(sign, pull) == wanted { return pull }
+  }
+
+  none
+}
+
+// The one judge of every sign, the player's or the program's. It knows nothing of par.
+pub fn solves(sign: [Tube], messages: [Message], fuses: FuseCount) -> Bool {
+  claim result == is_solution(sign, messages, fuses)
+
+  sign.all(tube => tube.fuse <= fuses)
+    and messages.all(message => find_pull(sign, message.letters) is not none)
+}
+
+// Finds the pull that shows the wanted letters in order with the fewest others left over.
+pub fn closest_pull(sign: [Tube], wanted: [Char]) -> Pull {
+  require letters.holds_in_order(row_of(sign), wanted)
+
+  var closest: Pull = 0, fewest = sign.size
+  for pull in 1..pull_count {
+    lit = lit_letters(sign, pull)
+    if lit.size < fewest and letters.holds_in_order(lit, wanted) {
+      closest = pull
+      fewest = lit.size
+    }
+  }
+
+  closest
+}
