@@ -2,22 +2,23 @@
 import cli
 import io
 import system
-import ./letters { Message }
+import ./puzzle { Puzzle }
+import ./sign { FuseCount }
 
-// Lists the letters that each message needs on a sign.
-data Options { messages: List<Text> }
+// Prints par for a sign that spells these messages.
+data Options {
+  messages: List<Text>,
+  fuses: FuseCount?,  // the size of the fuse box, from 1 to 9
+}
 
-Options is cli.Cli { messages as "MESSAGE" }
+Options is cli.Cli { messages as "MESSAGE", fuses as "-f --fuses N" }
 
 fn main() -> u8 {
   options = cli.read<Options>("motel-sign") catch e { return cli.report(e) }
-  for typed in options.messages {
-    message = Message.parse(typed) catch e {
-      return io.report(2, "motel-sign: {system.unquoted_line("{e}")}")
-    }
-
-    Console.print(letters.to_text(message.letters))
+  puzzle = Puzzle.parse(options.messages.map(text => text[..]), options.fuses) catch e {
+    return io.report(2, "motel-sign: {system.unquoted_line("{e}")}")
   }
 
+  Console.print("Par {puzzle.par()}")
   0
 }

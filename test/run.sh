@@ -2,4 +2,4 @@
 # Runs the built program, $PROGRAM.
 set -eu
 
-"$PROGRAM" 'no vacancy' | grep -qx NOVACANCY
+"$PROGRAM" hotel motel | grep -q 'Par 6'

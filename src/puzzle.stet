@@ -1,0 +1,48 @@
+// A puzzle: the messages, the size of the fuse box, and the sign that sets par.
+import ./builder { max_messages }
+import ./letters { Message }
+import ./sign { FuseCount, Sign, max_fuses }
+
+pub type Puzzle {
+  pub readonly messages: List<Message>,
+  pub readonly fuses: FuseCount,
+  pub readonly par_sign: Sign,
+}
+  // Par can always be reached.
+  claim sign.is_solution(@par_sign, @messages, @fuses)
+
+pub type PuzzleError = message_count(Int) | too_few_fuses(messages: Int)
+
+PuzzleError is Shown {
+  fn text(self) -> Text {
+    match self {
+      :message_count(count) => "A puzzle has 2 to {max_messages} messages, not {count}."
+      :too_few_fuses(messages) => "I found no sign with so few fuses. {messages} would be enough."
+    }
+  }
+}
+
+// With one fuse for each message, it's rare to share a letter. One more makes it a puzzle.
+fn usual_fuses(message_count: Size) -> FuseCount { min(message_count + 1, max_fuses) }
+
+pub fn Puzzle.new(take messages: List<Message>, chosen_fuses: FuseCount? = none) -> Puzzle {
+  claim if succeeds { result.messages == old messages }
+  claim if succeeds and chosen_fuses is some(chosen) { result.fuses == chosen }
+
+  count = messages.size
+  if count < 2 or count > max_messages { fail PuzzleError.message_count(count) }
+  fuses = chosen_fuses else usual_fuses(count)
+  par_sign = builder.build(messages, fuses) else fail PuzzleError.too_few_fuses(count)
+  if not sign.solves(par_sign, messages, fuses) { panic("the search built a faulty sign") }
+  Puzzle { messages, fuses, par_sign }
+}
+
+pub fn Puzzle.parse(texts: [Str], chosen_fuses: FuseCount? = none) -> Puzzle {
+  Puzzle.new(texts.map(text => Message.parse(text)), chosen_fuses)
+}
+
+pub fn Puzzle.par(self) -> Int {
+  claim result == @par_sign.size
+
+  @par_sign.size
+}
