@@ -35,11 +35,24 @@ pub fn Message.parse(typed: Str) -> Message {
 
 pub fn to_text(letters: [Char]) -> Text { letters.map(letter => "{letter}").join("") }
 
+// How many of the wanted letters are found, if each is taken at the first chance.
+pub spec fn found_count(row: [Char], wanted: [Char]) -> Int {
+  claim 0 <= result <= wanted.size
+
+  last = row.last() else return 0
+  before = found_count(row[..row.size - 1], wanted)
+  if before < wanted.size and wanted[before] == last { before + 1 } else { before }
+}
+
 // Returns the earliest places in the row that spell the wanted letters in order. If the row runs
 // out first, there are fewer places than letters.
 pub fn earliest_places(row: [Char], wanted: [Char]) -> List<Size> {
+  claim result.size == found_count(row, wanted)
+
   var places = List<Size>()
   for at, letter in row {
+    invariant places.size == found_count(row[..at], wanted)
+
     if places.size < wanted.size and wanted[places.size] == letter { places.push(at) }
   }
 
@@ -47,5 +60,7 @@ pub fn earliest_places(row: [Char], wanted: [Char]) -> List<Size> {
 }
 
 pub fn holds_in_order(row: [Char], wanted: [Char]) -> Bool {
+  claim result == (found_count(row, wanted) == wanted.size)
+
   earliest_places(row, wanted).size == wanted.size
 }

@@ -45,6 +45,31 @@ pub spec fn is_solution(sign: [Tube], messages: [Message], fuses: Int) -> Bool {
     and (every message in messages { can_spell(sign, message.letters) })
 }
 
+// Taking each letter at the first chance keeps up with any choice of fuses.
+proof fn earliest_keeps_up(sign: [Tube], row: [Char], pull: Pull, wanted: [Char]) {
+  require row == sign.map(tube => tube.letter)
+  require reading(sign, pull).size <= wanted.size
+  require reading(sign, pull) == wanted[..reading(sign, pull).size]
+  claim letters.found_count(row, wanted) >= reading(sign, pull).size
+
+  if sign.last() is some(last) {
+    rest = sign[..sign.size - 1]
+    prove reading(sign, pull) == reading(rest, pull) + reading([last], pull)
+    earliest_keeps_up(rest, row[..row.size - 1], pull, wanted)
+  }
+}
+
+pub proof fn spelled_means_in_order(sign: [Tube], row: [Char], wanted: [Char]) {
+  require row == sign.map(tube => tube.letter) and can_spell(sign, wanted)
+  claim letters.found_count(row, wanted) == wanted.size
+
+  prove every pull in 0..pull_count {
+    if reading(sign, pull) == wanted { letters.found_count(row, wanted) == wanted.size }
+  } by {
+    earliest_keeps_up(sign, row, pull, wanted)
+  }
+}
+
 pub fn lit_letters(sign: [Tube], pull: Pull) -> List<Char> {
   claim result == reading(sign, pull)
 

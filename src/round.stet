@@ -1,0 +1,85 @@
+// The player's work on one puzzle: the row that's being wired, and the best sign so far.
+import ./letters
+import ./puzzle { Puzzle }
+import ./sign { Fuse, Sign }
+
+pub type Round {
+  pub readonly puzzle: Puzzle,
+  // This is empty until the player has written a row that holds every message.
+  pub readonly row: List<Char> = [],
+  pub readonly best: Sign? = none,
+}
+  // Only a sign that works is ever scored.
+  claim if @best is some(best) { sign.is_solution(best, @puzzle.messages, @puzzle.fuses) }
+
+pub fn Round.new(take puzzle: Puzzle) -> Round { Round { puzzle } }
+
+// Takes the row as the one to wire, if it holds every message in order.
+pub fn Round.write(edit self, row: [Char]) -> Bool {
+  claim @row == if result { row } else { old @row }
+  claim @best == old @best and @puzzle == old @puzzle
+
+  // No row is turned down that could have been wired.
+  claim every tubes: Sign {
+    if sign.row_of(tubes) == row and sign.is_solution(tubes, @puzzle.messages, @puzzle.fuses) {
+      result
+    }
+  }
+
+  for message in @puzzle.messages {
+    if letters.holds_in_order(row, message.letters) { continue }
+    prove every tubes: Sign {
+      if sign.row_of(tubes) == row and sign.can_spell(tubes, message.letters) { false }
+    } by {
+      sign.spelled_means_in_order(tubes, row, message.letters)
+    }
+
+    return false
+  }
+
+  @row = row
+  true
+}
+
+pub type WiringError =
+  | no_row
+  | wrong_count(letters: Int, digits: Int)
+  | no_such_fuse(Fuse, last: Int)
+
+WiringError is Shown {
+  fn text(self) -> Text {
+    match self {
+      :no_row => "Write a row of letters first, and then wire it."
+      :wrong_count(letter_count, digits) => {
+        "Give one fuse for each letter: that's {letter_count.with_noun("digit", "digits")}, not {digits}."
+      }
+      :no_such_fuse(fuse, last) => "There's no fuse {fuse}. This fuse box stops at {last}."
+    }
+  }
+}
+
+// Wires the row, and returns whether that sign works. The shortest one that has worked is kept.
+pub fn Round.wire(edit self, wiring: [Fuse]) -> Bool {
+  claim @row == old @row and @puzzle == old @puzzle
+  claim fails == (@row.size == 0 or wiring.size != @row.size or wiring.any(f => f > @puzzle.fuses))
+  claim if succeeds {
+    result == sign.is_solution(sign.wire(@row, wiring), @puzzle.messages, @puzzle.fuses)
+  }
+
+  // A sign that works is scored, and nothing makes the score worse.
+  claim if succeeds and result { @best is some(best) and best.size <= @row.size }
+  claim if old @best is some(before) { @best is some(best) and best.size <= before.size }
+  claim @best == old @best or (succeeds and result and @best == sign.wire(@row, wiring))
+
+  if @row.is_empty() { fail WiringError.no_row }
+  if wiring.size != @row.size { fail WiringError.wrong_count(@row.size, wiring.size) }
+  if wiring.first_where(fuse => fuse > @puzzle.fuses) is some(fuse) {
+    fail WiringError.no_such_fuse(fuse, @puzzle.fuses)
+  }
+
+  tubes = sign.wire(@row, wiring)
+  if not sign.solves(tubes, @puzzle.messages, @puzzle.fuses) { return false }
+  if @best is some(best) and best.size <= tubes.size { return true }
+  @best = tubes
+  true
+}
