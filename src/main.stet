@@ -1,17 +1,34 @@
-// The Failing Motel Sign, a word puzzle.
+// The Failing Motel Sign, a word puzzle that's played a line at a time.
 import cli
 import io
 import system
+import ./game { Game }
 import ./puzzle { Puzzle }
 import ./sign { FuseCount }
 
-// Prints par for a sign that spells these messages.
+// Compose one short neon sign that spells each message as different letters go dark.
 data Options {
-  messages: List<Text>,
-  fuses: FuseCount?,  // the size of the fuse box, from 1 to 9
+  messages: List<Text>,  // the words or phrases to spell
+  fuses: FuseCount?,     // the size of the fuse box, from 1 to 9
 }
 
 Options is cli.Cli { messages as "MESSAGE", fuses as "-f --fuses N" }
+
+fn print(lines: [Text]) {
+  for line in lines { Console.print(line) }
+  Console.print("")
+}
+
+fn play(take game: Game) {
+  print(game.welcome())
+  var input = io.stdin()
+  has_prompt = Terminal.is_terminal(:input) and Terminal.is_terminal(:output)
+  while not game.is_over {
+    if has_prompt { io.write_stdout("> ") }
+    line = input.read_line() else return
+    print(game.respond(line))
+  }
+}
 
 fn main() -> u8 {
   options = cli.read<Options>("motel-sign") catch e { return cli.report(e) }
@@ -19,6 +36,6 @@ fn main() -> u8 {
     return io.report(2, "motel-sign: {system.unquoted_line("{e}")}")
   }
 
-  Console.print("Par {puzzle.par()}")
+  play(Game.new(puzzle)) catch e { return io.report(1, "motel-sign: {e}") }
   0
 }

@@ -1,11 +1,30 @@
 // These tests run the real main on a simulated machine.
-import server/scenarios { CommandResult, run_command }
+import server/scenarios { becomes_true, run_command, start_command }
 
 fn on_machine(scene: fn()) { scenarios.run(main, autostart: false, scene) }
 
-test "messages come from the command line" with scenarios {
+test "messages on the command line are played until the input ends" with scenarios {
   on_machine(() => {
-    expect run_command("'no vacancy' nancy") == CommandResult { stdout: "Par 9\n" }
-    expect run_command("pool 66").exit_code == 2
+    result = run_command("'no vacancy' nancy", input: "novacancy\r\n122122111")
+    expect result.exit_code == 0 and result.stderr == ""
+    expect result.stdout.contains("It works! 9 letters, right on par.")
+  })
+}
+
+test "a bad command line exits with 2" with scenarios {
+  on_machine(() => {
+    result = run_command(each("pool 66", "pool", "a b --fuses 1", "a b --fuses 10"))
+    expect result.exit_code == 2 and result.stdout == "" and result.stderr != ""
+  })
+}
+
+test "each line is answered before the next is typed" with scenarios {
+  on_machine(() => {
+    process = start_command("hotel motel", has_terminal: each(true, false))
+    expect becomes_true(1s, () => process.stdout().contains("Par 6"))
+    process.type_text("hmotel\n")
+    expect becomes_true(1s, () => process.stdout().contains("Now wire it"))
+    process.type_text("quit\n")
+    expect process.wait_for_exit(1s) == 0
   })
 }

@@ -80,3 +80,15 @@ fn unwired_night(row: [Char], message: Message, text_width: Int) -> Night {
 pub fn unwired_row(row: [Char], messages: [Message]) -> List<Text> {
   board(row, [], messages.map(message => unwired_night(row, message, widest(messages))))
 }
+
+pub fn score(length: Int, par: Int) -> Text {
+  standing = if length < par {
+    "{par - length} under par"
+  } else if length > par {
+    "{length - par} over par"
+  } else {
+    "right on par"
+  }
+
+  "{length.with_noun("letter", "letters")}, {standing}"
+}

@@ -54,3 +54,7 @@ test "each night's picture is the sign with the named fuses pulled" (
 
   expect caption.contains("✓") == (shown.filter(symbol => symbol != "·").join("") == wanted)
 }
+
+expect score(11, 12) == "11 letters, 1 under par"
+expect score(1, 1) == "1 letter, right on par"
+expect score(10, 6) == "10 letters, 4 over par"

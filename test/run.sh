@@ -1,5 +1,6 @@
 #!/bin/sh
-# Runs the built program, $PROGRAM.
+# Plays the built program, $PROGRAM.
 set -eu
 
-"$PROGRAM" hotel motel | grep -q 'Par 6'
+printf 'hmotel\n123333\n' | "$PROGRAM" hotel motel > out
+grep -q 'It works! 6 letters, right on par' out

@@ -1,0 +1,44 @@
+// Reads one line that the player typed.
+import unicode
+import ./letters { Message }
+import ./sign { Fuse, max_fuses }
+
+pub type Command = write(List<Char>) | wire(List<Fuse>) | look | help | quit
+
+pub type CommandError = bad_wiring
+
+CommandError is Shown {
+  fn text(self) -> Text {
+    match self {
+      :bad_wiring => "A wiring is a digit from 1 to {max_fuses} for each letter, such as 122233."
+    }
+  }
+}
+
+fn parse_wiring(text: Str) -> List<Fuse> {
+  var wiring = List<Fuse>()
+  for c in text.chars {
+    if c.is_space() or c == ',' { continue }
+    digit = c.to_digit(10) else fail CommandError.bad_wiring
+    wiring.push(Fuse.of(digit) else fail CommandError.bad_wiring)
+  }
+
+  if wiring.is_empty() { fail CommandError.bad_wiring }
+  wiring
+}
+
+// A line that isn't a command is a wiring if it starts with a digit, and otherwise a row of
+// letters.
+pub fn Command.parse(line: Str) -> Command {
+  (first_word, after) = unicode.split_prefix_where(unicode.trim(line), c => not c.is_space())
+  rest = unicode.trim(after)
+  match (first_word.lower_ascii()[..], rest) {
+    ("" | "look", "") => :look
+    ("help" | "?", "") => :help
+    ("quit" | "exit", "") => :quit
+    ("sign", _) => :write(Message.parse(rest).letters)
+    ("wire", _) => :wire(parse_wiring(rest))
+    _ if first_word[0].is_digit() => :wire(parse_wiring(line))
+    _ => :write(Message.parse(line).letters)
+  }
+}

@@ -1,0 +1,16 @@
+test "letters are a row, and digits are a wiring" {
+  expect Command.parse(each("hmotel", " H M otel ", "sign hmotel")) == :write("HMOTEL".char_list())
+  expect Command.parse(each("1231", "1 2 3 1", "1,2, 31", "WIRE 1231")) == :wire([1, 2, 3, 1])
+}
+
+test "a row may look like a command" {
+  expect Command.parse("Help") == :help
+  expect Command.parse("sign help") == :write("HELP".char_list())
+  expect Command.parse("exit here") == :write("EXITHERE".char_list())
+}
+
+test "an empty line looks again" { expect Command.parse(each("", " \t")) == :look }
+
+test "a wiring has only the digits 1 to 9" {
+  expect Command.parse(each("120", "12a", "wire", "wire -1")) fails CommandError.bad_wiring
+}

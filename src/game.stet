@@ -1,0 +1,113 @@
+// The conversation with the player. It takes a line and returns lines, and uses no ports.
+import ./command { Command }
+import ./puzzle { Puzzle }
+import ./round { Round }
+import ./sign { Fuse }
+import ./view
+import ./letters
+
+pub type Game { round: Round, pub readonly is_over: Bool = false }
+
+pub fn Game.new(take puzzle: Puzzle) -> Game { Game { round: Round.new(puzzle) } }
+
+const rules = """
+  THE FAILING MOTEL SIGN
+
+  Half the sign is dead, and the owner has had an idea: why buy several signs,
+  when one can say something new each night? Neon is sold by the letter.
+
+  1. Write one row of letters that holds every message, in order.
+  2. Wire each letter to a fuse. Letters on one fuse go dark together.
+
+  I'll look for fuses to pull each night, so that the lit letters spell that
+  night's message with none left over. Spaces are free. For BEDS and BAR, you
+  could type BEDSAR and then 122233: pull 3 for BEDS, or 2 for BAR.
+  """
+
+const commands = """
+  LETTERS    write a row. If it looks like a command, type: sign LETTERS
+  DIGITS     wire the row, with a fuse number for each letter
+  look       show the puzzle again
+  help       show this
+  quit       leave
+  """
+
+fn lines_of(text: Str) -> List<Text> { text.lines().map(line => "{line}") }
+
+pub fn Game.welcome(self) -> List<Text> {
+  lines_of(rules) + ["Type help for the commands.", ""] + @look()
+}
+
+// A line that makes no sense is answered with the reason, and changes nothing.
+pub fn Game.respond(edit self, line: [u8]) -> List<Text> {
+  text = line.utf8() else return ["I can't read that line, as it isn't UTF-8."]
+  @obey(Command.parse(text)) catch e { ["{e}"] }
+}
+
+fn Game.obey(edit self, command: Command) -> List<Text> {
+  match command {
+    :write(row) => write(edit @round, row)
+    :wire(wiring) => wire(edit @round, wiring)
+    :look => @look()
+    :help => lines_of("{rules}\n\n{commands}")
+    :quit => {
+      @is_over = true
+      ["We'll leave some of the lights on for you."]
+    }
+  }
+}
+
+fn Game.look(self) -> List<Text> {
+  puzzle = @round.puzzle
+  var lines = List<Text>()
+  for night, message in puzzle.messages { lines.push("  Night {night + 1}   {message.text}") }
+  lines.push("Par {puzzle.par()}, with {puzzle.fuses.with_noun("fuse", "fuses")}.")
+  if @round.best is some(best) {
+    lines.push("Your best: {view.score(best.size, puzzle.par())}.")
+    lines.append(view.wired_sign(best, puzzle.messages))
+  }
+
+  lines.push(
+    if @round.row.is_empty() {
+      "Type one row of letters that holds every message in order."
+    } else {
+      "Type a wiring for {letters.to_text(@round.row)}, or a new row."
+    }
+  )
+
+  lines
+}
+
+fn write(edit round: Round, row: [Char]) -> List<Text> {
+  advice = if round.write(row) {
+    digits = row.size.with_noun("digit", "digits")
+    "Every message fits. Now wire it: type {digits} from 1 to {round.puzzle.fuses}, one for each letter."
+  } else {
+    "That row doesn't hold every message in order. Try another, or type help."
+  }
+
+  view.unwired_row(row, round.puzzle.messages) + [advice]
+}
+
+fn wire(edit round: Round, wiring: [Fuse]) -> List<Text> {
+  works = round.wire(wiring)
+  var lines = view.wired_sign(sign.wire(round.row, wiring), round.puzzle.messages)
+  length = round.row.size
+  par = round.puzzle.par()
+  if works {
+    lines.push("It works! {view.score(length, par)}.")
+    lines.push(owners_verdict(length - par))
+  } else {
+    lines.push("Not yet. Letters can only share a fuse if they're lit on the same nights.")
+    lines.push("Wire it another way, or write a new row: a spare letter can save a fuse.")
+  }
+
+  lines
+}
+
+table owners_verdict(letters_over_par: Int) -> Str {
+  ..0   => "The owner weeps with joy, and fires the electrician."
+  0     => "The owner almost smiles. Have a free bucket of ice."
+  1..=2 => "The owner squints at the bill. \"Couldn't it be a little shorter?\""
+  else  => "The owner sees the bill, and has to lie down in Room 4."
+}

@@ -1,0 +1,43 @@
+fn hotel_game() -> Game { Game.new(Puzzle.parse(["hotel", "motel"])) }
+
+fn Game.say(edit self, line: Str) -> Text { @respond(line).join("\n") }
+
+test "the example in the rules works" {
+  var game = Game.new(Puzzle.parse(["beds", "bar"]))
+  expect game.say("BEDSAR").contains("type 6 digits from 1 to 3")
+  reply = game.say("122233")
+  expect reply.contains("✓ BEDS  pull 3") and reply.contains("✓ BAR   pull 2")
+  expect reply.contains("It works! 6 letters, right on par.")
+}
+
+test "a sign that's longer than par is accepted" {
+  var game = hotel_game()
+  _ = game.say("hotel motel")
+  expect game.say("11111 22222").contains("It works! 10 letters, 4 over par.")
+}
+
+test "a sign that's shorter than par is accepted" {
+  var game = Game.new(Puzzle.parse(["rooms", "brooms", "grooms", "moors", "gloom"]))
+  expect game.say("look").contains("Par 12, with 6 fuses.")
+  _ = game.say("GMOOBRLOOMS")
+  expect game.say("12223456664").contains("It works! 11 letters, 1 under par.")
+}
+
+test "a wrong wiring is shown, and isn't scored" {
+  var game = hotel_game()
+  _ = game.say("hmotel")
+  reply = game.say("112222")
+  expect reply.contains("which reads HMOTEL") and reply.contains("Not yet.")
+  expect not game.say("look").contains("Your best")
+}
+
+test "a slip is answered with its reason" {
+  var game = hotel_game()
+  expect game.say("123") == "Write a row of letters first, and then wire it."
+  expect game.say("hlep").contains("doesn't hold every message")
+  expect game.say("motel 6") == "The neon shop only bends letters, not '6'."
+  expect game.respond([0xff]) == ["I can't read that line, as it isn't UTF-8."]
+  _ = game.say("hmotel")
+  expect game.say("123") == "Give one fuse for each letter: that's 6 digits, not 3."
+  expect game.say("124444") == "There's no fuse 4. This fuse box stops at 3."
+}
