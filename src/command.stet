@@ -3,14 +3,15 @@ import unicode
 import ./letters { Message }
 import ./sign { Fuse, max_fuses }
 
-pub type Command = write(List<Char>) | wire(List<Fuse>) | look | help | quit
+pub type Command = write(List<Char>) | wire(List<Fuse>) | look | next | go(Int) | map | help | quit
 
-pub type CommandError = bad_wiring
+pub type CommandError = bad_wiring | bad_motel
 
 CommandError is Shown {
   fn text(self) -> Text {
     match self {
       :bad_wiring => "A wiring is a digit from 1 to {max_fuses} for each letter, such as 122233."
+      :bad_motel => "Type go and a motel's number, as in: go 3. Type map to see them all."
     }
   }
 }
@@ -34,6 +35,10 @@ pub fn Command.parse(line: Str) -> Command {
   rest = unicode.trim(after)
   match (first_word.lower_ascii()[..], rest) {
     ("" | "look", "") => :look
+    ("next", "") => :next
+    ("go", _) if not rest.chars.any(c => unicode.is_letter(c)) =>
+      :go(rest.to_int() else fail CommandError.bad_motel)
+    ("map", "") => :map
     ("help" | "?", "") => :help
     ("quit" | "exit", "") => :quit
     ("sign", _) => :write(Message.parse(rest).letters)

@@ -14,3 +14,9 @@ test "an empty line looks again" { expect Command.parse(each("", " \t")) == :loo
 test "a wiring has only the digits 1 to 9" {
   expect Command.parse(each("120", "12a", "wire", "wire -1")) fails CommandError.bad_wiring
 }
+
+test "go takes a number" {
+  expect Command.parse("go 3") == :go(3)
+  expect Command.parse(each("go", "go 1 2", "go 99999999999999999999")) fails CommandError.bad_motel
+  expect Command.parse("go west") == :write("GOWEST".char_list())
+}

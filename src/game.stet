@@ -1,14 +1,26 @@
 // The conversation with the player. It takes a line and returns lines, and uses no ports.
+import unicode
 import ./command { Command }
-import ./puzzle { Puzzle }
+import ./highway { Motel }
 import ./round { Round }
 import ./sign { Fuse }
 import ./view
 import ./letters
 
-pub type Game { round: Round, pub readonly is_over: Bool = false }
+pub type Game { motels: List<Motel>, current: Size = 0, pub readonly is_over: Bool = false }
+  where current < motels.size
 
-pub fn Game.new(take puzzle: Puzzle) -> Game { Game { round: Round.new(puzzle) } }
+pub fn Game.new(take motels: List<Motel>) -> Game {
+  require motels.size > 0
+
+  Game { motels }
+}
+
+// Adds a motel at the end of the road, and goes there.
+pub fn Game.check_in(edit self, take motel: Motel) {
+  @motels.push(motel)
+  @current = @motels.size - 1
+}
 
 const rules = """
   THE FAILING MOTEL SIGN
@@ -28,6 +40,9 @@ const commands = """
   LETTERS    write a row. If it looks like a command, type: sign LETTERS
   DIGITS     wire the row, with a fuse number for each letter
   look       show the puzzle again
+  next       drive on to the next motel
+  map        list the motels and your scores
+  go N       drive to motel number N
   help       show this
   quit       leave
   """
@@ -46,9 +61,13 @@ pub fn Game.respond(edit self, line: [u8]) -> List<Text> {
 
 fn Game.obey(edit self, command: Command) -> List<Text> {
   match command {
-    :write(row) => write(edit @round, row)
-    :wire(wiring) => wire(edit @round, wiring)
+    :write(row) => write(edit @motels[@current].round, row)
+    :wire(wiring) => wire(edit @motels[@current].round, wiring)
     :look => @look()
+    :next if @current + 1 == @motels.size => ["That's the end of the road."]
+    :next => @go(@current + 2)
+    :go(number) => @go(number)
+    :map => @map()
     :help => lines_of("{rules}\n\n{commands}")
     :quit => {
       @is_over = true
@@ -57,21 +76,39 @@ fn Game.obey(edit self, command: Command) -> List<Text> {
   }
 }
 
+fn Game.go(edit self, number: Int) -> List<Text> {
+  if number < 1 or number > @motels.size { return ["The motels go from 1 to {@motels.size}."] }
+  @current = number - 1
+  @look()
+}
+
+fn Game.map(self) -> List<Text> {
+  var rows = List<List<Text>>()
+  for at, motel in @motels {
+    par = motel.round.puzzle.par()
+    score = motel.round.best.map(best => view.score(best.size, par)) else ""
+    rows.push([if at == @current { "→" } else { "" }, "{at + 1}", motel.name, "par {par}", score])
+  }
+
+  lines_of(unicode.format_table(rows, [:left, :right, :left, :left, :left]))
+}
+
 fn Game.look(self) -> List<Text> {
-  puzzle = @round.puzzle
-  var lines = List<Text>()
+  round = @motels[@current].round
+  puzzle = round.puzzle
+  var lines: List<Text> = ["Motel {@current + 1}: {@motels[@current].name}"]
   for night, message in puzzle.messages { lines.push("  Night {night + 1}   {message.text}") }
   lines.push("Par {puzzle.par()}, with {puzzle.fuses.with_noun("fuse", "fuses")}.")
-  if @round.best is some(best) {
+  if round.best is some(best) {
     lines.push("Your best: {view.score(best.size, puzzle.par())}.")
     lines.append(view.wired_sign(best, puzzle.messages))
   }
 
   lines.push(
-    if @round.row.is_empty() {
+    if round.row.is_empty() {
       "Type one row of letters that holds every message in order."
     } else {
-      "Type a wiring for {letters.to_text(@round.row)}, or a new row."
+      "Type a wiring for {letters.to_text(round.row)}, or a new row."
     }
   )
 
@@ -97,6 +134,7 @@ fn wire(edit round: Round, wiring: [Fuse]) -> List<Text> {
   if works {
     lines.push("It works! {view.score(length, par)}.")
     lines.push(owners_verdict(length - par))
+    lines.push("Try another row, or type next to drive on.")
   } else {
     lines.push("Not yet. Letters can only share a fuse if they're lit on the same nights.")
     lines.push("Wire it another way, or write a new row: a spare letter can save a fuse.")

@@ -1,9 +1,12 @@
-fn hotel_game() -> Game { Game.new(Puzzle.parse(["hotel", "motel"])) }
+import ./puzzle { Puzzle }
+
+fn game_of(texts: [Str]) -> Game { Game.new([Motel.new("The Test Inn", Puzzle.parse(texts))]) }
+fn hotel_game() -> Game { game_of(["hotel", "motel"]) }
 
 fn Game.say(edit self, line: Str) -> Text { @respond(line).join("\n") }
 
 test "the example in the rules works" {
-  var game = Game.new(Puzzle.parse(["beds", "bar"]))
+  var game = game_of(["beds", "bar"])
   expect game.say("BEDSAR").contains("type 6 digits from 1 to 3")
   reply = game.say("122233")
   expect reply.contains("✓ BEDS  pull 3") and reply.contains("✓ BAR   pull 2")
@@ -17,7 +20,7 @@ test "a sign that's longer than par is accepted" {
 }
 
 test "a sign that's shorter than par is accepted" {
-  var game = Game.new(Puzzle.parse(["rooms", "brooms", "grooms", "moors", "gloom"]))
+  var game = game_of(["rooms", "brooms", "grooms", "moors", "gloom"])
   expect game.say("look").contains("Par 12, with 6 fuses.")
   _ = game.say("GMOOBRLOOMS")
   expect game.say("12223456664").contains("It works! 11 letters, 1 under par.")
@@ -40,4 +43,16 @@ test "a slip is answered with its reason" {
   _ = game.say("hmotel")
   expect game.say("123") == "Give one fuse for each letter: that's 6 digits, not 3."
   expect game.say("124444") == "There's no fuse 4. This fuse box stops at 3."
+}
+
+test "each motel keeps its own row and score" {
+  var game = Game.new(highway.motels())
+  for line in ["hmotel", "123333"] { _ = game.say(line) }
+  expect game.say("next").starts_with("Motel 2: The Seaside Grill")
+  expect game.say("123333") == "Write a row of letters first, and then wire it."
+  map = game.respond("map")
+  expect map[0] == "    1  The Identity Crisis  par 6   6 letters, right on par"
+  expect map[1] == "→   2  The Seaside Grill    par 7"
+  expect game.say("go 1").contains("Your best: 6 letters, right on par.")
+  expect game.say(each("go 0", "go 13")) == "The motels go from 1 to 12."
 }

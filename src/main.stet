@@ -3,16 +3,27 @@ import cli
 import io
 import system
 import ./game { Game }
+import ./highway { Motel }
 import ./puzzle { Puzzle }
 import ./sign { FuseCount }
 
 // Compose one short neon sign that spells each message as different letters go dark.
 data Options {
-  messages: List<Text>,  // the words or phrases to spell
-  fuses: FuseCount?,     // the size of the fuse box, from 1 to 9
-}
+  messages: List<Text>,  // words or phrases from a friend, to play first
+  fuses: FuseCount?,     // the size of their fuse box, from 1 to 9
+} where fuses is none or messages.size > 0, "--fuses needs messages to go with it"
 
 Options is cli.Cli { messages as "MESSAGE", fuses as "-f --fuses N" }
+
+fn new_game(options: Options) -> Game {
+  var game = Game.new(highway.motels())
+  if not options.messages.is_empty() {
+    puzzle = Puzzle.parse(options.messages.map(text => text[..]), options.fuses)
+    game.check_in(Motel.new("A Friend's Place", puzzle))
+  }
+
+  game
+}
 
 fn print(lines: [Text]) {
   for line in lines { Console.print(line) }
@@ -32,10 +43,10 @@ fn play(take game: Game) {
 
 fn main() -> u8 {
   options = cli.read<Options>("motel-sign") catch e { return cli.report(e) }
-  puzzle = Puzzle.parse(options.messages.map(text => text[..]), options.fuses) catch e {
+  game = new_game(options) catch e {
     return io.report(2, "motel-sign: {system.unquoted_line("{e}")}")
   }
 
-  play(Game.new(puzzle)) catch e { return io.report(1, "motel-sign: {e}") }
+  play(game) catch e { return io.report(1, "motel-sign: {e}") }
   0
 }

@@ -13,7 +13,7 @@ test "messages on the command line are played until the input ends" with scenari
 
 test "a bad command line exits with 2" with scenarios {
   on_machine(() => {
-    result = run_command(each("pool 66", "pool", "a b --fuses 1", "a b --fuses 10"))
+    result = run_command(each("pool 66", "pool", "a b --fuses 1", "a b --fuses 10", "--fuses 3"))
     expect result.exit_code == 2 and result.stdout == "" and result.stderr != ""
   })
 }
@@ -26,5 +26,11 @@ test "each line is answered before the next is typed" with scenarios {
     expect becomes_true(1s, () => process.stdout().contains("Now wire it"))
     process.type_text("quit\n")
     expect process.wait_for_exit(1s) == 0
+  })
+}
+
+test "with no messages, the game starts at the first motel" with scenarios {
+  on_machine(() => {
+    expect run_command("").stdout.contains("Motel 1: The Identity Crisis")
   })
 }

@@ -1,0 +1,33 @@
+// The program's own puzzles: a road of motels, from easy to hard.
+import ./puzzle { Puzzle }
+import ./round { Round }
+import ./sign { FuseCount }
+
+pub data Motel { name: Text, round: Round }
+
+pub fn Motel.new(name: Str, take puzzle: Puzzle) -> Motel {
+  Motel { name, round: Round.new(puzzle) }
+}
+
+// From the fourth on, most of these have a shorter row that the fuse box is too small to wire.
+const road: List<(Text, FuseCount, Text)> = [
+  ("The Identity Crisis", 3, "hotel, motel"),
+  ("The Seaside Grill", 4, "coast, toast, roast"),
+  ("Nancy's Place", 4, "no vacancy, vacancy, nancy"),
+  ("The Truckers' Halt", 4, "rest, eat, stay"),
+  ("The Plumber's Arms", 3, "hot tub, bathtub, hot bath"),
+  ("The Elopers' Lodge", 5, "clean, cheap, chapel"),
+  ("Lake Lucky", 5, "cabins, canoes, casino"),
+  ("The Restless Arms", 5, "ghosts, guests, hosts, toast"),
+  ("The Salesman's Rest", 5, "coffee, office, free ice, off"),
+  ("The Bare Minimum", 6, "low rates, no rats, water, lost"),
+  ("The Wuthering Inn", 6, "rooms, brooms, grooms, moors, gloom"),
+  ("Nancy's Other Place", 6, "no vacancy, canyon, ocean, nancy, any van"),
+]
+
+pub fn motels() -> List<Motel> {
+  road.map(((name, fuses, texts)) => {
+    puzzle = Puzzle.parse(texts.split(',').list(), fuses) catch e { panic("{name}: {e}") }
+    Motel.new(name, puzzle)
+  })
+}
