@@ -1,17 +1,27 @@
 // Reads one line that the player typed.
 import unicode
 import ./letters { Message }
-import ./sign { Fuse, max_fuses }
+import ./sign { Fuse, FuseCount, max_fuses }
 
-pub type Command = write(List<Char>) | wire(List<Fuse>) | look | next | go(Int) | map | help | quit
+pub type Command =
+  | write(List<Char>)
+  | wire(List<Fuse>)
+  | look
+  | next
+  | go(Int)
+  | map
+  | friend(List<Message>, FuseCount?)
+  | help
+  | quit
 
-pub type CommandError = bad_wiring | bad_motel
+pub type CommandError = bad_wiring | bad_motel | bad_fuse_count
 
 CommandError is Shown {
   fn text(self) -> Text {
     match self {
       :bad_wiring => "A wiring is a digit from 1 to {max_fuses} for each letter, such as 122233."
       :bad_motel => "Type go and a motel's number, as in: go 3. Type map to see them all."
+      :bad_fuse_count => "A fuse box holds 1 to {max_fuses} fuses."
     }
   }
 }
@@ -28,6 +38,20 @@ fn parse_wiring(text: Str) -> List<Fuse> {
   wiring
 }
 
+// Reads messages with commas between them. The last item may be a size, such as "4" or "4 fuses".
+fn parse_friend(text: Str) -> Command {
+  var items = text.split(',').filter(item => not item.is_blank()), fuses: FuseCount? = none
+  if items.last() is some(last) {
+    size = last.trim().lower_ascii()
+    if size.trim_suffix("fuses").trim_suffix("fuse").trim().to_int() is some(count) {
+      fuses = FuseCount.of(count) else fail CommandError.bad_fuse_count
+      _ = items.pop()
+    }
+  }
+
+  :friend(items.map(item => Message.parse(item)), fuses)
+}
+
 // A line that isn't a command is a wiring if it starts with a digit, and otherwise a row of
 // letters.
 pub fn Command.parse(line: Str) -> Command {
@@ -39,6 +63,7 @@ pub fn Command.parse(line: Str) -> Command {
     ("go", _) if not rest.chars.any(c => unicode.is_letter(c)) =>
       :go(rest.to_int() else fail CommandError.bad_motel)
     ("map", "") => :map
+    ("friend", _) => parse_friend(rest)
     ("help" | "?", "") => :help
     ("quit" | "exit", "") => :quit
     ("sign", _) => :write(Message.parse(rest).letters)

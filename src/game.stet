@@ -2,6 +2,7 @@
 import unicode
 import ./command { Command }
 import ./highway { Motel }
+import ./puzzle { Puzzle }
 import ./round { Round }
 import ./sign { Fuse }
 import ./view
@@ -43,6 +44,8 @@ const commands = """
   next       drive on to the next motel
   map        list the motels and your scores
   go N       drive to motel number N
+  friend     set a puzzle, with commas between its messages, as in:
+             friend hot tub, bathtub    or    friend rest, eat, stay, 5 fuses
   help       show this
   quit       leave
   """
@@ -68,6 +71,10 @@ fn Game.obey(edit self, command: Command) -> List<Text> {
     :next => @go(@current + 2)
     :go(number) => @go(number)
     :map => @map()
+    :friend(messages, fuses) => {
+      @check_in(Motel.of_friend(Puzzle.new(messages, fuses)))
+      @look()
+    }
     :help => lines_of("{rules}\n\n{commands}")
     :quit => {
       @is_over = true

@@ -1,5 +1,3 @@
-import ./puzzle { Puzzle }
-
 fn game_of(texts: [Str]) -> Game { Game.new([Motel.new("The Test Inn", Puzzle.parse(texts))]) }
 fn hotel_game() -> Game { game_of(["hotel", "motel"]) }
 
@@ -55,4 +53,19 @@ test "each motel keeps its own row and score" {
   expect map[1] == "→   2  The Seaside Grill    par 7"
   expect game.say("go 1").contains("Your best: 6 letters, right on par.")
   expect game.say(each("go 0", "go 13")) == "The motels go from 1 to 12."
+}
+
+test "a friend's puzzle is added to the road" {
+  var game = hotel_game()
+  expect game.say("friend rest, eat, stay, 5 fuses") == """
+    Motel 2: A Friend's Place
+      Night 1   REST
+      Night 2   EAT
+      Night 3   STAY
+    Par 7, with 5 fuses.
+    Type one row of letters that holds every message in order.
+    """
+  expect game.say("friend rest eat") == "A puzzle has 2 to 9 messages, not 1."
+  expect game.say("friend rest, eat, 1") == "I found no sign with so few fuses. 2 would be enough."
+  expect game.respond("map").size == 2
 }

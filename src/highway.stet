@@ -9,6 +9,8 @@ pub fn Motel.new(name: Str, take puzzle: Puzzle) -> Motel {
   Motel { name, round: Round.new(puzzle) }
 }
 
+pub fn Motel.of_friend(take puzzle: Puzzle) -> Motel { Motel.new("A Friend's Place", puzzle) }
+
 // From the fourth on, most of these have a shorter row that the fuse box is too small to wire.
 const road: List<(Text, FuseCount, Text)> = [
   ("The Identity Crisis", 3, "hotel, motel"),

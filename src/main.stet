@@ -19,7 +19,7 @@ fn new_game(options: Options) -> Game {
   var game = Game.new(highway.motels())
   if not options.messages.is_empty() {
     puzzle = Puzzle.parse(options.messages.map(text => text[..]), options.fuses)
-    game.check_in(Motel.new("A Friend's Place", puzzle))
+    game.check_in(Motel.of_friend(puzzle))
   }
 
   game
