@@ -10,6 +10,7 @@ pub type Command =
   | next
   | go(Int)
   | map
+  | deal
   | friend(List<Message>, FuseCount?)
   | help
   | quit
@@ -63,6 +64,7 @@ pub fn Command.parse(line: Str) -> Command {
     ("go", _) if not rest.chars.any(c => unicode.is_letter(c)) =>
       :go(rest.to_int() else fail CommandError.bad_motel)
     ("map", "") => :map
+    ("random", "") => :deal
     ("friend", _) => parse_friend(rest)
     ("help" | "?", "") => :help
     ("quit" | "exit", "") => :quit

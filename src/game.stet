@@ -1,6 +1,8 @@
 // The conversation with the player. It takes a line and returns lines, and uses no ports.
+import random { Rng }
 import unicode
 import ./command { Command }
+import ./dealer
 import ./highway { Motel }
 import ./puzzle { Puzzle }
 import ./round { Round }
@@ -8,13 +10,17 @@ import ./sign { Fuse }
 import ./view
 import ./letters
 
-pub type Game { motels: List<Motel>, current: Size = 0, pub readonly is_over: Bool = false }
-  where current < motels.size
+pub type Game {
+  motels: List<Motel>,
+  current: Size = 0,
+  rng: Rng,
+  pub readonly is_over: Bool = false,
+} where current < motels.size
 
-pub fn Game.new(take motels: List<Motel>) -> Game {
+pub fn Game.new(take motels: List<Motel>, seed: Int) -> Game {
   require motels.size > 0
 
-  Game { motels }
+  Game { motels, rng: random.new(seed) }
 }
 
 // Adds a motel at the end of the road, and goes there.
@@ -44,6 +50,7 @@ const commands = """
   next       drive on to the next motel
   map        list the motels and your scores
   go N       drive to motel number N
+  random     make up a new motel
   friend     set a puzzle, with commas between its messages, as in:
              friend hot tub, bathtub    or    friend rest, eat, stay, 5 fuses
   help       show this
@@ -67,10 +74,11 @@ fn Game.obey(edit self, command: Command) -> List<Text> {
     :write(row) => write(edit @motels[@current].round, row)
     :wire(wiring) => wire(edit @motels[@current].round, wiring)
     :look => @look()
-    :next if @current + 1 == @motels.size => ["That's the end of the road."]
+    :next if @current + 1 == @motels.size => @deal()
     :next => @go(@current + 2)
     :go(number) => @go(number)
     :map => @map()
+    :deal => @deal()
     :friend(messages, fuses) => {
       @check_in(Motel.of_friend(Puzzle.new(messages, fuses)))
       @look()
@@ -86,6 +94,11 @@ fn Game.obey(edit self, command: Command) -> List<Text> {
 fn Game.go(edit self, number: Int) -> List<Text> {
   if number < 1 or number > @motels.size { return ["The motels go from 1 to {@motels.size}."] }
   @current = number - 1
+  @look()
+}
+
+fn Game.deal(edit self) -> List<Text> {
+  @check_in(dealer.deal(edit @rng))
   @look()
 }
 

@@ -1,4 +1,7 @@
-fn game_of(texts: [Str]) -> Game { Game.new([Motel.new("The Test Inn", Puzzle.parse(texts))]) }
+fn game_of(texts: [Str]) -> Game {
+  Game.new([Motel.new("The Test Inn", Puzzle.parse(texts))], seed: 1)
+}
+
 fn hotel_game() -> Game { game_of(["hotel", "motel"]) }
 
 fn Game.say(edit self, line: Str) -> Text { @respond(line).join("\n") }
@@ -44,7 +47,7 @@ test "a slip is answered with its reason" {
 }
 
 test "each motel keeps its own row and score" {
-  var game = Game.new(highway.motels())
+  var game = Game.new(highway.motels(), seed: 1)
   for line in ["hmotel", "123333"] { _ = game.say(line) }
   expect game.say("next").starts_with("Motel 2: The Seaside Grill")
   expect game.say("123333") == "Write a row of letters first, and then wire it."
@@ -68,4 +71,10 @@ test "a friend's puzzle is added to the road" {
   expect game.say("friend rest eat") == "A puzzle has 2 to 9 messages, not 1."
   expect game.say("friend rest, eat, 1") == "I found no sign with so few fuses. 2 would be enough."
   expect game.respond("map").size == 2
+}
+
+test "the road never ends" {
+  var game = hotel_game()
+  expect game.say(each("next", "random")).starts_with("Motel 2: The ")
+  expect game.say("next").starts_with("Motel 3: The ")
 }

@@ -16,7 +16,7 @@ data Options {
 Options is cli.Cli { messages as "MESSAGE", fuses as "-f --fuses N" }
 
 fn new_game(options: Options) -> Game {
-  var game = Game.new(highway.motels())
+  var game = Game.new(highway.motels(), seed: Random.below(Int.max_value()))
   if not options.messages.is_empty() {
     puzzle = Puzzle.parse(options.messages.map(text => text[..]), options.fuses)
     game.check_in(Motel.of_friend(puzzle))
