@@ -7,6 +7,8 @@ pub type Command =
   | write(List<Char>)
   | wire(List<Fuse>)
   | look
+  | hint
+  | answer
   | next
   | go(Int)
   | map
@@ -60,6 +62,8 @@ pub fn Command.parse(line: Str) -> Command {
   rest = unicode.trim(after)
   match (first_word.lower_ascii()[..], rest) {
     ("" | "look", "") => :look
+    ("hint", "") => :hint
+    ("answer", "") => :answer
     ("next", "") => :next
     ("go", _) if not rest.chars.any(c => unicode.is_letter(c)) =>
       :go(rest.to_int() else fail CommandError.bad_motel)

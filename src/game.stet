@@ -47,6 +47,8 @@ const commands = """
   LETTERS    write a row. If it looks like a command, type: sign LETTERS
   DIGITS     wire the row, with a fuse number for each letter
   look       show the puzzle again
+  hint       get a hint. There are three, and each says more
+  answer     see the sign that set par
   next       drive on to the next motel
   map        list the motels and your scores
   go N       drive to motel number N
@@ -74,6 +76,17 @@ fn Game.obey(edit self, command: Command) -> List<Text> {
     :write(row) => write(edit @motels[@current].round, row)
     :wire(wiring) => wire(edit @motels[@current].round, wiring)
     :look => @look()
+    :hint => {
+      edit motel = @motels[@current]
+      hint = motel.next_hint
+      motel.next_hint = hint.following()
+      hint.lines(motel.round.puzzle)
+    }
+    :answer => {
+      puzzle = @motels[@current].round.puzzle
+      view.wired_sign(puzzle.par_sign, puzzle.messages)
+        + ["That's my sign, and why par is {puzzle.par()}. A shorter one would count too."]
+    }
     :next if @current + 1 == @motels.size => @deal()
     :next => @go(@current + 2)
     :go(number) => @go(number)

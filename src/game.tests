@@ -78,3 +78,29 @@ test "the road never ends" {
   expect game.say(each("next", "random")).starts_with("Motel 2: The ")
   expect game.say("next").starts_with("Motel 3: The ")
 }
+
+test "each hint gives more away" {
+  var game = hotel_game()
+  expect game.say("hint") == """
+    Here's what each fuse does in my sign:
+      Fuse 1 lights 1 letter for HOTEL
+      Fuse 2 lights 1 letter for MOTEL
+      Fuse 3 lights 4 letters for HOTEL / MOTEL
+    """
+  expect game.say("hint") == "My row goes H _ O _ E _."
+  for _ in 0..2 { expect game.say("hint").starts_with("My row is HMOTEL.") }
+}
+
+fn inside_frame(line: Str) -> Text { line.split_text("│").get(1) else panic("no frame") }
+
+test "copying the answer makes par at every motel, and at random ones" {
+  var game = Game.new(highway.motels(), seed: 1)
+  for _ in 0..15 {
+    answer = game.respond("answer")
+    expect not game.say("look").contains("Your best")
+    _ = game.say(inside_frame(answer[1]))
+    reply = game.say(inside_frame(answer[2]))
+    expect reply.contains("right on par") and not reply.contains("✗")
+    _ = game.say("next")
+  }
+}

@@ -1,9 +1,10 @@
 // The program's own puzzles: a road of motels, from easy to hard.
+import ./hints { Hint }
 import ./puzzle { Puzzle }
 import ./round { Round }
 import ./sign { FuseCount }
 
-pub data Motel { name: Text, round: Round }
+pub data Motel { name: Text, round: Round, next_hint: Hint = :circuits }
 
 pub fn Motel.new(name: Str, take puzzle: Puzzle) -> Motel {
   Motel { name, round: Round.new(puzzle) }
