@@ -7,20 +7,21 @@ import ./highway { Motel }
 import ./puzzle { Puzzle }
 import ./round { Round }
 import ./sign { Fuse }
-import ./view
+import ./view { Style }
 import ./letters
 
 pub type Game {
   motels: List<Motel>,
   current: Size = 0,
   rng: Rng,
+  style: Style,
   pub readonly is_over: Bool = false,
 } where current < motels.size
 
-pub fn Game.new(take motels: List<Motel>, seed: Int) -> Game {
+pub fn Game.new(take motels: List<Motel>, seed: Int, style: Style = :plain) -> Game {
   require motels.size > 0
 
-  Game { motels, rng: random.new(seed) }
+  Game { motels, rng: random.new(seed), style }
 }
 
 // Adds a motel at the end of the road, and goes there.
@@ -73,8 +74,8 @@ pub fn Game.respond(edit self, line: [u8]) -> List<Text> {
 
 fn Game.obey(edit self, command: Command) -> List<Text> {
   match command {
-    :write(row) => write(edit @motels[@current].round, row)
-    :wire(wiring) => wire(edit @motels[@current].round, wiring)
+    :write(row) => write(edit @motels[@current].round, row, @style)
+    :wire(wiring) => wire(edit @motels[@current].round, wiring, @style)
     :look => @look()
     :hint => {
       edit motel = @motels[@current]
@@ -84,7 +85,7 @@ fn Game.obey(edit self, command: Command) -> List<Text> {
     }
     :answer => {
       puzzle = @motels[@current].round.puzzle
-      view.wired_sign(puzzle.par_sign, puzzle.messages)
+      view.wired_sign(puzzle.par_sign, puzzle.messages, @style)
         + ["That's my sign, and why par is {puzzle.par()}. A shorter one would count too."]
     }
     :next if @current + 1 == @motels.size => @deal()
@@ -134,7 +135,7 @@ fn Game.look(self) -> List<Text> {
   lines.push("Par {puzzle.par()}, with {puzzle.fuses.with_noun("fuse", "fuses")}.")
   if round.best is some(best) {
     lines.push("Your best: {view.score(best.size, puzzle.par())}.")
-    lines.append(view.wired_sign(best, puzzle.messages))
+    lines.append(view.wired_sign(best, puzzle.messages, @style))
   }
 
   lines.push(
@@ -148,7 +149,7 @@ fn Game.look(self) -> List<Text> {
   lines
 }
 
-fn write(edit round: Round, row: [Char]) -> List<Text> {
+fn write(edit round: Round, row: [Char], style: Style) -> List<Text> {
   advice = if round.write(row) {
     digits = row.size.with_noun("digit", "digits")
     "Every message fits. Now wire it: type {digits} from 1 to {round.puzzle.fuses}, one for each letter."
@@ -156,12 +157,12 @@ fn write(edit round: Round, row: [Char]) -> List<Text> {
     "That row doesn't hold every message in order. Try another, or type help."
   }
 
-  view.unwired_row(row, round.puzzle.messages) + [advice]
+  view.unwired_row(row, round.puzzle.messages, style) + [advice]
 }
 
-fn wire(edit round: Round, wiring: [Fuse]) -> List<Text> {
+fn wire(edit round: Round, wiring: [Fuse], style: Style) -> List<Text> {
   works = round.wire(wiring)
-  var lines = view.wired_sign(sign.wire(round.row, wiring), round.puzzle.messages)
+  var lines = view.wired_sign(sign.wire(round.row, wiring), round.puzzle.messages, style)
   length = round.row.size
   par = round.puzzle.par()
   if works {

@@ -2,10 +2,12 @@
 import cli
 import io
 import system
+import terminal
 import ./game { Game }
 import ./highway { Motel }
 import ./puzzle { Puzzle }
 import ./sign { FuseCount }
+import ./view { Style }
 
 // Compose one short neon sign that spells each message as different letters go dark.
 data Options {
@@ -16,7 +18,8 @@ data Options {
 Options is cli.Cli { messages as "MESSAGE", fuses as "-f --fuses N" }
 
 fn new_game(options: Options) -> Game {
-  var game = Game.new(highway.motels(), seed: Random.below(Int.max_value()))
+  style: Style = if terminal.palette(:output) is :plain | :no_color { :plain } else { :color }
+  var game = Game.new(highway.motels(), seed: Random.below(Int.max_value()), style: style)
   if not options.messages.is_empty() {
     puzzle = Puzzle.parse(options.messages.map(text => text[..]), options.fuses)
     game.check_in(Motel.of_friend(puzzle))

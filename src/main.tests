@@ -34,3 +34,17 @@ test "with no messages, the game starts at the first motel" with scenarios {
     expect run_command("").stdout.contains("Motel 1: The Identity Crisis")
   })
 }
+
+fn has_color(arguments: Str, has_terminal: Bool) -> Bool {
+  process = start_command(arguments, piped_input: "answer\n", has_terminal: has_terminal)
+  expect process.wait_for_exit(1s) == 0
+  process.stdout().contains("\u{1b}[")
+}
+
+test "the sign only glows on a terminal that wants color" with scenarios {
+  on_machine(() => {
+    expect has_color("", has_terminal: true)
+    expect not has_color("NO_COLOR=1", has_terminal: true)
+    expect not has_color("", has_terminal: false)
+  })
+}

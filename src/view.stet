@@ -9,6 +9,21 @@ data Night { lit: List<Bool>, caption: Text }
 // Every letter takes two columns, so that a wide one lines up too.
 fn cell(symbol: Char) -> Text { unicode.pad_end("{symbol}", 2) }
 
+// In color, each fuse's letters glow in a color of their own.
+pub type Style = plain | color
+
+// These are a terminal's codes for colors.
+const fuse_colors: [Int; max_fuses] = [91, 96, 93, 92, 95, 94, 31, 36, 33]
+const unwired_color = 95
+
+fn Style.glowing(self, symbol: Char, fuse: Fuse?) -> Text {
+  color = fuse.map(number => fuse_colors[number - 1]) else unwired_color
+  match self {
+    :plain => cell(symbol)
+    :color => "\u{1b}[1;{color}m{cell(symbol)}\u{1b}[0m"
+  }
+}
+
 fn framed(label: Str, cells: Str, caption: Str = "") -> Text {
   "  {label.pad_end(8)}│ {cells}│  {caption}".trim_end()
 }
@@ -18,16 +33,17 @@ fn edge(left: Str, letter_count: Size, right: Str) -> Text {
 }
 
 // Draws the whole row and any wiring, and below them each night.
-fn board(row: [Char], wiring: [Fuse], nights: [Night]) -> List<Text> {
-  var lines: List<Text> = [edge("╭", row.size, "╮")]
-  lines.push(framed("Sign", row.map(letter => cell(letter)).join("")))
+fn board(row: [Char], wiring: [Fuse], nights: [Night], style: Style) -> List<Text> {
+  tubes = List.filled_by(row.size, at => style.glowing(row[at], wiring.get(at)))
+  var lines: List<Text> = [edge("╭", row.size, "╮"), framed("Sign", tubes.join(""))]
   if not wiring.is_empty() {
-    lines.push(framed("Fuse", wiring.map(fuse => "{fuse} ").join("")))
+    digits = wiring.map(fuse => style.glowing(Char(u8('0' + fuse)), fuse))
+    lines.push(framed("Fuse", digits.join("")))
   }
 
   lines.push(edge("├", row.size, "┤"))
   for number, night in nights {
-    cells = List.filled_by(row.size, at => cell(if night.lit[at] { row[at] } else { '·' }))
+    cells = List.filled_by(row.size, at => if night.lit[at] { tubes[at] } else { cell('·') })
     lines.push(framed("Night {number + 1}", cells.join(""), night.caption))
   }
 
@@ -59,9 +75,9 @@ fn widest(messages: [Message]) -> Int {
 }
 
 // The sign's row has to hold every message in order, but its wiring may be wrong.
-pub fn wired_sign(tubes: [Tube], messages: [Message]) -> List<Text> {
+pub fn wired_sign(tubes: [Tube], messages: [Message], style: Style = :plain) -> List<Text> {
   nights = messages.map(message => wired_night(tubes, message, widest(messages)))
-  board(sign.row_of(tubes), tubes.map(tube => tube.fuse), nights)
+  board(sign.row_of(tubes), tubes.map(tube => tube.fuse), nights, style)
 }
 
 fn unwired_night(row: [Char], message: Message, text_width: Int) -> Night {
@@ -77,8 +93,8 @@ fn unwired_night(row: [Char], message: Message, text_width: Int) -> Night {
 }
 
 // Shows the earliest place for each message in a row that has no wiring yet.
-pub fn unwired_row(row: [Char], messages: [Message]) -> List<Text> {
-  board(row, [], messages.map(message => unwired_night(row, message, widest(messages))))
+pub fn unwired_row(row: [Char], messages: [Message], style: Style = :plain) -> List<Text> {
+  board(row, [], messages.map(message => unwired_night(row, message, widest(messages))), style)
 }
 
 pub fn score(length: Int, par: Int) -> Text {

@@ -58,3 +58,10 @@ test "each night's picture is the sign with the named fuses pulled" (
 expect score(11, 12) == "11 letters, 1 under par"
 expect score(1, 1) == "1 letter, right on par"
 expect score(10, 6) == "10 letters, 4 over par"
+
+test "in color, letters on one fuse glow alike" {
+  lines = wired_sign(sign_of("INN", "122"), messages_of(["i", "nn"]), :color)
+  cyan_n = "\u{1b}[1;96mN \u{1b}[0m"
+  expect lines[4].contains("│ \u{1b}[1;91mI \u{1b}[0m· · │")
+  expect lines[5].contains("│ · {cyan_n}{cyan_n}│")
+}
