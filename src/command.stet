@@ -17,7 +17,7 @@ pub type Command =
   | help
   | quit
 
-pub type CommandError = bad_wiring | bad_motel | bad_fuse_count
+pub type CommandError = bad_wiring | bad_motel | bad_fuse_count | no_commas
 
 CommandError is Shown {
   fn text(self) -> Text {
@@ -25,6 +25,7 @@ CommandError is Shown {
       :bad_wiring => "A wiring is a digit from 1 to {max_fuses} for each letter, such as 122233."
       :bad_motel => "Type go and a motel's number, as in: go 3. Type map to see them all."
       :bad_fuse_count => "A fuse box holds 1 to {max_fuses} fuses."
+      :no_commas => "Put commas between the messages, as in: friend hot tub, bathtub"
     }
   }
 }
@@ -43,6 +44,7 @@ fn parse_wiring(text: Str) -> List<Fuse> {
 
 // Reads messages with commas between them. The last item may be a size, such as "4" or "4 fuses".
 fn parse_friend(text: Str) -> Command {
+  if not text.has(',') { fail CommandError.no_commas }
   var items = text.split(',').filter(item => not item.is_blank()), fuses: FuseCount? = none
   if items.last() is some(last) {
     size = last.trim().lower_ascii()

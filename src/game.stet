@@ -150,14 +150,25 @@ fn Game.look(self) -> List<Text> {
 }
 
 fn write(edit round: Round, row: [Char], style: Style) -> List<Text> {
-  advice = if round.write(row) {
-    digits = row.size.with_noun("digit", "digits")
-    "Every message fits. Now wire it: type {digits} from 1 to {round.puzzle.fuses}, one for each letter."
-  } else {
-    "That row doesn't hold every message in order. Try another, or type help."
+  var lines = view.unwired_row(row, round.puzzle.messages, style)
+  if not round.write(row) {
+    return lines + ["That row doesn't hold every message in order. Try another, or type help."]
   }
 
-  view.unwired_row(row, round.puzzle.messages, style) + [advice]
+  fuses = round.puzzle.fuses
+  needed = view.fuses_as_drawn(row, round.puzzle.messages)
+  if needed > fuses {
+    lines.push(
+      "Every message fits, but lit this way it takes {needed} fuses, and you have {fuses}."
+    )
+    lines.push("Can you light other copies of the letters? If not, you'll need another row.")
+  } else {
+    lines.push("Every message fits. Letters that are lit on the same nights can share a fuse.")
+  }
+
+  digits = row.size.with_noun("digit", "digits")
+  lines.push("Now wire it: type {digits} from 1 to {fuses}, one for each letter.")
+  lines
 }
 
 fn wire(edit round: Round, wiring: [Fuse], style: Style) -> List<Text> {

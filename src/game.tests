@@ -68,7 +68,8 @@ test "a friend's puzzle is added to the road" {
     Par 7, with 5 fuses.
     Type one row of letters that holds every message in order.
     """
-  expect game.say("friend rest eat") == "A puzzle has 2 to 9 messages, not 1."
+  expect game.say("friend rest eat").starts_with("Put commas between the messages")
+  expect game.say("friend rest eat,") == "A puzzle has 2 to 9 messages, not 1."
   expect game.say("friend rest, eat, 1") == "I found no sign with so few fuses. 2 would be enough."
   expect game.respond("map").size == 2
 }
@@ -102,5 +103,48 @@ test "copying the answer makes par at every motel, and at random ones" {
     reply = game.say(inside_frame(answer[2]))
     expect reply.contains("right on par") and not reply.contains("✗")
     _ = game.say("next")
+  }
+}
+
+test "a row that looks too hard to wire gets a warning, and may still be wired" {
+  var game = game_of(["rest", "eat", "stay"])
+
+  // Only the first S and T are lit alike, and the S that stays dark needs a fuse too.
+  expect game.say("restasty").contains("lit this way it takes 7 fuses, and you have 4.")
+  expect game.say("12334123").contains("It works!")
+  game = hotel_game()
+  expect not game.say("hmotel").contains("lit this way")
+}
+
+// Between them, these reach every command, and signs that work, fail and make no sense.
+const typed_lines: List<Text> = [
+  "hmotel", "hotelmotel", "motel", "123333", "112222", "1111122222", "129999", "0", "look", "hint",
+  "answer", "map", "help", "go 1", "go 2", "go 99", "friend a, b", "friend a, b, 1", "sign", "wire",
+]
+
+type TypedLine = Int where 0 <= it < typed_lines.size
+type Input = listed(TypedLine) | noise(List<u8>) | after_command(TypedLine, Text)
+
+fn Game.best_at_first_motel(self) -> Int? { @motels[0].round.best?.size }
+
+test "only quitting ends the game, and no line loses the best sign" (inputs: List<Input>) {
+  var game = hotel_game()
+  for input in inputs {
+    line: List<u8> = match input {
+      :listed(at) => copy typed_lines[at].bytes
+      :noise(bytes) => bytes
+      :after_command(at, text) => concat([typed_lines[at], " ", text])
+    }
+
+    before = game.best_at_first_motel()
+    reply = game.respond(line)
+    expect not reply.is_empty()
+    expect reply.all(text => not text.chars.any(c => c.is_unsafe_to_print()))
+    expect game.is_over == (line.trim().lower_ascii().utf8() is some("quit" | "exit"))
+    if before is some(length) {
+      expect game.best_at_first_motel() is some(now) and now <= length
+    }
+
+    if game.is_over { return }  // main reads no more.
   }
 }

@@ -97,6 +97,12 @@ pub fn unwired_row(row: [Char], messages: [Message], style: Style = :plain) -> L
   board(row, [], messages.map(message => unwired_night(row, message, widest(messages))), style)
 }
 
+// How many fuses it would take to light the row just as `unwired_row` draws it.
+pub fn fuses_as_drawn(row: [Char], messages: [Message]) -> Int {
+  nights = messages.map(message => unwired_night(row, message, 0))
+  Set.of(List.filled_by(row.size, at => nights.map(night => night.lit[at]))).size
+}
+
 pub fn score(length: Int, par: Int) -> Text {
   standing = if length < par {
     "{par - length} under par"
