@@ -17,3 +17,21 @@
 5. What I'm shown is true: each night's picture is my sign with the named fuses pulled, and my score
    is my sign's length against par.
 6. A slip of the keyboard never ends the game or loses my best sign.
+
+## Other rules
+- Case, spaces and the marks `' ’ - . , ! ?` are ignored in messages and rows. Any alphabet's letters
+  will do, and É differs from E. Digits and other symbols are refused.
+- Every letter is on exactly one fuse, even one that's always lit or never lit, and every letter
+  counts toward the length. Unused fuses don't affect the score.
+- A friend's or a random puzzle has one more fuse than it has messages, up to 9, unless the friend
+  says otherwise. It's refused if the search finds no sign with that many, though one might exist.
+- A random puzzle has 3 or 4 messages, and its par saves about 30% of their letters or more.
+- Friends' and random puzzles join the end of the road. `next` at the end deals a random one.
+- A line that isn't a command is a wiring if it starts with a digit, and otherwise a row. An empty
+  line is `look`, `?` is `help` and `exit` is `quit`. `sign` or `wire` may come before either.
+- A row that lacks a message leaves the previous row in place, to be wired.
+- If several sets of fuses spell a message, one with no idle fuse is shown. If none does, the night
+  shows the set that leaves the fewest letters over.
+- Hints and the answer cost nothing.
+- Color is used only on a terminal, and not if NO_COLOR is set.
+- The exit code is 0 after `quit` or the end of input, and 2 for a bad command line.
