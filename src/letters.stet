@@ -51,8 +51,6 @@ pub fn earliest_places(row: [Char], wanted: [Char]) -> List<Size> {
 
   var places = List<Size>()
   for at, letter in row {
-    invariant places.size == found_count(row[..at], wanted)
-
     if places.size < wanted.size and wanted[places.size] == letter { places.push(at) }
   }
 

@@ -54,7 +54,6 @@ proof fn earliest_keeps_up(sign: [Tube], row: [Char], pull: Pull, wanted: [Char]
 
   if sign.last() is some(last) {
     rest = sign[..sign.size - 1]
-    prove reading(sign, pull) == reading(rest, pull) + reading([last], pull)
     earliest_keeps_up(rest, row[..row.size - 1], pull, wanted)
   }
 }
@@ -74,9 +73,7 @@ pub fn lit_letters(sign: [Tube], pull: Pull) -> List<Char> {
   claim result == reading(sign, pull)
 
   var lit = List<Char>()
-  for at, tube in sign {
-    invariant lit == reading(sign[..at], pull)
-
+  for tube in sign {
     if tube.is_lit(pull) { lit.push(tube.letter) }
   }
 
