@@ -12,7 +12,7 @@ import ./view { Style }
 // Compose one short neon sign that spells each message as different letters go dark.
 data Options {
   messages: List<Text>,  // words or phrases from a friend, to play first
-  fuses: FuseCount?,     // the size of their fuse box, from 1 to 9
+  fuses: FuseCount?,     // the size of their fuse box
 } where fuses is none or messages.size > 0, "--fuses needs messages to go with it"
 
 Options is cli.Cli { messages as "MESSAGE", fuses as "-f --fuses N" }
