@@ -45,6 +45,42 @@ pub spec fn is_solution(sign: [Tube], messages: [Message], fuses: Int) -> Bool {
     and (every message in messages { can_spell(sign, message.letters) })
 }
 
+// What a passer-by reads with these fuses out. Unlike `reading`, this knows nothing of bits.
+pub spec fn reading_without(sign: [Tube], pulled: [Fuse]) -> [Char] {
+  sign.filter(tube => not pulled.has(tube.fuse)).map(tube => tube.letter)
+}
+
+pub spec fn pull_of(pulled: [Fuse]) -> Pull {
+  claim every fuse in 1..=max_fuses { is_pulled(result, fuse) == pulled.has(fuse) }
+
+  range_list(0, max_fuses).sum(bit => if pulled.has(bit + 1) { 1 << bit } else { 0 })
+}
+
+pub fn pulled_fuses(pull: Pull) -> List<Fuse> {
+  claim every fuse in 1..=max_fuses { result.has(fuse) == is_pulled(pull, fuse) }
+
+  var pulled = List<Fuse>()
+  for fuse in 1..=max_fuses {
+    if is_pulled(pull, fuse) { pulled.push(fuse) }
+  }
+
+  pulled
+}
+
+// Every set of fuses has a number, and every number stands for a set of fuses.
+pub proof fn pulls_are_the_sets_of_fuses(sign: [Tube], wanted: [Char]) {
+  claim can_spell(sign, wanted)
+    == any pulled: List<Fuse> { reading_without(sign, pulled) == wanted }
+
+  prove every pulled: List<Fuse> {
+    reading(sign, pull_of(pulled)) == reading_without(sign, pulled)
+  }
+
+  prove every pull in 0..pull_count {
+    reading(sign, pull) == reading_without(sign, pulled_fuses(pull))
+  }
+}
+
 // Taking each letter at the first chance keeps up with any choice of fuses.
 proof fn earliest_keeps_up(sign: [Tube], row: [Char], pull: Pull, wanted: [Char]) {
   require row == sign.map(tube => tube.letter)

@@ -52,7 +52,7 @@ fn board(row: [Char], wiring: [Fuse], nights: [Night], style: Style) -> List<Tex
 }
 
 fn describe_pull(pull: Pull) -> Text {
-  pulled = List.filled_by(max_fuses, at => at + 1).filter(fuse => sign.is_pulled(pull, fuse))
+  pulled = sign.pulled_fuses(pull)
   if pulled.is_empty() { "pull none" } else { "pull {pulled.map(fuse => "{fuse}").join(" ")}" }
 }
 
