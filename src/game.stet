@@ -85,6 +85,7 @@ fn Game.obey(edit self, command: Command) -> List<Text> {
     }
     :answer => {
       puzzle = @motels[@current].round.puzzle
+      proof sign.solution_holds_all(puzzle.par_sign, puzzle.messages, puzzle.fuses)
       view.wired_sign(puzzle.par_sign, puzzle.messages, @style)
         + ["That's my sign, and why par is {puzzle.par()}. A shorter one would count too."]
     }
@@ -135,6 +136,7 @@ fn Game.look(self) -> List<Text> {
   lines.push("Par {puzzle.par()}, with {puzzle.fuses.with_noun("fuse", "fuses")}.")
   if round.best is some(best) {
     lines.push("Your best: {view.score(best.size, puzzle.par())}.")
+    proof sign.solution_holds_all(best, puzzle.messages, puzzle.fuses)
     lines.append(view.wired_sign(best, puzzle.messages, @style))
   }
 

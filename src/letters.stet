@@ -44,10 +44,18 @@ pub spec fn found_count(row: [Char], wanted: [Char]) -> Int {
   if before < wanted.size and wanted[before] == last { before + 1 } else { before }
 }
 
+pub spec fn is_held(row: [Char], wanted: [Char]) -> Bool { found_count(row, wanted) == wanted.size }
+
+pub spec fn holds_all(row: [Char], messages: [Message]) -> Bool {
+  every message in messages { is_held(row, message.letters) }
+}
+
 // Returns the earliest places in the row that spell the wanted letters in order. If the row runs
 // out first, there are fewer places than letters.
 pub fn earliest_places(row: [Char], wanted: [Char]) -> List<Size> {
   claim result.size == found_count(row, wanted)
+  claim every nth, place in result { place < row.size and row[place] == wanted[nth] }
+  claim every nth in 1..result.size { result[nth - 1] < result[nth] }
 
   var places = List<Size>()
   for at, letter in row {
@@ -58,7 +66,7 @@ pub fn earliest_places(row: [Char], wanted: [Char]) -> List<Size> {
 }
 
 pub fn holds_in_order(row: [Char], wanted: [Char]) -> Bool {
-  claim result == (found_count(row, wanted) == wanted.size)
+  claim result == is_held(row, wanted)
 
   earliest_places(row, wanted).size == wanted.size
 }

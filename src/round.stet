@@ -5,10 +5,11 @@ import ./sign { Fuse, Sign }
 
 pub type Round {
   pub readonly puzzle: Puzzle,
-  // This is empty until the player has written a row that holds every message.
+  // This is empty until a row has been accepted.
   pub readonly row: List<Char> = [],
   pub readonly best: Sign? = none,
 }
+  claim @row.is_empty() or letters.holds_all(@row, @puzzle.messages)
   // Only a sign that works is ever scored.
   claim if @best is some(best) { sign.is_solution(best, @puzzle.messages, @puzzle.fuses) }
 
@@ -16,6 +17,7 @@ pub fn Round.new(take puzzle: Puzzle) -> Round { Round { puzzle } }
 
 // Takes the row as the one to wire, if it holds every message in order.
 pub fn Round.write(edit self, row: [Char]) -> Bool {
+  claim result == letters.holds_all(row, @puzzle.messages)
   claim @row == if result { row } else { old @row }
   claim @best == old @best and @puzzle == old @puzzle
 

@@ -96,12 +96,22 @@ proof fn earliest_keeps_up(sign: [Tube], row: [Char], pull: Pull, wanted: [Char]
 
 pub proof fn spelled_means_in_order(sign: [Tube], row: [Char], wanted: [Char]) {
   require row == sign.map(tube => tube.letter) and can_spell(sign, wanted)
-  claim letters.found_count(row, wanted) == wanted.size
+  claim letters.is_held(row, wanted)
 
   prove every pull in 0..pull_count {
-    if reading(sign, pull) == wanted { letters.found_count(row, wanted) == wanted.size }
+    if reading(sign, pull) == wanted { letters.is_held(row, wanted) }
   } by {
     earliest_keeps_up(sign, row, pull, wanted)
+  }
+}
+
+pub proof fn solution_holds_all(sign: [Tube], messages: [Message], fuses: Int) {
+  require is_solution(sign, messages, fuses)
+  claim letters.holds_all(sign.map(tube => tube.letter), messages)
+
+  row = sign.map(tube => tube.letter)
+  prove every message in messages { letters.is_held(row, message.letters) } by {
+    spelled_means_in_order(sign, row, message.letters)
   }
 }
 
@@ -139,7 +149,7 @@ pub fn solves(sign: [Tube], messages: [Message], fuses: FuseCount) -> Bool {
 
 // Finds the pull that shows the wanted letters in order with the fewest others left over.
 pub fn closest_pull(sign: [Tube], wanted: [Char]) -> Pull {
-  require letters.holds_in_order(row_of(sign), wanted)
+  proved require letters.is_held(row_of(sign), wanted)
 
   var closest: Pull = 0, fewest = sign.size
   for pull in 1..pull_count {

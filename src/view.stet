@@ -57,6 +57,8 @@ fn describe_pull(pull: Pull) -> Text {
 }
 
 fn wired_night(tubes: [Tube], message: Message, text_width: Int) -> Night {
+  proved require letters.is_held(sign.row_of(tubes), message.letters)
+
   exact = sign.find_pull(tubes, message.letters)
   pull = exact else sign.closest_pull(tubes, message.letters)
   text = unicode.pad_end(message.text, text_width)
@@ -74,8 +76,10 @@ fn widest(messages: [Message]) -> Int {
   messages.map(message => unicode.display_width(message.text)).max() else 0
 }
 
-// The sign's row has to hold every message in order, but its wiring may be wrong.
+// The wiring may be wrong.
 pub fn wired_sign(tubes: [Tube], messages: [Message], style: Style = :plain) -> List<Text> {
+  proved require letters.holds_all(sign.row_of(tubes), messages)
+
   nights = messages.map(message => wired_night(tubes, message, widest(messages)))
   board(sign.row_of(tubes), tubes.map(tube => tube.fuse), nights, style)
 }
