@@ -126,14 +126,56 @@ pub fn lit_letters(sign: [Tube], pull: Pull) -> List<Char> {
   lit
 }
 
-// Finds fuses to pull so that the sign spells exactly these letters. Counting upward means that a
-// fuse with no letters on it is never pulled.
+// An idle fuse is one that's pulled, though it has no letters on it.
+pub spec fn has_no_idle_fuse(sign: [Tube], pull: Pull) -> Bool {
+  every fuse in 1..=max_fuses {
+    if is_pulled(pull, fuse) { sign.any(tube => tube.fuse == fuse) }
+  }
+}
+
+// Putting an idle fuse back would give a smaller number with the same reading.
+proof fn first_pull_has_no_idle_fuse(sign: [Tube], pull: Pull) {
+  require every earlier in 0..pull { reading(sign, earlier) != reading(sign, pull) }
+  claim has_no_idle_fuse(sign, pull)
+
+  prove every fuse in 1..=max_fuses {
+    if is_pulled(pull, fuse) { sign.any(tube => tube.fuse == fuse) }
+  } by {
+    smaller = put_back(pull, fuse)
+    prove if not sign.any(tube => tube.fuse == fuse) {
+      reading(sign, smaller) == reading(sign, pull)
+    } by {
+      filter_same(
+        sign,
+        tube => not is_pulled(smaller, tube.fuse),
+        tube => not is_pulled(pull, tube.fuse),
+      )
+    }
+  }
+}
+
+spec fn put_back(pull: Pull, fuse: Fuse) -> Pull {
+  require is_pulled(pull, fuse)
+  claim result < pull
+  claim every other in 1..=max_fuses {
+    other == fuse or is_pulled(result, other) == is_pulled(pull, other)
+  }
+
+  pull - (1 << (fuse - 1))
+}
+
+// Finds fuses to pull so that the sign spells exactly these letters.
 pub fn find_pull(sign: [Tube], wanted: [Char]) -> Pull? {
   claim (result is not none) == can_spell(sign, wanted)
-  claim if result is some(pull) { reading(sign, pull) == wanted }
+  claim if result is some(pull) {
+    reading(sign, pull) == wanted and has_no_idle_fuse(sign, pull)
+  }
 
   for pull in 0..pull_count {
-    if lit_letters(sign, pull) == wanted { return pull }
+    if lit_letters(sign, pull) == wanted {
+      proof first_pull_has_no_idle_fuse(sign, pull)
+      return pull
+    }
   }
 
   none
@@ -147,12 +189,28 @@ pub fn solves(sign: [Tube], messages: [Message], fuses: FuseCount) -> Bool {
     and messages.all(message => find_pull(sign, message.letters) is not none)
 }
 
-// Finds the pull that shows the wanted letters in order with the fewest others left over.
+// The pull shows the wanted letters in order, and no other does so with fewer left over.
+pub spec fn is_closest(sign: [Tube], wanted: [Char], pull: Pull) -> Bool {
+  letters.is_held(reading(sign, pull), wanted) and every other in 0..pull_count {
+    if letters.is_held(reading(sign, other), wanted) {
+      reading(sign, pull).size <= reading(sign, other).size
+    }
+  }
+}
+
 pub fn closest_pull(sign: [Tube], wanted: [Char]) -> Pull {
   proved require letters.is_held(row_of(sign), wanted)
+  claim is_closest(sign, wanted, result)
 
+  proof filter_all(sign, tube => not is_pulled(0, tube.fuse))
   var closest: Pull = 0, fewest = sign.size
   for pull in 1..pull_count {
+    invariant fewest == reading(sign, closest).size
+    invariant letters.is_held(reading(sign, closest), wanted)
+    invariant every other in 0..pull {
+      if letters.is_held(reading(sign, other), wanted) { fewest <= reading(sign, other).size }
+    }
+
     lit = lit_letters(sign, pull)
     if lit.size < fewest and letters.holds_in_order(lit, wanted) {
       closest = pull
