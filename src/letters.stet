@@ -2,7 +2,11 @@
 import unicode
 
 // Something to be spelled. `text` is for reading, and only `letters` need a place on the sign.
-pub data Message { text: Text, letters: List<Char> } where letters.size > 0
+pub type Message { pub readonly text: Text, pub readonly letters: List<Char> }
+  where letters.size > 0
+  // What's judged is what the player reads, without its spaces and punctuation.
+  claim @letters == @text.chars.remaining().filter(c => not is_filler(c))
+  claim every c in @letters { unicode.is_letter(c) and is_visible(c) }
 
 pub type TextError = no_letters | not_a_letter(Char)
 
@@ -10,10 +14,15 @@ TextError is Shown {
   fn text(self) -> Text {
     match self {
       :no_letters => "There are no letters in that."
-      :not_a_letter(c) if unicode.is_printable(c) => "The neon shop only bends letters, not '{c}'."
+      :not_a_letter(c) if is_visible(c) => "The neon shop only bends letters, not '{c}'."
       :not_a_letter(c) => "The neon shop only bends letters, not U+{Int(c).hex(4).upper_ascii()}."
     }
   }
+}
+
+// Unicode counts a few blanks as letters, such as the Hangul filler.
+fn is_visible(c: Char) -> Bool {
+  unicode.is_printable(c) and not unicode.is_default_ignorable(c)
 }
 
 // Spaces and punctuation help people to read a phrase, and take no room on a sign.
@@ -26,7 +35,7 @@ pub fn Message.parse(typed: Str) -> Message {
   text = unicode.nfc(unicode.upper(unicode.words(typed).join(" ")))
   letters = text.char_list().filter(c => not is_filler(c))
   for c in letters {
-    if not unicode.is_letter(c) { fail TextError.not_a_letter(c) }
+    if not (unicode.is_letter(c) and is_visible(c)) { fail TextError.not_a_letter(c) }
   }
 
   if letters.is_empty() { fail TextError.no_letters }

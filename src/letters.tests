@@ -18,6 +18,11 @@ test "a message has letters, and no digits, symbols or control characters" {
   expect "{TextError.not_a_letter('\u{1b}')}" == "The neon shop only bends letters, not U+001B."
 }
 
+test "a letter that can't be seen is refused by its number" {
+  expect Message.parse("a\u{3164}b") fails :not_a_letter('\u{3164}')
+  expect "{TextError.not_a_letter('\u{3164}')}" == "The neon shop only bends letters, not U+3164."
+}
+
 test "a row holds a message if its letters come in order" {
   row = "NOVACANCY".char_list()
   expect earliest_places(row, "NANCY".char_list()) == [0, 3, 6, 7, 8]
@@ -28,4 +33,36 @@ test "a row holds a message if its letters come in order" {
 
 test "one place in the row can't serve twice in a message" {
   expect not holds_in_order("POL".char_list(), "POOL".char_list())
+}
+
+// The message shows just the letters that are judged, and the player can type them back.
+fn check_reads_back(typed: Str) {
+  message = Message.parse(typed) catch _ { return }
+  expect message.letters == message.text.char_list().filter(c => unicode.is_letter(c))
+  expect not message.text.chars.any(c => c.is_unsafe_to_print() or unicode.is_default_ignorable(c))
+  expect Message.parse(message.text) == message
+  expect Message.parse(message.letters.map(c => "{c}").join(" ")).letters == message.letters
+}
+
+test "every character is ignored, refused, or a letter that can be seen and typed back" {
+  var ignored = ""
+  for code in 0..=0x10_ffff {
+    c = Char.of(u32(code)) else continue
+    check_reads_back("{c}")
+    message = Message.parse("a{c}") catch _ { continue }
+    if message.letters == ['A'] and not c.is_space() { ignored.push_char(c) }
+  }
+
+  expect ignored == "!',-.?’"
+}
+
+// Accents, letters whose capitals are longer, and Hangul that composes, among ordinary characters.
+const awkward: List<Char> =
+  "aEéßŉǰαᾳı \t\u{a0}-’\u{301}\u{308}\u{323}\u{345}\u{1100}\u{1161}旅".char_list()
+
+type Awkward = Int where 0 <= it < awkward.size
+type AwkwardWord = List<Awkward> where it.size <= 5
+
+test "a message reads back, however its characters combine" (word: AwkwardWord) {
+  check_reads_back(to_text(word.map(at => awkward[at])))
 }
