@@ -56,8 +56,20 @@ fn describe_pull(pull: Pull) -> Text {
   if pulled.is_empty() { "pull none" } else { "pull {pulled.map(fuse => "{fuse}").join(" ")}" }
 }
 
+// The night is drawn with this pull, which spells the message if any can, or else comes closest.
+spec fn shows_best_pull(night: Night, tubes: [Tube], wanted: [Char], pull: Pull) -> Bool {
+  night.lit == tubes.map(tube => not sign.is_pulled(pull, tube.fuse))
+    and if sign.can_spell(tubes, wanted) {
+      sign.reading(tubes, pull) == wanted and sign.has_no_idle_fuse(tubes, pull)
+    } else {
+      sign.is_closest(tubes, wanted, pull)
+    }
+}
+
 fn wired_night(tubes: [Tube], message: Message, text_width: Int) -> Night {
   proved require letters.is_held(sign.row_of(tubes), message.letters)
+  claim any pull in 0..sign.pull_count { shows_best_pull(result, tubes, message.letters, pull) }
+  claim result.caption.starts_with("✓") == sign.can_spell(tubes, message.letters)
 
   exact = sign.find_pull(tubes, message.letters)
   pull = exact else sign.closest_pull(tubes, message.letters)

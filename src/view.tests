@@ -1,4 +1,5 @@
 import ./helpers { messages_of, sign_of }
+import ./player
 
 test "each night shows the lit letters and the fuses to pull" {
   expect wired_sign(sign_of("HMOTEL", "123322"), messages_of(["hot", "motel"])).join("\n") == """
@@ -53,6 +54,124 @@ test "each night's picture is the sign with the named fuses pulled" (
   }
 
   expect caption.contains("✓") == (shown.filter(symbol => symbol != "·").join("") == wanted)
+}
+
+// A letter of a sign, and which of the messages need it.
+data Part { letter: Letter, fuse: Fuse, is_needed: [Bool; 9] }
+type Parts = List<Part> where 1 <= it.size <= 12
+type NightCount = Int where 2 <= it <= 9
+
+const symbols = ['A', 'É', '旅']
+
+fn tubes_of(parts: [Part]) -> List<Tube> {
+  parts.map(part => Tube { letter: symbols[Int(part.letter)], fuse: part.fuse })
+}
+
+// The row holds each of these messages, though the wiring may not spell it.
+fn messages_in(parts: [Part], nights: NightCount) -> List<Message> {
+  List.filled_by(nights, night => {
+    needed = parts.filter(part => part.is_needed[night])
+    tubes = tubes_of(if needed.is_empty() { parts } else { needed[..] })
+    Message.parse(tubes.map(tube => "{tube.letter}").join(["", " ", "-"][night % 3]))
+  })
+}
+
+test "every night of a picture is true, whether the wiring works or not" (
+  parts: Parts,
+  nights: NightCount,
+) {
+  messages = messages_in(parts, nights)
+  player.check_picture(wired_sign(tubes_of(parts), messages), tubes_of(parts), messages)
+}
+
+// Takes the colors out of a line, and lists them. Each has to be turned off again.
+fn split_colors(line: Str) -> (Text, List<Text>) {
+  pieces = line.split_text("\u{1b}[1;").list()
+  var plain: Text = pieces[0], colors = List<Text>()
+  for piece in pieces[1..] {
+    (color, some(text)) = piece.cut('m') else panic("not a color")
+    (glowing, some(rest)) = text.cut_text("\u{1b}[0m") else panic("a color was left on")
+    expect glowing.trim().char_count() == 1 and glowing.trim() != "·"
+    plain.add("{glowing}{rest}")
+    colors.push(color)
+  }
+
+  (plain, colors)
+}
+
+test "in color, the picture is the same, and each fuse has its own color" (
+  parts: Parts,
+  nights: NightCount,
+) {
+  tubes = tubes_of(parts)
+  plain = wired_sign(tubes, messages_in(parts, nights))
+  colored = wired_sign(tubes, messages_in(parts, nights), :color).map(line => split_colors(line))
+  expect colored.map(line => line.0) == plain
+
+  colors = colored[1].1
+  expect colored[2].1 == colors
+  for at, tube in tubes {
+    for other in 0..at {
+      expect (colors[at] == colors[other]) == (tube.fuse == tubes[other].fuse)
+    }
+  }
+
+  for night in 1..=nights {
+    var lit_colors = List<Text>()
+    for at, symbol in player.strip_of(plain, "Night {night}").symbols {
+      if symbol != '·' { lit_colors.push(colors[at]) }
+    }
+
+    expect colored[3 + night].1 == lit_colors
+  }
+}
+
+type Word = List<Letter> where 1 <= it.size <= 6
+
+fn row_of(word: [Letter]) -> List<Char> { word.map(letter => symbols[Int(letter)]) }
+
+test "a row with no wiring lights as much of each message as fits" (word: Word, wanted: [Word; 3]) {
+  row = row_of(word)
+  messages = wanted.map(each => Message.parse(letters.to_text(row_of(each))))
+  lines = unwired_row(row, messages)
+  expect unwired_row(row, messages, :color).map(line => split_colors(line).0) == lines
+  expect player.strip_of(lines, "Sign").symbols == row
+
+  var nights_lit = List.filled(row.size, List<Int>())
+  for number, message in messages {
+    night = player.strip_of(lines, "Night {number + 1}")
+    for at, letter in row {
+      if night.symbols[at] == '·' { continue }
+      expect night.symbols[at] == letter
+      nights_lit[at].push(number)
+    }
+
+    lit = night.symbols.filter(symbol => symbol != '·')
+    expect lit == message.letters.first_items(lit.size)
+    if message.letters.get(lit.size) is some(missing) {
+      expect not player.has_in_order(row, lit + [missing])
+      expect night.caption.starts_with("✗ {message.text} ")
+        and night.caption.contains("no {missing}")
+    } else {
+      expect night.caption == message.text
+    }
+  }
+
+  expect fuses_as_drawn(row, messages) == Set.of(nights_lit).size
+}
+
+test "a score gives back the length and par" (length: Size, par: Size) {
+  words = score(length, par).replace(",", "").words().map(word => "{word}")
+  expect words[0].to_int() == length
+  if words[2..].join(" ") == "right on par" {
+    expect length == par
+    return
+  }
+
+  gap = words[2].to_int() else panic("no number")
+  expect gap > 0
+  expect (words[3] == "over" and length - gap == par)
+    or (words[3] == "under" and length + gap == par)
 }
 
 expect score(11, 12) == "11 letters, 1 under par"
