@@ -31,3 +31,25 @@ test "a friend gives messages, and perhaps the size of the fuse box" {
   expect Command.parse("friend a, b, 10 fuses") fails CommandError.bad_fuse_count
   expect Command.parse("friend a, 24 hours") fails letters.TextError.not_a_letter('2')
 }
+
+test "quit and exit are read in any case, and with spaces around them" {
+  expect Command.parse(each("quit", "exit", " QUIT\t", "\u{a0}Exit\u{3000}")) == :quit
+}
+
+test "a key that's missed, added or mistyped doesn't quit" {
+  word = each("quit", "exit")
+  var slips: List<Text> = ["{word} {word}", "{word} 1", "sign {word}", word[..1]]
+  for at in 0..word.size {
+    slips.push("{word[..at]}{word[at + 1..]}")
+    for key in 33..127 {
+      slips.push("{word[..at]}{Char(u8(key))}{word[at..]}")
+      slips.push("{word[..at]}{Char(u8(key))}{word[at + 1..]}")
+      slips.push("{word}{Char(u8(key))}")
+    }
+  }
+
+  for slip in slips {
+    command = Command.parse(slip) catch _ { continue }
+    expect (command is :quit) == (slip.lower_ascii() == word)
+  }
+}

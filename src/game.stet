@@ -17,6 +17,19 @@ pub type Game {
   style: Style,
   pub readonly is_over: Bool = false,
 } where current < motels.size
+  // Nothing takes a motel off the road, changes its puzzle or loses its best sign.
+  claim every method { keeps_scores(old @motels, @motels) }
+
+spec fn keeps_scores(before: [Motel], after: [Motel]) -> Bool {
+  before.size <= after.size
+    and every at, motel in before { round.keeps_best(motel.round, after[at].round) }
+}
+
+spec fn command_in(line: [u8]) -> Command? {
+  if line.utf8() is some(text) and Command.parse(text) returns command { command } else { none }
+}
+
+spec fn Game.round_here(self) -> Round { @motels[@current].round }
 
 pub fn Game.new(take motels: List<Motel>, seed: Int, style: Style = :plain) -> Game {
   require motels.size > 0
@@ -68,11 +81,35 @@ pub fn Game.welcome(self) -> List<Text> {
 
 // A line that makes no sense is answered with the reason, and changes nothing.
 pub fn Game.respond(edit self, line: [u8]) -> List<Text> {
+  claim if command_in(line) is none { identical(self, old self) }
+
+  // Only quitting ends the game.
+  claim @is_over == (old @is_over or command_in(line) is some(:quit))
+
+  // A row that holds every message is taken.
+  spec was = (old self).round_here()
+  claim if command_in(line) is some(:write(row)) and letters.holds_all(row, was.puzzle.messages) {
+    @round_here().row == row
+  }
+
+  // A wiring that works is scored, and the reply gives the row's length against par.
+  claim if command_in(line) is some(:wire(wiring)) and was.is_solved_by(wiring) {
+    @round_here().best is some(best)
+      and best.size <= was.row.size
+      and result.has("It works! {view.score(was.row.size, was.puzzle.par_sign.size)}.")
+  }
+
+  // Each motel keeps its own row, score and hints.
+  claim every at, motel in old @motels { at == old @current or @motels.get(at) == motel }
+
   text = line.utf8() else return ["I can't read that line, as it isn't UTF-8."]
   @obey(Command.parse(text)) catch e { ["{e}"] }
 }
 
 fn Game.obey(edit self, command: Command) -> List<Text> {
+  claim if fails { identical(self, old self) }
+  claim @is_over == (old @is_over or command is :quit)
+
   match command {
     :write(row) => write(edit @motels[@current].round, row, @style)
     :wire(wiring) => wire(edit @motels[@current].round, wiring, @style)

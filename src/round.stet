@@ -15,6 +15,16 @@ pub type Round {
 
 pub fn Round.new(take puzzle: Puzzle) -> Round { Round { puzzle } }
 
+// The puzzle is the same, and any best sign is still there, unless a shorter one has replaced it.
+pub spec fn keeps_best(before: Round, after: Round) -> Bool {
+  after.puzzle == before.puzzle
+    and if before.best is some(was) {
+      after.best is some(now) and (now == was or now.size < was.size)
+    } else {
+      true
+    }
+}
+
 // Takes the row as the one to wire, if it holds every message in order.
 pub fn Round.write(edit self, row: [Char]) -> Bool {
   claim result == letters.holds_all(row, @puzzle.messages)
@@ -60,17 +70,24 @@ WiringError is Shown {
   }
 }
 
+pub spec fn Round.is_solved_by(self, wiring: [Fuse]) -> Bool {
+  0 < wiring.size
+    and wiring.size == @row.size
+    and sign.is_solution(sign.wire(@row, wiring), @puzzle.messages, @puzzle.fuses)
+}
+
 // Wires the row, and returns whether that sign works. The shortest one that has worked is kept.
 pub fn Round.wire(edit self, wiring: [Fuse]) -> Bool {
   claim @row == old @row and @puzzle == old @puzzle
   claim fails == (@row.size == 0 or wiring.size != @row.size or wiring.any(f => f > @puzzle.fuses))
+  claim if fails { self == old self }
   claim if succeeds {
     result == sign.is_solution(sign.wire(@row, wiring), @puzzle.messages, @puzzle.fuses)
   }
 
   // A sign that works is scored, and nothing makes the score worse.
   claim if succeeds and result { @best is some(best) and best.size <= @row.size }
-  claim if old @best is some(before) { @best is some(best) and best.size <= before.size }
+  claim keeps_best(old self, self)
   claim @best == old @best or (succeeds and result and @best == sign.wire(@row, wiring))
 
   if @row.is_empty() { fail WiringError.no_row }
