@@ -1,3 +1,7 @@
+import ./letters { Message }
+import ./player
+import ./sign { Sign, Tube }
+
 fn game_of(texts: [Str]) -> Game {
   Game.new([Motel.new("The Test Inn", Puzzle.parse(texts))], seed: 1)
 }
@@ -25,6 +29,13 @@ test "a sign that's shorter than par is accepted" {
   expect game.say("look").contains("Par 12, with 6 fuses.")
   _ = game.say("GMOOBRLOOMS")
   expect game.say("12223456664").contains("It works! 11 letters, 1 under par.")
+}
+
+test "the owner's mood follows the score" {
+  expect owners_verdict(each(-9, -1)).contains("weeps with joy")
+  expect owners_verdict(0).contains("almost smiles")
+  expect owners_verdict(each(1, 2)).contains("squints")
+  expect owners_verdict(each(3, 99)).contains("lie down")
 }
 
 test "a wrong wiring is shown, and isn't scored" {
@@ -146,5 +157,166 @@ test "only quitting ends the game, and no line loses the best sign" (inputs: Lis
     }
 
     if game.is_over { return }  // main reads no more.
+  }
+}
+
+// The rest of this file plays whole games, beside a scorecard that's kept by hand.
+data Card {
+  messages: List<Message>,
+  fuses: Int,
+  answer: Sign,
+  row: List<Char> = [],
+  best: Sign? = none,
+}
+
+// Fills in a card from what the game prints, and checks that par is a sign that works.
+fn Game.read_card(edit self) -> Card {
+  look = @respond("look")
+  messages = look.filter(line => line.starts_with("  Night ")).map(line => Message.parse(line[9..]))
+  pictured = @respond("answer")
+  answer = player.sign_in(pictured)
+  terms = look[messages.size + 1].strip_prefix("Par {answer.size}, with ") else panic("wrong par")
+  fuses = terms[..1].to_int() else panic("no fuses")
+  player.check_picture(pictured, answer, messages)
+  expect player.spells_all(answer, messages) and answer.all(tube => tube.fuse <= fuses)
+  expect pictured.any(line => line.contains("why par is {answer.size}."))
+  Card { messages, fuses, answer }
+}
+
+fn Card.score(self, length: Int) -> Text {
+  over = length - @answer.size
+  standing = if over == 0 { "right on" } else if over > 0 { "{over} over" } else { "{-over} under" }
+  "{length} letter{if length == 1 { "" } else { "s" }}, {standing} par"
+}
+
+type Place = Int where 0 <= it < 12
+type LowFuse = Int where 1 <= it <= 4
+type Change = unchanged | drop(Place) | double(Place, LowFuse) | rewire(Place, LowFuse) | renumber
+
+// The game's own sign, or else the messages side by side, and then a change to it.
+data Attempt { copies_answer: Bool, change: Change }
+
+fn Card.sign_for(self, attempt: Attempt) -> Sign {
+  var tubes = Sign()
+  for night, message in @messages {
+    tubes += message.letters.map(letter => Tube { letter, fuse: night + 1 })
+  }
+
+  if attempt.copies_answer { tubes = @answer }
+  match attempt.change {
+    :unchanged => {}
+    :drop(at) => if tubes.size > 1 { _ = tubes.remove(at % tubes.size) }
+    :double(at, fuse) => tubes.insert(at % tubes.size, Tube { ..tubes[at % tubes.size], fuse })
+    :rewire(at, fuse) => tubes[at % tubes.size].fuse = fuse
+    :renumber => for edit tube in tubes { tube.fuse = tube.fuse % @fuses + 1 }
+  }
+
+  tubes
+}
+
+fn Card.type_row(edit self, edit game: Game, tubes: [Tube]) {
+  row = tubes.map(tube => tube.letter)
+  reply = game.say(row.map(letter => "{letter}").join(" "))
+  fits = @messages.all(message => player.has_in_order(row, message.letters))
+  expect reply.contains("Every message fits") == fits and reply.contains("doesn't hold") != fits
+  if fits { @row = row }
+}
+
+fn Card.type_wiring(edit self, edit game: Game, typed: [Tube]) {
+  reply = game.respond(typed.map(tube => "{tube.fuse}").join(""))
+  verdicts = reply.filter(line => line.starts_with("It works!") or line.starts_with("Not yet."))
+  if typed.size != @row.size or typed.any(tube => tube.fuse > @fuses) {
+    expect reply.size == 1 and verdicts.is_empty()
+    return
+  }
+
+  tubes = List.filled_by(typed.size, at => Tube { ..typed[at], letter: @row[at] })
+  player.check_picture(reply, tubes, @messages)
+  if player.spells_all(tubes, @messages) {
+    expect verdicts == ["It works! {@score(tubes.size)}."]
+    expect reply.has(owners_verdict(tubes.size - @answer.size))
+    if not (@best is some(best) and best.size <= tubes.size) { @best = tubes }
+  } else {
+    expect verdicts.size == 1 and verdicts[0].starts_with("Not yet.")
+  }
+}
+
+fn Game.check_scores(edit self, cards: [Card], here: Int) {
+  map = @respond("map")
+  expect map.size == cards.size
+  for at, card in cards {
+    score = card.best.map(best => " {card.score(best.size)}") else ""
+    expect map[at].words().list().join(" ").ends_with(" par {card.answer.size}{score}")
+    expect map[at].starts_with("→") == (at == here)
+  }
+
+  card = cards[here]
+  look = @respond("look")
+  expect look[0].starts_with("Motel {here + 1}: ")
+  expect look.has("Type a wiring for {letters.to_text(card.row)}, or a new row.")
+    != card.row.is_empty()
+  if card.best is some(best) {
+    expect look.has("Your best: {card.score(best.size)}.")
+    player.check_picture(look, best, card.messages)
+  } else {
+    expect not look.any(line => line.contains("Your best") or line.contains("│"))
+  }
+}
+
+type Letter = a | b | c
+type Word = List<Letter> where 1 <= it.size <= 3
+type Words = List<Word> where 2 <= it.size <= 4
+type Attempts = List<Attempt> where 1 <= it.size <= 3
+type MotelNumber = Int where 0 <= it <= 3
+type Aside = hint | answer | help | wire | go | friend
+
+type Turn =
+  | attempts(Attempts)
+  | row_only(Attempt)
+  | wiring_only(Attempt)
+  | aside(Aside)
+  | go(MotelNumber)
+  | next
+  | friend(Words, LowFuse)
+
+type Turns = List<Turn> where it.size <= 16
+
+test "every verdict, picture and score agrees with a scorecard" (turns: Turns) {
+  set_time_limit(120s)
+  var game = hotel_game(), here = 0
+  var cards: List<Card> = [game.read_card()]
+  for turn in turns {
+    match turn {
+      :attempts(attempts) => for attempt in attempts {
+        tubes = cards[here].sign_for(attempt)
+        cards[here].type_row(edit game, tubes)
+        cards[here].type_wiring(edit game, tubes)
+      }
+      :row_only(attempt) => cards[here].type_row(edit game, cards[here].sign_for(attempt))
+      :wiring_only(attempt) => cards[here].type_wiring(edit game, cards[here].sign_for(attempt))
+      :aside(aside) => _ = game.say(aside.name)
+      :go(number) => {
+        _ = game.say("go {number}")
+        if 1 <= number <= cards.size { here = number - 1 }
+      }
+      :next => {
+        _ = game.say("next")
+        here += 1
+        if here == cards.size { cards.push(game.read_card()) }
+      }
+      :friend(words, fuses) => {
+        texts = words.map(word => word.map(letter => letter.name).join("").upper_ascii())
+        if game.say("friend {texts.join(", ")}, {fuses}").starts_with("I found no sign") {
+          expect fuses < words.size
+        } else {
+          here = cards.size
+          cards.push(game.read_card())
+          expect cards[here].messages.map(message => message.text) == texts
+            and cards[here].fuses == fuses
+        }
+      }
+    }
+
+    game.check_scores(cards, here)
   }
 }
