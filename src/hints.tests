@@ -1,0 +1,55 @@
+import ./player
+import ./sign { FuseCount }
+import ./view
+
+fn check_hints(puzzle: Puzzle) {
+  answer = view.wired_sign(puzzle.par_sign, puzzle.messages)
+  tubes = player.sign_in(answer)
+  var expected: List<Text> = ["Here's what each fuse does in my sign:"]
+  for fuse in Set.of(tubes.map(tube => tube.fuse)).keys().sorted() {
+    var lit_for = List<Text>()
+    for night, message in puzzle.messages {
+      if not player.strip_of(answer, "Night {night + 1}").pulled().has(fuse) {
+        lit_for.push(message.text)
+      }
+    }
+
+    if lit_for.is_empty() { lit_for.push("none of the messages") }
+    count = tubes.count(tube => tube.fuse == fuse).with_noun("letter")
+    expected.push("  Fuse {fuse} lights {count} for {lit_for.join(" / ")}")
+  }
+
+  expect Hint.circuits.lines(puzzle) == expected
+
+  var half = "", whole = ""
+  for at, tube in tubes {
+    half.add(" {[tube.letter, '_'][at % 2]}")
+    whole.push_char(tube.letter)
+  }
+
+  expect Hint.half_row.lines(puzzle) == ["My row goes{half}."]
+  expect Hint.whole_row.lines(puzzle)
+    == ["My row is {whole}. Wire it, or type answer to see my wiring."]
+}
+
+type Letter = a | b | c
+type Word = List<Letter> where 1 <= it.size <= 5
+type Words = List<Word> where 2 <= it.size <= 5
+
+test "every hint agrees with the picture of the answer" (words: Words, fuses: FuseCount) {
+  texts = words.map(word => word.map(letter => letter.name).join(""))
+  puzzle = Puzzle.parse(texts.map(text => text[..]), fuses) catch _ {
+    expect fuses < words.size
+    return
+  }
+
+  check_hints(puzzle)
+}
+
+test "the hint says when no message needs a fuse" {
+  texts =
+    "BBAAABABBAB BBAAAAABBBBABABBBAAB ABBAB BAAABBBBBABBBAAB BBAAAABBABBBAAB BAABBBABBBAB ABBAB"
+  puzzle = Puzzle.parse(texts.words().list(), 7)
+  expect Hint.circuits.lines(puzzle).any(line => line.ends_with(" for none of the messages"))
+  check_hints(puzzle)
+}
