@@ -103,6 +103,14 @@ test "each hint gives more away" {
   for _ in 0..2 { expect game.say("hint").starts_with("My row is HMOTEL.") }
 }
 
+test "following the last hint doesn't run a command" {
+  word = each("EXIT", "QUIT", "HELP", "GO", "SIGN", "FRIEND")
+  var game = game_of([word, word[1..]])
+  for _ in 0..2 { _ = game.say("hint") }
+  expect game.say("hint").ends_with("type it as: sign {word}")
+  expect game.say("sign {word}").contains("Now wire it") and not game.is_over
+}
+
 fn inside_frame(line: Str) -> Text { line.split_text("│").get(1) else panic("no frame") }
 
 test "copying the answer makes par at every motel, and at random ones" {

@@ -1,4 +1,5 @@
 // Gives away the sign that set par, a little at a time.
+import ./command { Command }
 import ./letters
 import ./puzzle { Puzzle }
 import ./sign
@@ -18,8 +19,21 @@ pub fn Hint.lines(self, puzzle: Puzzle) -> List<Text> {
       shown = List.filled_by(row.size, at => if at % 2 == 0 { "{row[at]}" } else { "_" })
       ["My row goes {shown.join(" ")}."]
     }
-    :whole_row => ["My row is {letters.to_text(row)}. Wire it, or type answer to see my wiring."]
+    :whole_row => {
+      text = letters.to_text(row)
+      var lines: List<Text> = ["My row is {text}. Wire it, or type answer to see my wiring."]
+      if not is_read_as_row(row) {
+        lines.push("That's also a command, so type it as: sign {text}")
+      }
+
+      lines
+    }
   }
+}
+
+fn is_read_as_row(row: [Char]) -> Bool {
+  typed = Command.parse(letters.to_text(row)) catch _ { return false }
+  typed is :write(_)
 }
 
 fn circuits(puzzle: Puzzle) -> List<Text> {
