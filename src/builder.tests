@@ -1,4 +1,5 @@
 import ./helpers { messages_of }
+import ./player
 
 fn built_size(texts: [Str], fuses: FuseCount) -> Int? {
   messages = messages_of(texts)
@@ -40,6 +41,24 @@ test "with a fuse for each message, even the narrowest beam finds a working sign
   expect sign.solves(built, messages, fuses)
 }
 
+type FewFuses = Int where 1 <= it <= 4
+type HiddenSign = List<(Letter, FewFuses)> where 1 <= it.size <= 16
+type BeamWidth = Int where 1 <= it <= 40
+
+// Random messages seldom have a sign with few fuses, so these are read off one.
+test "with fewer fuses than messages, a sign that's found works" (
+  hidden: HiddenSign,
+  pulls: [[Bool; 4]; max_messages],
+  fuses: FuseCount,
+  width: BeamWidth,
+) {
+  words = pulls.map(pull => hidden.filter(tube => not pull[tube.1 - 1]).map(tube => tube.0))
+  messages = words.filter(word => not word.is_empty()).map(word => message_of(word))
+  if fuses >= messages.size { return }
+  built = search(messages, fuses, width) else return
+  expect player.spells_all(built, messages) and built.all(tube => tube.fuse <= fuses)
+}
+
 // Tries every sign of up to `room` more tubes, and every way to pull the fuses.
 fn can_finish(edit tubes: List<(Char, Int)>, room: Int, messages: [Message], fuses: Int) -> Bool {
   readings = List.filled_by(1 << fuses, pull => {
@@ -68,7 +87,6 @@ fn can_finish(edit tubes: List<(Char, Int)>, room: Int, messages: [Message], fus
 }
 
 type ShortWord = List<Letter> where 1 <= it.size <= 2
-type FewFuses = Int where 1 <= it <= 4
 
 test "on tiny puzzles, no sign is shorter than the one that's built" (
   words: [ShortWord; 3],
