@@ -1,4 +1,4 @@
-// Searches for a short sign. The search only proposes one, and `sign.solves` is the judge.
+// Searches for a short sign. Any that it finds is proved to work, but may not be the shortest.
 //
 // Letters can share a fuse just when they're lit on the same nights. So a sign is built from left
 // to right, by giving each new letter a set of nights, and it may use as many different sets as
@@ -6,22 +6,39 @@
 import ./letters { Message }
 import ./sign { FuseCount, Sign, Tube, max_fuses }
 
+part proofs/builder
+
 // With a fuse for each message, there's always a sign.
 pub const max_messages = max_fuses
 
 // A set of nights, with a bit for each message.
 type Nights = Int where 0 <= it < 1 << max_messages
 
-fn only(night: Int) -> Nights { 1 << night }
-fn includes(nights: Nights, night: Int) -> Bool { (nights & only(night)) != 0 }
+type Night = Int where 0 <= it < max_messages
+
+fn only(night: Night) -> Nights { 1 << night }
+fn includes(nights: Nights, night: Night) -> Bool { (nights & only(night)) != 0 }
+
+fn with_night(nights: Nights, added: Night) -> Nights {
+  claim every night in 0..max_messages {
+    includes(result, night) == (night == added or includes(nights, night))
+  }
+
+  nights | only(added)
+}
+
+type FusesUsed = Int where 0 <= it <= max_fuses
 
 // All that matters about the start of a sign, for finishing it.
 data Progress {
   spelled: [Size; max_messages] = [0; max_messages],
   // The nights of each fuse in use. They're kept in order, so that equal drafts compare equal.
   circuits: [Nights; max_fuses] = [0; max_fuses],
-  fuses_used: Size = 0,
+  fuses_used: FusesUsed = 0,
 }
+
+// A letter that could come next, and the nights on which it would be lit.
+data Move { letter: Char, nights: Nights }
 
 // A letter of a draft, and where the one before it is in the search's list of steps.
 data Step { letter: Char, nights: Nights, previous: Size? }
@@ -31,6 +48,9 @@ data Draft { progress: Progress, last: Step?, letters_left: Int, fuses_to_be_saf
 fn Progress.has_circuit(self, nights: Nights) -> Bool { @circuits[..@fuses_used].has(nights) }
 
 fn Progress.after(self, nights: Nights) -> Progress {
+  proved require @has_circuit(nights) or @fuses_used < max_fuses
+  claim result.follows(self, nights)
+
   var next = self
   for night in 0..max_messages {
     if includes(nights, night) { next.spelled[night] += 1 }
@@ -45,36 +65,79 @@ fn Progress.after(self, nights: Nights) -> Progress {
   next
 }
 
-// Calls `visit` with each letter that could come next, and the nights on which it would be lit.
-fn Progress.each_move(self, messages: [Message], fuses: FuseCount, visit: fn(Char, Nights)) {
-  var seen: Nights = 0
+// The nights whose messages need this letter next.
+fn Progress.waiting_for(self, letter: Char, messages: [Message]) -> Nights {
+  require messages.size <= max_messages
+  claim every night, message in messages {
+    includes(result, night) == (message.letters.get(@spelled[night]) == letter)
+  }
+
+  var waiting: Nights = 0
   for night, message in messages {
-    if includes(seen, night) { continue }
-    letter = message.letters.get(@spelled[night]) else continue
-    var waiting: Nights = 0
-    for other in night..messages.size {
-      if messages[other].letters.get(@spelled[other]) == letter { waiting |= only(other) }
+    invariant every other in 0..messages.size {
+      includes(waiting, other)
+        == (other < night and messages[other].letters.get(@spelled[other]) == letter)
     }
 
+    if message.letters.get(@spelled[night]) == letter { waiting = with_night(waiting, night) }
+  }
+
+  waiting
+}
+
+fn Progress.moves(self, messages: [Message], fuses: FuseCount) -> List<Move> {
+  require messages.size <= max_messages
+  proved require @fuses_used <= fuses
+  claim every move in result { @allows(move, messages, fuses) }
+
+  var moves = List<Move>(), seen: Nights = 0
+  for night, message in messages {
+    invariant every move in moves { @allows(move, messages, fuses) }
+
+    if includes(seen, night) { continue }
+    letter = message.letters.get(@spelled[night]) else continue
+    waiting = @waiting_for(letter, messages)
     seen |= waiting
     if @fuses_used == fuses {
       for nights in @circuits[..@fuses_used] {
-        if (nights & waiting) == nights { visit(letter, nights) }
+        invariant every move in moves { @allows(move, messages, fuses) }
+
+        proof overlap_is_inside(nights, waiting)
+        if (nights & waiting) == nights { moves.push(Move { letter, nights }) }
       }
     } else {
       var nights = waiting
       while nights != 0 {
-        visit(letter, nights)
+        invariant every move in moves { @allows(move, messages, fuses) }
+        invariant is_inside(nights, waiting)
+
+        moves.push(Move { letter, nights })
+        proof overlap_is_inside(nights - 1, waiting)
         nights = (nights - 1) & waiting  // This is the next smaller subset.
       }
     }
   }
+
+  moves
 }
 
 // A draft is sure to be finished if each unfinished message can have a fuse to itself.
 fn draft_of(progress: Progress, last: Step?, messages: [Message]) -> Draft {
+  require messages.size <= max_messages
+  proved require every night, message in messages {
+    progress.spelled[night] <= message.letters.size
+  }
+
+  claim result.progress == progress and result.last == last
+  claim if result.letters_left == 0 { progress.is_finished(messages) }
+
   var letters_left = 0, fuses_to_be_safe: Int = progress.fuses_used
   for night, message in messages {
+    invariant letters_left >= 0
+    invariant if letters_left == 0 {
+      every other in 0..night { progress.spelled[other] == messages[other].letters.size }
+    }
+
     left = message.letters.size - progress.spelled[night]
     letters_left += left
     if left > 0 and not progress.has_circuit(only(night)) { fuses_to_be_safe += 1 }
@@ -86,6 +149,8 @@ fn draft_of(progress: Progress, last: Step?, messages: [Message]) -> Draft {
 // Keeps the `width` drafts that are furthest along, at each level of risk. If they all competed,
 // those that spend their fuses early would crowd out the ones that can be finished.
 fn most_promising(take drafts: List<Draft>, width: Int) -> List<Draft> {
+  claim every draft in result { (old drafts).has(draft) }
+
   drafts.sort_by(draft => (draft.letters_left, draft.progress.fuses_used))
   var kept = List<Draft>(), kept_by_risk = [0; max_fuses + max_messages + 1]
   for draft in drafts {
@@ -98,41 +163,106 @@ fn most_promising(take drafts: List<Draft>, width: Int) -> List<Draft> {
   kept
 }
 
-// Numbers the fuses in the order that their first letters appear.
-fn sign_ending_at(last: Step?, steps: [Step]) -> Sign {
+fn path_ending_at(last: Step?, steps: [Step]) -> List<Step> {
+  proved require is_linked(steps) and points_before(last, steps.size)
+  claim result == path_to(last, steps)
+
   var path = List<Step>(), next = last
   while next is some(step) {
+    invariant points_before(next, steps.size)
+    invariant path_to(next, steps) + path.reversed() == path_to(last, steps)
+
     path.push(step)
     next = step.previous.map(at => steps[at])
+    proof later_steps_are_ignored(next, steps[..step.previous else 0], steps)
+    prove path_to(step, steps) == path_to(next, steps) + [step]
   }
 
-  var built = Sign(), fuse_of = Map<Nights, Int>()
-  for step in reverse path {
-    new_fuse = fuse_of.size + 1
-    built.push(Tube { letter: step.letter, fuse: fuse_of.get_or_insert(step.nights, new_fuse) })
+  path.reversed()
+}
+
+// Numbers the fuses in the order that their first letters appear.
+fn wire_path(path: [Step], progress: ProofOnly<Progress>) -> Sign {
+  proved require every step in path { progress.has_circuit(step.nights) }
+  claim every tube in result { tube.fuse <= progress.fuses_used }
+  claim every night in 0..max_messages { sign.can_spell(result, lit_on(path, night)) }
+
+  var built = Sign(), circuits = List<Nights>()
+  for at, step in path {
+    invariant is_wiring_of(built, path[..at], circuits)
+    invariant circuits.all_distinct(nights => nights)
+    invariant every nights in circuits { progress.has_circuit(nights) }
+    invariant circuits.size <= progress.fuses_used
+
+    place = circuits.find(step.nights) else circuits.size
+    if place == circuits.size { circuits.push(step.nights) }
+    proof pigeonhole(circuits, nights => nights, progress.circuits[..progress.fuses_used])
+    built.push(Tube { letter: step.letter, fuse: place + 1 })
+  }
+
+  prove every night in 0..max_messages { sign.can_spell(built, lit_on(path, night)) } by {
+    night_can_be_spelled(built, path, circuits, night)
   }
 
   built
 }
 
+// Returns the drafts that are one letter longer, and records the steps that they point back to.
+fn lengthen(
+  beam: [Draft],
+  edit steps: List<Step>,
+  messages: [Message],
+  fuses: FuseCount,
+) -> List<Draft> {
+  require messages.size <= max_messages
+  proved require is_linked(steps) and are_sound(beam, steps, messages, fuses)
+  claim is_linked(steps) and are_sound(result, steps, messages, fuses)
+
+  var longer = List<Draft>(), seen = Set<Progress>()
+  for draft in beam {
+    invariant is_linked(steps) and are_sound(beam, steps, messages, fuses)
+    invariant are_sound(longer, steps, messages, fuses)
+
+    spec before = steps
+    spec path = path_to(draft.last, steps)
+    prove draft.is_sound(steps, messages, fuses)
+    previous: Size? = if draft.last is none { none } else { steps.size }
+    if draft.last is some(step) { steps.push(step) }
+    proof drafts_stay_sound(beam, before, steps, messages, fuses)
+    proof drafts_stay_sound(longer, before, steps, messages, fuses)
+    prove steps[..before.size] == before
+    for move in draft.progress.moves(messages, fuses) {
+      invariant are_sound(longer, steps, messages, fuses)
+
+      step = Step { letter: move.letter, nights: move.nights, previous }
+      progress = draft.progress.after(move.nights)
+      prove path_to(step, steps) == path + [step]
+      proof move_is_described(draft.progress, progress, path, step, messages, fuses)
+      if seen.add(progress) { longer.push(draft_of(progress, step, messages)) }
+    }
+  }
+
+  longer
+}
+
 fn search(messages: [Message], fuses: FuseCount, width: Int) -> Sign? {
+  require messages.size <= max_messages
+  claim if result is some(built) { sign.is_solution(built, messages, fuses) }
+
   var steps = List<Step>(), beam: List<Draft> = [draft_of(Progress {}, none, messages)]
   while beam.first() is some(leader) {
-    if leader.letters_left == 0 { return sign_ending_at(leader.last, steps) }
+    invariant is_linked(steps) and are_sound(beam, steps, messages, fuses)
 
-    var longer = List<Draft>(), seen = Set<Progress>()
-    for draft in beam {
-      previous: Size? = if draft.last is none { none } else { steps.size }
-      if draft.last is some(step) { steps.push(step) }
-      draft.progress.each_move(messages, fuses, (letter, nights) => {
-        progress = draft.progress.after(nights)
-        if seen.add(progress) {
-          longer.push(draft_of(progress, Step { letter, nights, previous }, messages))
-        }
-      })
+    prove leader.is_sound(steps, messages, fuses)
+    if leader.letters_left == 0 {
+      prove every night, message in messages {
+        lit_on(path_to(leader.last, steps), night) == message.letters
+      }
+
+      return wire_path(path_ending_at(leader.last, steps), proof_only(leader.progress))
     }
 
-    beam = most_promising(longer, width)
+    beam = most_promising(lengthen(beam, edit steps, messages, fuses), width)
   }
 
   none
@@ -145,6 +275,7 @@ const effort = 20_000
 // Returns none if no sign was found, which takes fewer fuses than messages.
 pub fn build(messages: [Message], fuses: FuseCount) -> Sign? {
   require 1 <= messages.size <= max_messages
+  claim if result is some(built) { sign.is_solution(built, messages, fuses) }
 
   search(messages, fuses, effort.ceil_div(messages.sum(message => message.letters.size)))
 }

@@ -33,7 +33,6 @@ pub fn Puzzle.new(take messages: List<Message>, chosen_fuses: FuseCount? = none)
   if count < 2 or count > max_messages { fail PuzzleError.message_count(count) }
   fuses = chosen_fuses else usual_fuses(count)
   par_sign = builder.build(messages, fuses) else fail PuzzleError.too_few_fuses(count)
-  if not sign.solves(par_sign, messages, fuses) { panic("the search built a faulty sign") }
   Puzzle { messages, fuses, par_sign }
 }
 

@@ -181,7 +181,7 @@ pub fn find_pull(sign: [Tube], wanted: [Char]) -> Pull? {
   none
 }
 
-// The one judge of every sign, the player's or the program's. It knows nothing of par.
+// The judge of the player's signs. It knows nothing of par.
 pub fn solves(sign: [Tube], messages: [Message], fuses: FuseCount) -> Bool {
   claim result == is_solution(sign, messages, fuses)
 
