@@ -44,6 +44,7 @@ data Move { letter: Char, nights: Nights }
 data Step { letter: Char, nights: Nights, previous: Size? }
 
 data Draft { progress: Progress, last: Step?, letters_left: Int, fuses_to_be_safe: Int }
+  where 0 <= fuses_to_be_safe <= max_fuses + max_messages
 
 fn Progress.has_circuit(self, nights: Nights) -> Bool { @circuits[..@fuses_used].has(nights) }
 

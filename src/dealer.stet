@@ -27,7 +27,9 @@ const candidates_per_message = 12
 // A puzzle that saves a smaller percentage is dull: its sign is little more than a list.
 const least_saving = 30
 
-fn pick(edit rng: Rng, choices: [Str]) -> Text { choices[rng.below(choices.size)] }
+fn pick(edit rng: Rng, choices: [Str]) -> Text {
+  rng.choice(choices) else panic("the dealer has words to name a motel")
+}
 
 // The percentage of the messages' letters that par does without.
 fn saving(puzzle: Puzzle) -> Int {

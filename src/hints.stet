@@ -37,6 +37,8 @@ fn is_read_as_row(row: [Char]) -> Bool {
 }
 
 fn circuits(puzzle: Puzzle) -> List<Text> {
+  claim never panics
+
   pulls = puzzle.messages.map(message => {
     sign.find_pull(puzzle.par_sign, message.letters) else panic("par's sign spells every message")
   })

@@ -1,4 +1,6 @@
 // The Failing Motel Sign, a word puzzle that's played a line at a time.
+must only panic explicitly
+
 import cli
 import io
 import system

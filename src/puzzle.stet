@@ -7,7 +7,7 @@ pub type Puzzle {
   pub readonly messages: List<Message>,
   pub readonly fuses: FuseCount,
   pub readonly par_sign: Sign,
-}
+} where 2 <= messages.size <= max_messages
   // Par can always be reached.
   claim sign.is_solution(@par_sign, @messages, @fuses)
 

@@ -34,6 +34,8 @@ fn edge(left: Str, letter_count: Size, right: Str) -> Text {
 
 // Draws the whole row and any wiring, and below them each night.
 fn board(row: [Char], wiring: [Fuse], nights: [Night], style: Style) -> List<Text> {
+  require every night in nights { night.lit.size == row.size }
+
   tubes = List.filled_by(row.size, at => style.glowing(row[at], wiring.get(at)))
   var lines: List<Text> = [edge("╭", row.size, "╮"), framed("Sign", tubes.join(""))]
   if not wiring.is_empty() {
@@ -97,6 +99,8 @@ pub fn wired_sign(tubes: [Tube], messages: [Message], style: Style = :plain) -> 
 }
 
 fn unwired_night(row: [Char], message: Message, text_width: Int) -> Night {
+  claim result.lit.size == row.size
+
   places = letters.earliest_places(row, message.letters)
   var lit = List.filled(row.size, false)
   for at in places { lit[at] = true }
@@ -119,7 +123,7 @@ pub fn fuses_as_drawn(row: [Char], messages: [Message]) -> Int {
   Set.of(List.filled_by(row.size, at => nights.map(night => night.lit[at]))).size
 }
 
-pub fn score(length: Int, par: Int) -> Text {
+pub fn score(length: Size, par: Size) -> Text {
   standing = if length < par {
     "{par - length} under par"
   } else if length > par {
