@@ -48,3 +48,15 @@ test "the sign only glows on a terminal that wants color" with scenarios {
     expect not has_color("", has_terminal: false)
   })
 }
+
+test "main prints every reply of one game, and reads nothing after quit" with scenarios {
+  typed = ["hmotel", "123333", "", "qiut", "12", "friend a", "next", "hint", "go 1", "map", "quit"]
+  var game = Game.new(highway.motels(), seed: 1)
+  var expected = "{game.welcome().join("\n")}\n\n"
+  for line in typed { expected.add("{game.respond(line).join("\n")}\n\n") }
+
+  on_machine(() => {
+    result = run_command("", input: "{typed.join("\n")}\nlook\n")
+    expect result.exit_code == 0 and result.stdout == expected and result.stderr == ""
+  })
+}
