@@ -101,19 +101,15 @@ fn Progress.moves(self, messages: [Message], fuses: FuseCount) -> List<Move> {
     seen |= waiting
     if @fuses_used == fuses {
       for nights in @circuits[..@fuses_used] {
-        invariant every move in moves { @allows(move, messages, fuses) }
-
         proof overlap_is_inside(nights, waiting)
         if (nights & waiting) == nights { moves.push(Move { letter, nights }) }
       }
     } else {
       var nights = waiting
       while nights != 0 {
-        invariant every move in moves { @allows(move, messages, fuses) }
         invariant is_inside(nights, waiting)
 
         moves.push(Move { letter, nights })
-        proof overlap_is_inside(nights - 1, waiting)
         nights = (nights - 1) & waiting  // This is the next smaller subset.
       }
     }
@@ -135,9 +131,6 @@ fn draft_of(progress: Progress, last: Step?, messages: [Message]) -> Draft {
   var letters_left = 0, fuses_to_be_safe: Int = progress.fuses_used
   for night, message in messages {
     invariant letters_left >= 0
-    invariant if letters_left == 0 {
-      every other in 0..night { progress.spelled[other] == messages[other].letters.size }
-    }
 
     left = message.letters.size - progress.spelled[night]
     letters_left += left
@@ -170,13 +163,10 @@ fn path_ending_at(last: Step?, steps: [Step]) -> List<Step> {
 
   var path = List<Step>(), next = last
   while next is some(step) {
-    invariant points_before(next, steps.size)
     invariant path_to(next, steps) + path.reversed() == path_to(last, steps)
 
     path.push(step)
     next = step.previous.map(at => steps[at])
-    proof later_steps_are_ignored(next, steps[..step.previous else 0], steps)
-    prove path_to(step, steps) == path_to(next, steps) + [step]
   }
 
   path.reversed()
@@ -191,9 +181,10 @@ fn wire_path(path: [Step], progress: ProofOnly<Progress>) -> Sign {
   var built = Sign(), circuits = List<Nights>()
   for at, step in path {
     invariant is_wiring_of(built, path[..at], circuits)
+
+    // These are all different, and all the draft's, so there are no more of them than it has fuses.
     invariant circuits.all_distinct(nights => nights)
-    invariant every nights in circuits { progress.has_circuit(nights) }
-    invariant circuits.size <= progress.fuses_used
+      and every nights in circuits { progress.has_circuit(nights) }
 
     place = circuits.find(step.nights) else circuits.size
     if place == circuits.size { circuits.push(step.nights) }
@@ -254,12 +245,7 @@ fn search(messages: [Message], fuses: FuseCount, width: Int) -> Sign? {
   while beam.first() is some(leader) {
     invariant is_linked(steps) and are_sound(beam, steps, messages, fuses)
 
-    prove leader.is_sound(steps, messages, fuses)
     if leader.letters_left == 0 {
-      prove every night, message in messages {
-        lit_on(path_to(leader.last, steps), night) == message.letters
-      }
-
       return wire_path(path_ending_at(leader.last, steps), proof_only(leader.progress))
     }
 

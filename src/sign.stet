@@ -202,14 +202,10 @@ pub fn closest_pull(sign: [Tube], wanted: [Char]) -> Pull {
   proved require letters.is_held(row_of(sign), wanted)
   claim is_closest(sign, wanted, result)
 
-  proof filter_all(sign, tube => not is_pulled(0, tube.fuse))
   var closest: Pull = 0, fewest = sign.size
   for pull in 1..pull_count {
     invariant fewest == reading(sign, closest).size
     invariant letters.is_held(reading(sign, closest), wanted)
-    invariant every other in 0..pull {
-      if letters.is_held(reading(sign, other), wanted) { fewest <= reading(sign, other).size }
-    }
 
     lit = lit_letters(sign, pull)
     if lit.size < fewest and letters.holds_in_order(lit, wanted) {

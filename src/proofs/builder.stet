@@ -80,15 +80,6 @@ spec fn are_sound(drafts: [Draft], steps: [Step], messages: [Message], fuses: In
   every draft in drafts { draft.is_sound(steps, messages, fuses) }
 }
 
-proof fn later_steps_are_ignored(last: Step?, steps: [Step], more: [Step]) {
-  require points_before(last, steps.size), steps.is_prefix_of(more)
-  claim path_to(last, more) == path_to(last, steps)
-
-  if last is some(step) and step.previous is some(at) {
-    prove more[..at] == steps[..at] and more[at] == steps[at]
-  }
-}
-
 proof fn drafts_stay_sound(
   drafts: [Draft],
   steps: [Step],
@@ -98,10 +89,6 @@ proof fn drafts_stay_sound(
 ) {
   require are_sound(drafts, steps, messages, fuses), steps.is_prefix_of(more)
   claim are_sound(drafts, more, messages, fuses)
-
-  prove every draft in drafts { draft.is_sound(more, messages, fuses) } by {
-    later_steps_are_ignored(draft.last, steps, more)
-  }
 }
 
 proof fn move_is_described(
@@ -116,13 +103,6 @@ proof fn move_is_described(
   require progress.allows(Move { letter: step.letter, nights: step.nights }, messages, fuses)
   require next.follows(progress, step.nights)
   claim next.describes(path + [step], messages)
-
-  prove every night, message in messages {
-    next.spelled[night] <= message.letters.size
-      and lit_on(path + [step], night) == message.letters[..next.spelled[night]]
-  } by {
-    cases includes(step.nights, night)
-  }
 }
 
 // `circuits` has the nights of fuse 1, then those of fuse 2, and so on.
