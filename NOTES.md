@@ -7,6 +7,10 @@
 - **Does a space in a phrase need a place on the sign?** We took it that only letters do.
 - **Who picks the fuses to pull?** We let the player write and wire the sign, and the program find
   the fuses to pull on each night.
+- **Should a row that spells a command be taken as a row?** We let the command win, so the row EXIT
+  has to be typed as `sign exit`. Typed bare, it leaves the game, and the scores go with it.
+- **Should a letter be able to carry a separate mark?** We took one place on the sign to be one
+  Unicode letter, so words with vowel signs or tone marks, as in Hindi and Thai, are refused.
 
 ## Rules that must always hold
 1. A sign only counts if, for every message, some fuses can be pulled so that the lit letters spell
@@ -20,7 +24,8 @@
 
 ## Other rules
 - Case, spaces and the marks `' ’ - . , ! ?` are ignored in messages and rows. Any alphabet's letters
-  will do, and É differs from E. Digits and other symbols are refused.
+  will do, and É differs from E. Digits, other symbols, invisible letters and marks that don't
+  compose with their letter are refused.
 - Every letter is on exactly one fuse, even one that's always lit or never lit, and every letter
   counts toward the length. Unused fuses don't affect the score.
 - A friend's or a random puzzle has one more fuse than it has messages, up to 9, unless the friend
@@ -32,6 +37,8 @@
 - A row that lacks a message leaves the previous row in place, to be wired.
 - If several sets of fuses spell a message, one with no idle fuse is shown. If none does, the night
   shows the set that leaves the fewest letters over.
-- Hints and the answer cost nothing.
+- Hints and the answer cost nothing. The first hint says if no message needs one of par's fuses, and
+  the last says how to type a row that's also a command.
+- Of two working signs of one length, the earlier stays as the best.
 - Color is used only on a terminal, and not if NO_COLOR is set.
 - The exit code is 0 after `quit` or the end of input, and 2 for a bad command line.

@@ -28,20 +28,39 @@ In the game, `help` lists the commands: `look`, `hint`, `answer`, `next`, `map`,
 
 ## What's proved
 
-- A wired sign is accepted exactly when it stays within the fuse box and, for every message, some
-  set of pulled fuses leaves just that message lit. Letters on one fuse go dark together in that
-  reading, and par has no say in it.
-- A row of letters is never turned down if some wiring of it would work.
-- Your best sign for a puzzle is one that works, and no later row or wiring makes it longer.
-- Par is the length of a working sign. This is checked on every call: each sign that the search
-  proposes goes to the same judge as yours, and a faulty one would stop the program.
+- **The judge.** A wired sign is accepted exactly when it stays within the fuse box and, for every
+  message, some set of pulled fuses leaves just that message lit. Every set of fuses is tried,
+  letters on one fuse go dark together, and par has no say.
+- **Rows.** A row is accepted exactly when it holds every message in order, so none is turned down
+  that some wiring would make work.
+- **Messages.** The letters that are judged are those of the message's text, without its spaces and
+  punctuation. Which characters are left out is only tested, on every Unicode character.
+- **Par.** Every sign that the search finds works and fits the fuse box, and par is its length. That
+  the search finds one, and how short it is, are only tested.
+- **Scores.** A wiring that works is scored, and is answered with "It works!" and the score for that
+  row's length and that puzzle's par. Your best sign is always one that works. No line loses it at
+  any motel, replaces it with one that isn't shorter, or changes a motel that you weren't at.
+  Putting a score into words is only tested.
+- **Each night of a wired sign.** It gets a ✓ exactly when its message can be spelled. Its lit
+  letters are those of one set of pulled fuses, which spells the message and has no idle fuse, or
+  else leaves the fewest letters over. Laying that out in the frame, and naming the fuses beside it,
+  are only tested.
+- **Slips.** Only a line that's read as `quit` makes the game stop, and one that can't be read
+  changes nothing. No index, range or precondition in the game's own code can fail.
+
+These proofs start once a line has been read as a command, and stop at the reply that main prints.
 
 ## What's only tested
 
-- Reading what you type, and everything that's printed: the pictures, scores and hints.
-- That the numbers from 0 to 511, by which the proofs name sets of pulled fuses, cover every set.
+- Reading what you type, including that a `quit` with one wrong key doesn't quit, and that main
+  prints every reply.
+- The pictures, in color and without, which the tests read back with a fuse box of their own.
+- The verdicts, scores and map over whole games, against a scorecard, and the hints against the
+  picture of the answer.
 - That the search finds a sign whenever there's a fuse for each message, and that on tiny puzzles
   it finds the shortest.
-- That odd input doesn't end the game, and that each motel keeps its own score.
+- That the twelve motels and the random ones can always be made. That's also checked at run time,
+  where a failure would stop the program.
+- That nothing else stops it: a panic in a library, a counter that overflows or an endless loop.
 - Speed. Ordinary puzzles take well under a second. Nine messages of one repeated letter, the worst
   case that we found, take a few seconds and about 400 MB, and more time if they're very long.
