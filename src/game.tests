@@ -111,6 +111,24 @@ test "following the last hint doesn't run a command" {
   expect game.say("sign {word}").contains("Now wire it") and not game.is_over
 }
 
+test "the row EXIT doesn't end the game at a motel where it's the answer" {
+  word = each("exit", "quit")
+  var game = hotel_game()
+  for line in ["hmotel", "123333", "friend {word}, it"] { _ = game.say(line) }
+  expect game.say(word).contains("Now wire it") and not game.is_over
+  expect game.say("1122").contains("It works! 4 letters, right on par.")
+  expect game.say("go 1").contains("Your best: 6 letters")
+  _ = game.say(word)
+  expect game.is_over
+}
+
+test "a row that starts with a command's word isn't turned down" {
+  row = each("sign in", "wire less", "friend ly", "sign", "wire", "friend", "go")
+  var game = game_of([row, row[1..]])
+  expect game.say(row).contains("Now wire it")
+  expect game.say("look").contains("Type a wiring for {row.replace(" ", "").upper_ascii()},")
+}
+
 fn inside_frame(line: Str) -> Text { line.split_text("│").get(1) else panic("no frame") }
 
 test "copying the answer makes par at every motel, and at random ones" {
