@@ -8,7 +8,7 @@ import ./puzzle { Puzzle }
 import ./round { Round }
 import ./sign { Fuse }
 import ./view { Style }
-import ./letters
+import ./letters { Message }
 
 pub type Game {
   motels: List<Motel>,
@@ -27,6 +27,13 @@ spec fn keeps_scores(before: [Motel], after: [Motel]) -> Bool {
 
 spec fn command_in(line: [u8]) -> Command? {
   if line.utf8() is some(text) and Command.parse(text) returns command { command } else { none }
+}
+
+// The line's own letters hold every message, whatever else it looks like.
+spec fn is_fitting_row(line: [u8], messages: [Message]) -> Bool {
+  line.utf8() is some(text)
+    and Message.parse(text) returns typed
+    and letters.holds_all(typed.letters, messages)
 }
 
 spec fn Game.round_here(self) -> Round { @motels[@current].round }
@@ -90,6 +97,13 @@ pub fn Game.respond(edit self, line: [u8]) -> List<Text> {
   spec was = (old self).round_here()
   claim if command_in(line) is some(:write(row)) and letters.holds_all(row, was.puzzle.messages) {
     @round_here().row == row
+  }
+
+  // A line that holds every message never ends the game, and isn't misread as a mistake.
+  claim if is_fitting_row(line, was.puzzle.messages) {
+    @is_over == old @is_over
+      and command_in(line) is some(command)
+      and if command is :write(row) { letters.holds_all(row, was.puzzle.messages) } else { true }
   }
 
   // A wiring that works is scored, and the reply gives the row's length against par.
