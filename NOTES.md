@@ -7,8 +7,10 @@
 - **Does a space in a phrase need a place on the sign?** We took it that only letters do.
 - **Who picks the fuses to pull?** We let the player write and wire the sign, and the program find
   the fuses to pull on each night.
-- **Should a row that spells a command be taken as a row?** We let the command win, so the row EXIT
-  has to be typed as `sign exit`. Typed bare, it leaves the game, and the scores go with it.
+- **Should a row that spells a command be taken as a row?** Where it holds every message, we take
+  it as a row if the command would end the game or be turned down, as with `exit` or `sign in`. To
+  leave from there, press Ctrl-D or quit at another motel. Other commands lose nothing, so they
+  win, and the row HELP has to be typed as `sign help`.
 - **Should a letter be able to carry a separate mark?** We took one place on the sign to be one
   Unicode letter, so words with vowel signs or tone marks, as in Hindi and Thai, are refused.
 

@@ -45,9 +45,9 @@ In the game, `help` lists the commands: `look`, `hint`, `answer`, `next`, `map`,
   letters are those of one set of pulled fuses, which spells the message and has no idle fuse, or
   else leaves the fewest letters over. Laying that out in the frame, and naming the fuses beside it,
   are only tested.
-- **Slips.** Only a line that's read as `quit` marks the game as over, and one that can't be read
-  changes nothing. No index or precondition in the game's own code can fail. Other ways to crash are
-  only tested.
+- **Slips.** Only a line that's read as `quit` marks the game as over, and never one whose letters
+  hold every message. A line that can't be read changes nothing. No index or precondition in the
+  game's own code can fail. Other ways to crash are only tested.
 
 These proofs start once a line has been read as a command, and stop at the reply that main prints.
 

@@ -80,3 +80,17 @@ pub fn Command.parse(line: Str) -> Command {
     _ => :write(Message.parse(line).letters)
   }
 }
+
+// Reads a line at a motel with these messages. If the line's own letters hold them all, it's taken
+// as that row rather than end the game or be turned down.
+pub fn Command.read(line: Str, messages: [Message]) -> Command {
+  typed = Message.parse(line) catch _ { return Command.parse(line) }
+  if not letters.holds_every_message(typed.letters, messages) { return Command.parse(line) }
+
+  command = Command.parse(line) catch _ { return :write(typed.letters) }
+  match command {
+    :quit => :write(typed.letters)
+    :write(row) if not letters.holds_every_message(row, messages) => :write(typed.letters)
+    else => command
+  }
+}

@@ -11,6 +11,16 @@ test "a row may look like a command" {
   expect Command.parse("exit here") == :write("EXITHERE".char_list())
 }
 
+test "a command that loses nothing is still obeyed where its letters hold every message" {
+  line = each("help", "look", "hint", "answer", "next", "map", "random", "friend a, b", "sign ab")
+  expect Command.read(line, helpers.messages_of([line.last_bytes(2)])) == Command.parse(line)
+}
+
+test "quit is only a row where it holds every message" {
+  expect Command.read("quit", helpers.messages_of(["it", "qt"])) == :write("QUIT".char_list())
+  expect Command.read("quit", helpers.messages_of(["it", "exit"])) == :quit
+}
+
 test "an empty line looks again" { expect Command.parse(each("", " \t")) == :look }
 
 test "a wiring has only the digits 1 to 9" {

@@ -25,8 +25,9 @@ spec fn keeps_scores(before: [Motel], after: [Motel]) -> Bool {
     and every at, motel in before { round.keeps_best(motel.round, after[at].round) }
 }
 
-spec fn command_in(line: [u8]) -> Command? {
-  if line.utf8() is some(text) and Command.parse(text) returns command { command } else { none }
+spec fn command_in(line: [u8], messages: [Message]) -> Command? {
+  text = line.utf8() else return none
+  if Command.read(text, messages) returns command { command } else { none }
 }
 
 // The line's own letters hold every message, whatever else it looks like.
@@ -88,26 +89,31 @@ pub fn Game.welcome(self) -> List<Text> {
 
 // A line that makes no sense is answered with the reason, and changes nothing.
 pub fn Game.respond(edit self, line: [u8]) -> List<Text> {
-  claim if command_in(line) is none { identical(self, old self) }
+  spec was = (old self).round_here()
+  spec command = command_in(line, was.puzzle.messages)
+  claim if command is none { identical(self, old self) }
 
   // Only quitting ends the game.
-  claim @is_over == (old @is_over or command_in(line) is some(:quit))
+  claim @is_over == (old @is_over or command is some(:quit))
 
   // A row that holds every message is taken.
-  spec was = (old self).round_here()
-  claim if command_in(line) is some(:write(row)) and letters.holds_all(row, was.puzzle.messages) {
+  claim if command is some(:write(row)) and letters.holds_all(row, was.puzzle.messages) {
     @round_here().row == row
   }
 
   // A line that holds every message never ends the game, and isn't misread as a mistake.
   claim if is_fitting_row(line, was.puzzle.messages) {
     @is_over == old @is_over
-      and command_in(line) is some(command)
-      and if command is :write(row) { letters.holds_all(row, was.puzzle.messages) } else { true }
+      and command is not none
+      and if command is some(:write(row)) {
+        letters.holds_all(row, was.puzzle.messages)
+      } else {
+        true
+      }
   }
 
   // A wiring that works is scored, and the reply gives the row's length against par.
-  claim if command_in(line) is some(:wire(wiring)) and was.is_solved_by(wiring) {
+  claim if command is some(:wire(wiring)) and was.is_solved_by(wiring) {
     @round_here().best is some(best)
       and best.size <= was.row.size
       and result.has("It works! {view.score(was.row.size, was.puzzle.par_sign.size)}.")
@@ -117,7 +123,7 @@ pub fn Game.respond(edit self, line: [u8]) -> List<Text> {
   claim every at, motel in old @motels { at == old @current or @motels.get(at) == motel }
 
   text = line.utf8() else return ["I can't read that line, as it isn't UTF-8."]
-  @obey(Command.parse(text)) catch e { ["{e}"] }
+  @obey(Command.read(text, @motels[@current].round.puzzle.messages)) catch e { ["{e}"] }
 }
 
 fn Game.obey(edit self, command: Command) -> List<Text> {

@@ -79,3 +79,9 @@ pub fn holds_in_order(row: [Char], wanted: [Char]) -> Bool {
 
   earliest_places(row, wanted).size == wanted.size
 }
+
+pub fn holds_every_message(row: [Char], messages: [Message]) -> Bool {
+  claim result == holds_all(row, messages)
+
+  messages.all(message => holds_in_order(row, message.letters))
+}
