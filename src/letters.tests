@@ -10,6 +10,14 @@ test "an accented letter is one letter, however it's typed" {
   expect letters_of("cafe\u{301}") == "CAF\u{c9}"
 }
 
+test "a letter whose capital has no character of its own is still a letter" {
+  expect letters_of(each("μαΐου", "ΜΑΙ\u{308}\u{301}ΟΥ")) == "ΜΑΐΟΥ"
+}
+
+test "a sharp s is SS, even as a capital" {
+  expect letters_of(each("straße", "STRAẞE", "Strasse")) == "STRASSE"
+}
+
 test "a message has letters, and no digits, symbols or control characters" {
   expect Message.parse(each("", " ", "?!")) fails :no_letters
   expect Message.parse("room 6") fails :not_a_letter('6')
