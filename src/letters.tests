@@ -64,13 +64,38 @@ test "every character is ignored, refused, or a letter that can be seen and type
   expect ignored == "!',-.?’"
 }
 
+test "every letter is accepted, and is the same in either case and with its marks typed apart" {
+  for code in 0..=0x10_ffff {
+    c = Char.of(u32(code)) else continue
+    if not unicode.is_letter(c) or unicode.is_default_ignorable(c) { continue }
+
+    // Unicode keeps a few letters, such as Hindi's ड़, as a plainer letter and a separate mark.
+    typed = "{c}"
+    if unicode.nfc(typed).char_count() > 1 { continue }
+
+    expected = letters_of(typed)
+    for other in [unicode.lower(typed), unicode.upper(typed), unicode.nfd(typed)] {
+      expect letters_of(other) == expected
+    }
+  }
+}
+
 // Accents, letters whose capitals are longer, and Hangul that composes, among ordinary characters.
 const awkward: List<Char> =
-  "aEéßŉǰαᾳı \t\u{a0}-’\u{301}\u{308}\u{323}\u{345}\u{1100}\u{1161}旅".char_list()
+  "aEéßẞŉǰαᾳΐıİ \t\u{a0}-’\u{301}\u{308}\u{323}\u{345}\u{1100}\u{1161}旅".char_list()
 
 type Awkward = Int where 0 <= it < awkward.size
 type AwkwardWord = List<Awkward> where it.size <= 5
 
 test "a message reads back, however its characters combine" (word: AwkwardWord) {
   check_reads_back(to_text(word.map(at => awkward[at])))
+}
+
+test "a word's case makes no difference, however its characters combine" (word: AwkwardWord) {
+  typed = unicode.nfd(to_text(word.map(at => awkward[at])))
+  messages = [typed, unicode.nfc(typed), unicode.lower(typed), unicode.upper(typed)].map(text => {
+    Message.parse(text) catch _ { return none }
+  })
+
+  expect messages.all(message => message == messages[0])
 }
