@@ -28,6 +28,8 @@
 - Case, spaces and the marks `' ’ - . , ! ?` are ignored in messages and rows. Any alphabet's letters
   will do, and É differs from E. Digits, other symbols, invisible letters and marks that don't
   compose with their letter are refused.
+- Letters are shown in capitals, and ß and ẞ are SS. One with no capital of its own, such as ΐ,
+  stays small.
 - Every letter is on exactly one fuse, even one that's always lit or never lit, and every letter
   counts toward the length. Unused fuses don't affect the score.
 - A friend's or a random puzzle has one more fuse than it has messages, up to 9, unless the friend

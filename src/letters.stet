@@ -30,9 +30,15 @@ fn is_filler(c: Char) -> Bool {
   c.is_space() or c is '\'' | '’' | '-' | '.' | ',' | '!' | '?'
 }
 
+// Gives one spelling for every case of a text, with each accented letter as one Char. A few
+// letters, such as ΐ, have no capital that's one Char, so they stay small.
+fn in_capitals(text: Str) -> Text {
+  caseless = unicode.nfc(unicode.fold_full(unicode.nfd(text)))
+  unicode.nfc(to_text(caseless.chars.map(c => unicode.upper_char(c))))
+}
+
 pub fn Message.parse(typed: Str) -> Message {
-  // Composing makes an accented letter one Char, however it was typed.
-  text = unicode.nfc(unicode.upper(unicode.words(typed).join(" ")))
+  text = in_capitals(unicode.words(typed).join(" "))
   letters = text.char_list().filter(c => not is_filler(c))
   for c in letters {
     if not (unicode.is_letter(c) and is_visible(c)) { fail TextError.not_a_letter(c) }
