@@ -42,6 +42,12 @@ test "a friend gives messages, and perhaps the size of the fuse box" {
   expect Command.parse("friend a, 24 hours") fails letters.TextError.not_a_letter('2')
 }
 
+test "any kind of space may stand around a friend's commas and fuses" {
+  space = each("\u{a0}", "\u{3000}")
+  expect Command.parse("friend a,{space}b,{space},{space}3{space}fuses")
+    == :friend(helpers.messages_of(["a", "b"]), 3)
+}
+
 test "quit and exit are read in any case, and with spaces around them" {
   expect Command.parse(each("quit", "exit", " QUIT\t", "\u{a0}Exit\u{3000}")) == :quit
 }
