@@ -45,10 +45,11 @@ fn parse_wiring(text: Str) -> List<Fuse> {
 // Reads messages with commas between them. The last item may be a size, such as "4" or "4 fuses".
 fn parse_friend(text: Str) -> Command {
   if not text.has(',') { fail CommandError.no_commas }
-  var items = text.split(',').filter(item => not item.is_blank()), fuses: FuseCount? = none
+  var items = text.split(',').map(item => unicode.trim(item)).filter(item => not item.is_empty())
+  var fuses: FuseCount? = none
   if items.last() is some(last) {
-    size = last.trim().lower_ascii()
-    if size.trim_suffix("fuses").trim_suffix("fuse").trim().to_int() is some(count) {
+    size = last.lower_ascii()
+    if unicode.trim(size.trim_suffix("fuses").trim_suffix("fuse")).to_int() is some(count) {
       fuses = FuseCount.of(count) else fail CommandError.bad_fuse_count
       _ = items.pop()
     }
