@@ -18,3 +18,10 @@ test "a puzzle with no known answer is refused" {
 test "two messages may have the same letters" {
   expect Puzzle.parse(["no where", "now here"], 1).par() == 7
 }
+
+test "par doesn't count a letter that's dark on every night" {
+  texts = ["pool ice", "pool coffee", "pool", "ice hot", "coffee ice hot", "pool ice hot", "ice"]
+
+  // The search comes to POOLICOFFEEICEHOT, whose first I no message needs.
+  expect Puzzle.parse(texts).par() <= "POOLCOFFEEICEHOT".size
+}
