@@ -11,6 +11,9 @@ pub type Puzzle {
   // Par can always be reached.
   claim sign.is_solution(@par_sign, @messages, @fuses)
 
+  // Par counts no letter that's never lit.
+  claim sign.needs_every_fuse(@par_sign, @messages, @fuses)
+
 pub type PuzzleError = message_count(Int) | too_few_fuses(messages: Int)
 
 PuzzleError is Shown {

@@ -189,6 +189,16 @@ pub fn solves(sign: [Tube], messages: [Message], fuses: FuseCount) -> Bool {
     and messages.all(message => find_pull(sign, message.letters) is not none)
 }
 
+// The sign with this fuse's letters taken down.
+pub fn without_fuse(sign: [Tube], fuse: Fuse) -> Sign { sign.filter(tube => tube.fuse != fuse) }
+
+// Each fuse in use is needed by some message, so no letter can stay dark on every night.
+pub spec fn needs_every_fuse(sign: [Tube], messages: [Message], fuses: Int) -> Bool {
+  every tube in sign {
+    not is_solution(without_fuse(sign, tube.fuse), messages, fuses)
+  }
+}
+
 // The pull shows the wanted letters in order, and no other does so with fewer left over.
 pub spec fn is_closest(sign: [Tube], wanted: [Char], pull: Pull) -> Bool {
   letters.is_held(reading(sign, pull), wanted) and every other in 0..pull_count {
