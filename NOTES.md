@@ -41,8 +41,8 @@
 - A row that lacks a message leaves the previous row in place, to be wired.
 - If several sets of fuses spell a message, one with no idle fuse is shown. If none does, the night
   shows the set that leaves the fewest letters over.
-- Hints and the answer cost nothing. The first hint says if no message needs one of par's fuses, and
-  the last says how to type a row that's also a command.
+- Par's sign has no fuse that the messages could do without. Its fuse numbers may skip one.
+- Hints and the answer cost nothing. The last hint says how to type a row that's also a command.
 - Of two working signs of one length, the earlier stays as the best.
 - Color is used only on a terminal, and not if NO_COLOR is set.
 - The exit code is 0 after `quit` or the end of input, and 2 for a bad command line.

@@ -35,8 +35,9 @@ In the game, `help` lists the commands: `look`, `hint`, `answer`, `next`, `map`,
   that some wiring would make work.
 - **Messages.** The letters that are judged are those of the message's text, without its spaces and
   punctuation. Which characters are left out is only tested, on every Unicode character.
-- **Par.** Every sign that the search finds works and fits the fuse box, and par is its length. That
-  the search finds one, and how short it is, are only tested.
+- **Par.** Every sign that the search finds works and fits the fuse box, and par is its length. It
+  has no letter that can stay dark on every night. That the search finds a sign, and how short it
+  is, are only tested.
 - **Scores.** A wiring that works is scored, and is answered with "It works!" and the score for that
   row's length and that puzzle's par. Your best sign is always one that works. No line loses it at
   any motel, replaces it with one that isn't shorter, or changes a motel that you weren't at.

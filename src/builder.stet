@@ -255,6 +255,22 @@ fn search(messages: [Message], fuses: FuseCount, width: Int) -> Sign? {
   none
 }
 
+// The search gives each letter its nights for good, but the finished sign may spell a message in
+// another way, which leaves some fuse's letters with nothing to do.
+fn without_spare_fuses(take built: Sign, messages: [Message], fuses: FuseCount) -> Sign {
+  proved require sign.is_solution(built, messages, fuses)
+  claim sign.is_solution(result, messages, fuses) and sign.needs_every_fuse(result, messages, fuses)
+
+  for fuse in 1..=fuses {
+    rest = sign.without_fuse(built, fuse)
+    if rest.size < built.size and sign.solves(rest, messages, fuses) {
+      return without_spare_fuses(rest, messages, fuses)
+    }
+  }
+
+  built
+}
+
 // The beam's width times the letters in all the messages. Longer messages get a narrower beam, so
 // that they take about as long.
 const effort = 20_000
@@ -262,7 +278,10 @@ const effort = 20_000
 // Returns none if no sign was found, which takes fewer fuses than messages.
 pub fn build(messages: [Message], fuses: FuseCount) -> Sign? {
   require 1 <= messages.size <= max_messages
-  claim if result is some(built) { sign.is_solution(built, messages, fuses) }
+  claim if result is some(built) {
+    sign.is_solution(built, messages, fuses) and sign.needs_every_fuse(built, messages, fuses)
+  }
 
-  search(messages, fuses, effort.ceil_div(messages.sum(message => message.letters.size)))
+  width = effort.ceil_div(messages.sum(message => message.letters.size))
+  without_spare_fuses(try search(messages, fuses, width), messages, fuses)
 }

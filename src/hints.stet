@@ -52,8 +52,7 @@ fn circuits(puzzle: Puzzle) -> List<Text> {
       if not sign.is_pulled(pull, fuse) { lit_for.push(puzzle.messages[night].text) }
     }
 
-    // The search can leave in letters that no message turns out to need.
-    nights = if lit_for.is_empty() { "none of the messages" } else { lit_for.join(" / ") }
+    nights = lit_for.join(" / ")
     lines.push("  Fuse {fuse} lights {count.with_noun("letter", "letters")} for {nights}")
   }
 

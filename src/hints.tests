@@ -14,7 +14,7 @@ fn check_hints(puzzle: Puzzle) {
       }
     }
 
-    if lit_for.is_empty() { lit_for.push("none of the messages") }
+    expect not lit_for.is_empty()
     count = tubes.count(tube => tube.fuse == fuse).with_noun("letter")
     expected.push("  Fuse {fuse} lights {count} for {lit_for.join(" / ")}")
   }
@@ -46,10 +46,8 @@ test "every hint agrees with the picture of the answer" (words: Words, fuses: Fu
   check_hints(puzzle)
 }
 
-test "the hint says when no message needs a fuse" {
+test "the hint has a message for every fuse, though the search finds a sign with a spare one" {
   texts =
     "BBAAABABBAB BBAAAAABBBBABABBBAAB ABBAB BAAABBBBBABBBAAB BBAAAABBABBBAAB BAABBBABBBAB ABBAB"
-  puzzle = Puzzle.parse(texts.words().list(), 7)
-  expect Hint.circuits.lines(puzzle).any(line => line.ends_with(" for none of the messages"))
-  check_hints(puzzle)
+  check_hints(Puzzle.parse(texts.words().list(), 7))
 }
