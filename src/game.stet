@@ -119,6 +119,12 @@ pub fn Game.respond(edit self, line: [u8]) -> List<Text> {
       and result.has("It works! {view.score(was.row.size, was.puzzle.par_sign.size)}.")
   }
 
+  // Nothing else earns a score here, not even a look at the answer.
+  claim @motels[old @current].round.best == was.best
+    or (command is some(:wire(wiring))
+      and was.is_solved_by(wiring)
+      and @motels[old @current].round.best == sign.wire(was.row, wiring))
+
   // Each motel keeps its own row, score and hints.
   claim every at, motel in old @motels { at == old @current or @motels.get(at) == motel }
 
