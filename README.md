@@ -39,9 +39,10 @@ In the game, `help` lists the commands: `look`, `hint`, `answer`, `next`, `map`,
   has no letter that can stay dark on every night. That the search finds a sign, and how short it
   is, are only tested.
 - **Scores.** A wiring that works is scored, and is answered with "It works!" and the score for that
-  row's length and that puzzle's par. Only such a wiring changes your best sign, which always works.
-  No line loses it at any motel, replaces it with one that isn't shorter, or changes a motel that
-  you weren't at. Putting a score into words is only tested.
+  row's length and that puzzle's par. One that fits the row and the fuse box but doesn't work is
+  answered with "Not yet." Only a wiring that works changes your best sign. No line loses that sign
+  at any motel, replaces it with one that isn't shorter, or changes a motel that you weren't at.
+  Putting a score into words is only tested.
 - **Each night of a wired sign.** It gets a ✓ exactly when its message can be spelled. Its lit
   letters are those of one set of pulled fuses, which spells the message and has no idle fuse, or
   else leaves the fewest letters over. Laying that out in the frame, and naming the fuses beside it,

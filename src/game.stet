@@ -81,6 +81,8 @@ const commands = """
   quit       leave
   """
 
+const not_yet = "Not yet. Letters can only share a fuse if they're lit on the same nights."
+
 fn lines_of(text: Str) -> List<Text> { text.lines().map(line => "{line}") }
 
 pub fn Game.welcome(self) -> List<Text> {
@@ -117,6 +119,13 @@ pub fn Game.respond(edit self, line: [u8]) -> List<Text> {
     @round_here().best is some(best)
       and best.size <= was.row.size
       and result.has("It works! {view.score(was.row.size, was.puzzle.par_sign.size)}.")
+  }
+
+  // A wiring that fits the row and the fuse box, but doesn't work, is told so.
+  claim if command is some(:wire(wiring))
+      and was.can_take(wiring)
+      and not was.is_solved_by(wiring) {
+    result.has(not_yet)
   }
 
   // Nothing else earns a score here, not even a look at the answer.
@@ -246,7 +255,7 @@ fn wire(edit round: Round, wiring: [Fuse], style: Style) -> List<Text> {
     lines.push(owners_verdict(length - par))
     lines.push("Try another row, or type next to drive on.")
   } else {
-    lines.push("Not yet. Letters can only share a fuse if they're lit on the same nights.")
+    lines.push(not_yet)
     lines.push("Wire it another way, or write a new row: a spare letter can save a fuse.")
   }
 

@@ -70,6 +70,11 @@ WiringError is Shown {
   }
 }
 
+// There's a row, and the wiring gives each of its letters one of the box's fuses.
+pub spec fn Round.can_take(self, wiring: [Fuse]) -> Bool {
+  0 < @row.size and wiring.size == @row.size and not wiring.any(fuse => fuse > @puzzle.fuses)
+}
+
 pub spec fn Round.is_solved_by(self, wiring: [Fuse]) -> Bool {
   0 < wiring.size
     and wiring.size == @row.size
@@ -79,7 +84,7 @@ pub spec fn Round.is_solved_by(self, wiring: [Fuse]) -> Bool {
 // Wires the row, and returns whether that sign works. The shortest one that has worked is kept.
 pub fn Round.wire(edit self, wiring: [Fuse]) -> Bool {
   claim @row == old @row and @puzzle == old @puzzle
-  claim fails == (@row.size == 0 or wiring.size != @row.size or wiring.any(f => f > @puzzle.fuses))
+  claim succeeds == @can_take(wiring)
   claim if fails { self == old self }
   claim if succeeds {
     result == sign.is_solution(sign.wire(@row, wiring), @puzzle.messages, @puzzle.fuses)
