@@ -1,6 +1,11 @@
 # Notes
 
 ## Open questions
+- **How good does par have to be?** We let any working sign do, and kept the search quick.
+  It does badly when many phrases share whole words. For `hot, hot tv, hot pool, tv pool, hot tv
+  pool, cheap tv pool, cheap hot tv`, CHEAP HOT TV POOL with a fuse for each word has 14 letters,
+  but par is 17, and with 4 fuses the puzzle is refused. A better search could change the motels'
+  pars. Or a friend could be allowed to hand in a sign with the puzzle.
 - **How many are "a few" fuses and "several" messages?** We took a fuse box to hold at most 9, so
   that a wiring is one digit under each letter. A puzzle has 2 to 9 messages, since each may need a
   fuse of its own. A message or a sign can be of any length.
@@ -13,6 +18,8 @@
   win, and the row HELP has to be typed as `sign help`.
 - **Should a letter be able to carry a separate mark?** We took one place on the sign to be one
   Unicode letter, so words with vowel signs or tone marks, as in Hindi and Thai, are refused.
+- **Should a Turkish İ count as I?** We kept them apart, like É and E, and the capital of i is
+  always I. So `izmir` doesn't hold İZMİR, and Turkish has to be typed in capitals.
 
 ## Rules that must always hold
 1. A sign only counts if, for every message, some fuses can be pulled so that the lit letters spell
@@ -45,4 +52,5 @@
 - Hints and the answer cost nothing. The last hint says how to type a row that's also a command.
 - Of two working signs of one length, the earlier stays as the best.
 - Color is used only on a terminal, and not if NO_COLOR is set.
-- The exit code is 0 after `quit` or the end of input, and 2 for a bad command line.
+- The exit code is 0 after `quit` or the end of input, 1 if the input can't be read, and 2 for a bad
+  command line.

@@ -14,7 +14,8 @@ letter, `123333`:
     It works! 6 letters, right on par.
 
 It gets harder: with only a few fuses, the shortest row often can't be wired. Par is the length of a
-sign that the program has built. Its search isn't exhaustive, so par can sometimes be beaten.
+sign that the program has built. Its search isn't exhaustive, so par can sometimes be beaten, and by
+a lot if many of a friend's phrases share whole words.
 
 ## Playing
 
@@ -51,7 +52,8 @@ In the game, `help` lists the commands: `look`, `hint`, `answer`, `next`, `map`,
   hold every message. A line that can't be read changes nothing. No index or precondition in the
   game's own code can fail. Other ways to crash are only tested.
 
-These proofs start once a line has been read as a command, and stop at the reply that main prints.
+These proofs start once a line has been read as a command. Of the replies, they only cover the
+verdict on a wiring. That each reply draws the right sign, and has the right words, is only tested.
 
 ## What's only tested
 
@@ -65,5 +67,5 @@ These proofs start once a line has been read as a command, and stop at the reply
 - That the twelve motels and the random ones can always be made. That's also checked at run time,
   where a failure would stop the program.
 - That nothing else stops it: a panic in a library, a counter that overflows or an endless loop.
-- Speed. Ordinary puzzles take well under a second. Nine messages of one repeated letter, the worst
-  case that we found, take a few seconds and about 400 MB, and more time if they're very long.
+- Speed. Ordinary puzzles take about a second at most. Nine messages of one repeated letter, the
+  worst case that we found, take a few seconds and about 400 MB, and more time if they're very long.
