@@ -85,6 +85,48 @@ test "a friend's puzzle is added to the road" {
   expect game.respond("map").size == 2
 }
 
+// Sets a friend's puzzle, which has to be accepted.
+fn Game.visit(edit self, puzzle: Str) -> Card {
+  expect @say("friend {puzzle}").contains("A Friend's Place")
+  @read_card()
+}
+
+test "par is no longer than the sign that a friend left words out of" {
+  var game = hotel_game()
+  card = game.visit(
+    "clean beds tv, free beds tub open cheap, tub cheap, tv tub open, free clean tub cheap, "
+      + "clean tub, clean beds tub cheap, 7"
+  )
+  expect card.answer.size <= 27
+}
+
+test "a fuse for each word is enough, and more fuses don't make par worse than that" {
+  (ending, fuses) = each((", 4", 4), ("", 8))
+  var game = hotel_game()
+  card =
+    game.visit("hot, hot tv, hot pool, tv pool, hot tv pool, cheap tv pool, cheap hot tv{ending}")
+  expect card.answer.size <= 14 and card.fuses == fuses
+  _ = game.say("cheap hot tv pool")
+  expect game.say("11111 222 33 4444").contains("It works!")
+}
+
+test "words are compared by their letters, and share a fuse if they share their nights" {
+  var game = hotel_game()
+  card = game.visit(
+    "TV clean open coffee!, tv open, T.V. open rooms, tv open coffee, Clean rooms, "
+      + "tv open rooms coffee, 4"
+  )
+  expect card.answer.size <= 22
+  _ = game.say("tv clean open rooms coffee")
+  expect game.say("11 22222 1111 33333 444444").contains("It works!")
+}
+
+test "the search sets par where a word sign is missing, longer or too big for the fuse box" {
+  var game = hotel_game()
+  expect game.visit(each("hot tub, tub hot", "hot tub, bathtub")).answer.size == 9
+  expect game.say("friend hotel, motel, 1").starts_with("I found no sign")
+}
+
 test "the road never ends" {
   var game = hotel_game()
   expect game.say(each("next", "random")).starts_with("Motel 2: The ")

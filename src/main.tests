@@ -11,6 +11,14 @@ test "messages on the command line are played until the input ends" with scenari
   })
 }
 
+test "on the command line, par is no longer than the word sign" with scenarios {
+  on_machine(() => {
+    arguments = "free 'clean vacancy cheap tub tv free' 'vacancy cheap tub tv free' "
+      + "'motel vacancy cheap tub free' cheap"
+    expect run_command(arguments).stdout.contains("Par 31, with 6 fuses.")
+  })
+}
+
 test "a bad command line exits with 2" with scenarios {
   on_machine(() => {
     result = run_command(each("pool 66", "pool", "a b --fuses 1", "a b --fuses 10", "--fuses 3"))
