@@ -1,12 +1,19 @@
 // Turns what people type into neon letters, and finds a message in a row of them.
 import unicode
 
+// The letters of something that spaces separate, so T.V. and TV are one word.
+pub type Word = List<Char>
+
 // Something to be spelled. `text` is for reading, and only `letters` need a place on the sign.
-pub type Message { pub readonly text: Text, pub readonly letters: List<Char> }
-  where letters.size > 0
+pub type Message {
+  pub readonly text: Text,
+  pub readonly letters: List<Char>,
+  pub readonly words: List<Word>,
+} where letters.size > 0
   // What's judged is what the player reads, without its spaces and punctuation.
   claim @letters == @text.chars.remaining().filter(c => not is_filler(c))
   claim every c in @letters { unicode.is_letter(c) and is_visible(c) }
+  claim @words.flat_map(word => word) == @letters
 
 pub type TextError = no_letters | not_a_letter(Char)
 
@@ -37,6 +44,21 @@ fn in_capitals(text: Str) -> Text {
   unicode.nfc(to_text(caseless.chars.map(c => unicode.upper_char(c))))
 }
 
+fn words_in(text: [Char]) -> List<Word> {
+  claim result.flat_map(word => word) == text.filter(c => not is_filler(c))
+
+  var words = List<Word>(), word = Word()
+  for at, c in text {
+    invariant words.flat_map(each => each) + word == text[..at].filter(each => not is_filler(each))
+
+    if not is_filler(c) { word.push(c) }
+    if c.is_space() and not word.is_empty() { words.push(replace(edit word, [])) }
+  }
+
+  if not word.is_empty() { words.push(word) }
+  words
+}
+
 pub fn Message.parse(typed: Str) -> Message {
   text = in_capitals(unicode.words(typed).join(" "))
   letters = text.char_list().filter(c => not is_filler(c))
@@ -45,7 +67,7 @@ pub fn Message.parse(typed: Str) -> Message {
   }
 
   if letters.is_empty() { fail TextError.no_letters }
-  Message { text, letters }
+  Message { text, letters, words: words_in(text.char_list()) }
 }
 
 pub fn to_text(letters: [Char]) -> Text { letters.map(letter => "{letter}").join("") }

@@ -5,6 +5,11 @@ test "a message is read in capitals, and only its letters count" {
   expect letters_of("We're open, drive-in.") == "WEREOPENDRIVEIN"
 }
 
+test "words are what spaces separate, and only their letters count" {
+  words = Message.parse("- T.V. - drive-in,tv\u{3000}café ?").words
+  expect words.map(word => to_text(word)) == ["TV", "DRIVEINTV", "CAFÉ"]
+}
+
 test "an accented letter is one letter, however it's typed" {
   expect letters_of("caf\u{e9}") == "CAF\u{c9}"
   expect letters_of("cafe\u{301}") == "CAF\u{c9}"

@@ -2,6 +2,7 @@
 import ./builder { max_messages }
 import ./letters { Message }
 import ./sign { FuseCount, Sign, max_fuses }
+import ./words { WiredWord }
 
 pub type Puzzle {
   pub readonly messages: List<Message>,
@@ -31,6 +32,15 @@ fn usual_fuses(message_count: Size) -> FuseCount { min(message_count + 1, max_fu
 pub fn Puzzle.new(take messages: List<Message>, chosen_fuses: FuseCount? = none) -> Puzzle {
   claim if succeeds { result.messages == old messages }
   claim if succeeds and chosen_fuses is some(chosen) { result.fuses == chosen }
+
+  // If a word sign fits the fuse box, the puzzle is accepted, and par is no longer than that sign.
+  claim every wired: List<WiredWord> {
+    if 2 <= (old messages).size <= max_messages
+        and words.is_word_sign(wired, old messages)
+        and words.fits(wired, chosen_fuses else usual_fuses((old messages).size)) {
+      succeeds and result.par_sign.size <= words.length(wired)
+    }
+  }
 
   count = messages.size
   if count < 2 or count > max_messages { fail PuzzleError.message_count(count) }

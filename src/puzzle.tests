@@ -1,3 +1,5 @@
+import random
+
 test "par is the length of the sign that was built" {
   puzzle = Puzzle.parse(["rest", "eat", "stay"])
   expect puzzle.fuses == 4 and puzzle.par() == 8
@@ -24,4 +26,43 @@ test "par doesn't count a letter that's dark on every night" {
 
   // The search comes to POOLICOFFEEICEHOT, whose first I no message needs.
   expect Puzzle.parse(texts).par() <= "POOLCOFFEEICEHOT".size
+}
+
+// Some of these hold others, or run together into others.
+const motel_words =
+  "free clean beds tv tub open cheap hot pool rooms coffee ice no now here where a"
+
+// Writes a word as one friend or another might.
+fn respelled(word: Str, edit rng: random.Rng) -> Text {
+  match rng.below(5) {
+    0 => word.upper_ascii()
+    1 => word.chars.map(c => "{c}.").join("")
+    2 => "{word}! -"
+    else => word
+  }
+}
+
+test "a puzzle made by leaving words out of a sign is accepted, and its par is no longer" (
+  seed: Int,
+  has_usual_box: Bool,
+) {
+  set_time_limit(120s)
+  var rng = random.new(seed), deck = motel_words.words().list()
+  rng.shuffle(edit deck)
+  nights = rng.between(2, max_messages)
+  hidden = deck[..rng.between(2, 12)].map(word => (word, rng.below(usual_fuses(nights))))
+
+  var texts = List<Text>(), nights_of = Map<Text, List<Int>>()
+  while texts.size < nights {
+    is_lit = List.filled_by(max_fuses, _ => rng.below(2) == 0)
+    lit = hidden.filter(((_, fuse)) => is_lit[fuse]).map(((word, _)) => word)
+    for word in lit { nights_of.get_or_insert(word, []).push(texts.size) }
+    if not lit.is_empty() {
+      texts.push(lit.map(word => respelled(word, edit rng)).join(" "))
+    }
+  }
+
+  fuses: FuseCount? = if has_usual_box { none } else { Set.of(nights_of.values()).size }
+  puzzle = Puzzle.parse(texts.map(text => text[..]), fuses)
+  expect puzzle.par() <= nights_of.keys().sum(word => word.size)
 }
