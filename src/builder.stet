@@ -37,11 +37,11 @@ data Progress {
   fuses_used: FusesUsed = 0,
 }
 
-// A letter that could come next, and the nights on which it would be lit.
+// A letter, and the nights on which it's to be lit.
 data Move { letter: Char, nights: Nights }
 
 // A letter of a draft, and where the one before it is in the search's list of steps.
-data Step { letter: Char, nights: Nights, previous: Size? }
+data Step { move: Move, previous: Size? }
 
 data Draft { progress: Progress, last: Step?, letters_left: Int, fuses_to_be_safe: Int }
   where 0 <= fuses_to_be_safe <= max_fuses + max_messages
@@ -157,39 +157,39 @@ fn most_promising(take drafts: List<Draft>, width: Int) -> List<Draft> {
   kept
 }
 
-fn path_ending_at(last: Step?, steps: [Step]) -> List<Step> {
+fn path_ending_at(last: Step?, steps: [Step]) -> List<Move> {
   proved require is_linked(steps) and points_before(last, steps.size)
   claim result == path_to(last, steps)
 
-  var path = List<Step>(), next = last
+  var path = List<Move>(), next = last
   while next is some(step) {
     invariant path_to(next, steps) + path.reversed() == path_to(last, steps)
 
-    path.push(step)
+    path.push(step.move)
     next = step.previous.map(at => steps[at])
   }
 
   path.reversed()
 }
 
-// Numbers the fuses in the order that their first letters appear.
-fn wire_path(path: [Step], progress: ProofOnly<Progress>) -> Sign {
-  proved require every step in path { progress.has_circuit(step.nights) }
-  claim every tube in result { tube.fuse <= progress.fuses_used }
+// Gives each set of nights a fuse, and numbers them in the order that their first letters appear.
+fn wire_path(path: [Move], allowed: ProofOnly<List<Nights>>) -> Sign {
+  proved require allowed.size <= max_fuses and every move in path { allowed.has(move.nights) }
+  claim result.size == path.size and every tube in result { tube.fuse <= allowed.size }
   claim every night in 0..max_messages { sign.can_spell(result, lit_on(path, night)) }
 
   var built = Sign(), circuits = List<Nights>()
-  for at, step in path {
+  for at, move in path {
     invariant is_wiring_of(built, path[..at], circuits)
 
-    // These are all different, and all the draft's, so there are no more of them than it has fuses.
+    // These are all different, and all allowed, so there's a fuse for each.
     invariant circuits.all_distinct(nights => nights)
-      and every nights in circuits { progress.has_circuit(nights) }
+      and every nights in circuits { allowed.has(nights) }
 
-    place = circuits.find(step.nights) else circuits.size
-    if place == circuits.size { circuits.push(step.nights) }
-    proof pigeonhole(circuits, nights => nights, progress.circuits[..progress.fuses_used])
-    built.push(Tube { letter: step.letter, fuse: place + 1 })
+    place = circuits.find(move.nights) else circuits.size
+    if place == circuits.size { circuits.push(move.nights) }
+    proof pigeonhole(circuits, nights => nights, allowed)
+    built.push(Tube { letter: move.letter, fuse: place + 1 })
   }
 
   prove every night in 0..max_messages { sign.can_spell(built, lit_on(path, night)) } by {
@@ -226,10 +226,10 @@ fn lengthen(
     for move in draft.progress.moves(messages, fuses) {
       invariant are_sound(longer, steps, messages, fuses)
 
-      step = Step { letter: move.letter, nights: move.nights, previous }
+      step = Step { move, previous }
       progress = draft.progress.after(move.nights)
-      prove path_to(step, steps) == path + [step]
-      proof move_is_described(draft.progress, progress, path, step, messages, fuses)
+      prove path_to(step, steps) == path + [move]
+      proof move_is_described(draft.progress, progress, path, move, messages, fuses)
       if seen.add(progress) { longer.push(draft_of(progress, step, messages)) }
     }
   }
@@ -246,7 +246,8 @@ fn search(messages: [Message], fuses: FuseCount, width: Int) -> Sign? {
     invariant is_linked(steps) and are_sound(beam, steps, messages, fuses)
 
     if leader.letters_left == 0 {
-      return wire_path(path_ending_at(leader.last, steps), proof_only(leader.progress))
+      spec circuits = leader.progress.circuits[..leader.progress.fuses_used]
+      return wire_path(path_ending_at(leader.last, steps), proof_only(circuits))
     }
 
     beam = most_promising(lengthen(beam, edit steps, messages, fuses), width)

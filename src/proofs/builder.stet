@@ -20,24 +20,24 @@ spec fn is_linked(steps: [Step]) -> Bool {
 }
 
 // The letters of the draft that ends with `last`, from left to right.
-spec fn path_to(last: Step?, steps: [Step]) -> [Step] {
+spec fn path_to(last: Step?, steps: [Step]) -> [Move] {
   decreases steps.size
 
   step = last else return []
   if step.previous is some(at) and at < steps.size {
-    path_to(steps[at], steps[..at]) + [step]
+    path_to(steps[at], steps[..at]) + [step.move]
   } else {
-    [step]
+    [step.move]
   }
 }
 
-spec fn lit_on(path: [Step], night: Night) -> [Char] {
-  path.filter(step => includes(step.nights, night)).map(step => step.letter)
+spec fn lit_on(path: [Move], night: Night) -> [Char] {
+  path.filter(move => includes(move.nights, night)).map(move => move.letter)
 }
 
-spec fn Progress.describes(self, path: [Step], messages: [Message]) -> Bool {
+spec fn Progress.describes(self, path: [Move], messages: [Message]) -> Bool {
   messages.size <= max_messages
-    and (every step in path { @has_circuit(step.nights) })
+    and (every move in path { @has_circuit(move.nights) })
     and every night, message in messages {
       @spelled[night] <= message.letters.size
         and lit_on(path, night) == message.letters[..@spelled[night]]
@@ -94,25 +94,25 @@ proof fn drafts_stay_sound(
 proof fn move_is_described(
   progress: Progress,
   next: Progress,
-  path: [Step],
-  step: Step,
+  path: [Move],
+  move: Move,
   messages: [Message],
   fuses: FuseCount,
 ) {
   require progress.describes(path, messages)
-  require progress.allows(Move { letter: step.letter, nights: step.nights }, messages, fuses)
-  require next.follows(progress, step.nights)
-  claim next.describes(path + [step], messages)
+  require progress.allows(move, messages, fuses)
+  require next.follows(progress, move.nights)
+  claim next.describes(path + [move], messages)
 }
 
 // `circuits` has the nights of fuse 1, then those of fuse 2, and so on.
-spec fn is_wiring_of(tubes: [Tube], path: [Step], circuits: [Nights]) -> Bool {
+spec fn is_wiring_of(tubes: [Tube], path: [Move], circuits: [Nights]) -> Bool {
   tubes.size == path.size and every at, tube in tubes {
     tube.letter == path[at].letter and circuits.get(tube.fuse - 1) == path[at].nights
   }
 }
 
-proof fn same_letters_are_lit(tubes: [Tube], path: [Step], pull: sign.Pull, night: Night) {
+proof fn same_letters_are_lit(tubes: [Tube], path: [Move], pull: sign.Pull, night: Night) {
   require tubes.size == path.size
   require every at, tube in tubes {
     tube.letter == path[at].letter
@@ -127,7 +127,7 @@ proof fn same_letters_are_lit(tubes: [Tube], path: [Step], pull: sign.Pull, nigh
 }
 
 // To show a night, pull each fuse whose nights leave it out.
-proof fn night_can_be_spelled(tubes: [Tube], path: [Step], circuits: [Nights], night: Night) {
+proof fn night_can_be_spelled(tubes: [Tube], path: [Move], circuits: [Nights], night: Night) {
   require is_wiring_of(tubes, path, circuits)
   claim sign.can_spell(tubes, lit_on(path, night))
 
