@@ -1,11 +1,6 @@
 # Notes
 
 ## Open questions
-- **How good does par have to be?** We let any working sign do, and kept the search quick.
-  It does badly when many phrases share whole words. For `hot, hot tv, hot pool, tv pool, hot tv
-  pool, cheap tv pool, cheap hot tv`, CHEAP HOT TV POOL with a fuse for each word has 14 letters,
-  but par is 17, and with 4 fuses the puzzle is refused. A better search could change the motels'
-  pars. Or a friend could be allowed to hand in a sign with the puzzle.
 - **How many are "a few" fuses and "several" messages?** We took a fuse box to hold at most 9, so
   that a wiring is one digit under each letter. A puzzle has 2 to 9 messages, since each may need a
   fuse of its own. A message or a sign can be of any length.
@@ -26,10 +21,13 @@
    it exactly, with none left over.
 2. Letters on one fuse always go dark together, and a sign never uses a fuse that the box lacks.
 3. A sign that works is never turned down, whether it's shorter than par or longer.
-4. Par can always be reached: it's the length of a working sign that the program has built.
+4. Par can always be reached: it's the length of a working sign that the program has built, with no
+   letter that can stay dark every night.
 5. What I'm shown is true: each night's picture is my sign with the named fuses pulled, and my score
    is my sign's length against par.
 6. A slip of the keyboard never ends the game or loses my best sign.
+7. If a word sign fits the fuse box, my puzzle is accepted, and par is no longer than that sign.
+   README.md says what a word sign is.
 
 ## Other rules
 - Case, spaces and the marks `' ’ - . , ! ?` are ignored in messages and rows. Any alphabet's letters
@@ -40,7 +38,7 @@
 - Every letter is on exactly one fuse, even one that's always lit or never lit, and every letter
   counts toward the length. Unused fuses don't affect the score.
 - A friend's or a random puzzle has one more fuse than it has messages, up to 9, unless the friend
-  says otherwise. It's refused if the search finds no sign with that many, though one might exist.
+  says otherwise.
 - A random puzzle has 3 or 4 messages, and its par saves about 30% of their letters or more.
 - Friends' and random puzzles join the end of the road. `next` at the end deals a random one.
 - A line that isn't a command is a wiring if it starts with a digit, and otherwise a row. An empty

@@ -14,8 +14,7 @@ letter, `123333`:
     It works! 6 letters, right on par.
 
 It gets harder: with only a few fuses, the shortest row often can't be wired. Par is the length of a
-sign that the program has built. Its search isn't exhaustive, so par can sometimes be beaten, and by
-a lot if many of a friend's phrases share whole words.
+sign that the program has built.
 
 ## Playing
 
@@ -27,6 +26,20 @@ a lot if many of a friend's phrases share whole words.
 In the game, `help` lists the commands: `look`, `hint`, `answer`, `next`, `map`, `go 3`, `random`,
 `friend hot tub, bathtub` and `quit`. Scores last until you leave.
 
+## How good par is
+
+An easy way to make a puzzle is to think of one sign, such as CHEAP HOT TV POOL, and leave words
+out. That's a *word sign*: it has each different word of the puzzle just once, in an order that
+keeps every message's words in their order, and words that are used on the same nights share a fuse.
+Words are what spaces separate, and only their letters count, so `T.V.` and `tv` are one word and a
+lone `-` is none. There's no word sign if the messages allow no such order, or one repeats a word.
+
+If a word sign fits the fuse box, the puzzle is accepted, and par is at most that sign's length,
+whatever the order of the messages. If the program finds a shorter sign, that one sets par.
+
+Beyond that, the search isn't exhaustive. Par needn't be the shortest, and a puzzle with fewer fuses
+than messages may be refused though it has an answer.
+
 ## What's proved
 
 - **The judge.** A wired sign is accepted exactly when it stays within the fuse box and, for every
@@ -36,9 +49,10 @@ In the game, `help` lists the commands: `look`, `hint`, `answer`, `next`, `map`,
   that some wiring would make work.
 - **Messages.** The letters that are judged are those of the message's text, without its spaces and
   punctuation. Which characters are left out is only tested, on every Unicode character.
-- **Par.** Every sign that the search finds works and fits the fuse box, and par is its length. It
-  has no letter that can stay dark on every night. That the search finds a sign, and how short it
-  is, are only tested.
+- **Par.** Par is the length of a sign that works and fits the fuse box, and has no letter that can
+  stay dark on every night. If a word sign fits the fuse box, a puzzle of 2 to 9 messages is
+  accepted, and par is no longer than that sign. Where a message's words begin and end is only
+  tested. For other puzzles, so are that the search finds a sign, and how short it is.
 - **Scores.** A wiring that works is scored, and is answered with "It works!" and the score for that
   row's length and that puzzle's par. One that fits the row and the fuse box but doesn't work is
   answered with "Not yet." Only a wiring that works changes your best sign. No line loses that sign

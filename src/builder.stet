@@ -5,6 +5,7 @@
 // there are fuses. This is a beam search: it keeps only the most promising drafts of each length.
 import ./letters { Message }
 import ./sign { FuseCount, Sign, Tube, max_fuses }
+import ./words { WiredWord }
 
 part proofs/builder
 
@@ -256,11 +257,79 @@ fn search(messages: [Message], fuses: FuseCount, width: Int) -> Sign? {
   none
 }
 
+fn nights_using(word: letters.Word, used: [Set<letters.Word>]) -> Nights {
+  require used.size <= max_messages
+  claim every night in 0..max_messages {
+    includes(result, night) == (night < used.size and used[night].has(word))
+  }
+
+  var nights: Nights = 0
+  for night, vocabulary in used {
+    invariant every other in 0..max_messages {
+      includes(nights, other) == (other < night and used[other].has(word))
+    }
+
+    if vocabulary.has(word) { nights = with_night(nights, night) }
+  }
+
+  nights
+}
+
+// Lights each word whole, on the nights that use it. The search easily misses this sign, because it
+// spends fuses on sharing single letters.
+fn word_sign(messages: [Message], fuses: FuseCount) -> Sign? {
+  require messages.size <= max_messages
+  claim if result is some(built) { sign.is_solution(built, messages, fuses) }
+  claim matches_word_signs(result, messages, fuses)
+
+  order = try words.find_order(messages)
+  used = words.vocabularies(messages)
+  nights = order.map(word => nights_using(word, used))
+  circuits = Set.of(nights).keys()
+  prove are_nights_of(nights, order, messages)
+  prove every wired: List<WiredWord> {
+    if words.is_word_sign(wired, messages) and words.fits(wired, fuses) {
+      circuits.size <= fuses and order.sum(word => word.size) <= words.length(wired)
+    }
+  } by {
+    word_signs_are_alike(wired, order, nights, circuits, messages, fuses)
+  }
+
+  if circuits.size > fuses { return none }
+  wire_path(path_of_words(order, nights, proof_only(messages)), proof_only(circuits))
+}
+
+fn path_of_words(
+  order: [letters.Word],
+  nights: [Nights],
+  messages: ProofOnly<List<Message>>,
+) -> List<Move> {
+  proved require words.is_word_order(order, messages) and are_nights_of(nights, order, messages)
+  claim result.size == order.sum(word => word.size)
+    and every move in result { nights.has(move.nights) }
+  claim every night, message in messages { lit_on(result, night) == message.letters }
+
+  var path = List<Move>()
+  for at, word in order {
+    invariant path.size == order[..at].sum(each => each.size)
+    invariant every move in path { nights.has(move.nights) }
+    invariant spells_words(path, order[..at], messages)
+
+    moves = word.map(letter => Move { letter, nights: nights[at] })
+    proof word_is_spelled(path, moves, order[..at], word, nights[at], messages)
+    prove order[..at + 1] == order[..at] + [word]
+    path += moves
+  }
+
+  path
+}
+
 // The search gives each letter its nights for good, but the finished sign may spell a message in
 // another way, which leaves some fuse's letters with nothing to do.
 fn without_spare_fuses(take built: Sign, messages: [Message], fuses: FuseCount) -> Sign {
   proved require sign.is_solution(built, messages, fuses)
   claim sign.is_solution(result, messages, fuses) and sign.needs_every_fuse(result, messages, fuses)
+  claim result.size <= (old built).size
 
   for fuse in 1..=fuses {
     rest = sign.without_fuse(built, fuse)
@@ -276,6 +345,15 @@ fn without_spare_fuses(take built: Sign, messages: [Message], fuses: FuseCount) 
 // that they take about as long.
 const effort = 20_000
 
+// If a word sign fits the fuse box, then a sign was found, and it's no longer.
+pub spec fn matches_word_signs(found: Sign?, messages: [Message], fuses: Int) -> Bool {
+  every wired: List<WiredWord> {
+    if words.is_word_sign(wired, messages) and words.fits(wired, fuses) {
+      found is some(built) and built.size <= words.length(wired)
+    }
+  }
+}
+
 // Returns none if no sign was found, which takes fewer fuses than messages.
 pub fn build(messages: [Message], fuses: FuseCount) -> Sign? {
   require 1 <= messages.size <= max_messages
@@ -283,6 +361,12 @@ pub fn build(messages: [Message], fuses: FuseCount) -> Sign? {
     sign.is_solution(built, messages, fuses) and sign.needs_every_fuse(built, messages, fuses)
   }
 
+  claim matches_word_signs(result, messages, fuses)
+
   width = effort.ceil_div(messages.sum(message => message.letters.size))
-  without_spare_fuses(try search(messages, fuses, width), messages, fuses)
+  searched =
+    search(messages, fuses, width).map(built => without_spare_fuses(built, messages, fuses))
+  of_words = word_sign(messages, fuses) else return searched
+  if searched is some(built) and built.size <= of_words.size { return searched }
+  without_spare_fuses(of_words, messages, fuses)
 }

@@ -2,6 +2,8 @@
 import ./letters { Message, Word }
 import ./sign { Fuse }
 
+part proofs/words
+
 pub data WiredWord { word: Word, fuse: Fuse }
 
 pub spec fn is_word_sign(wired: [WiredWord], messages: [Message]) -> Bool {
@@ -21,6 +23,10 @@ pub spec fn is_word_order(order: [Word], messages: [Message]) -> Bool {
     }
 }
 
+pub spec fn have_no_order(messages: [Message]) -> Bool {
+  every order: List<Word> { not is_word_order(order, messages) }
+}
+
 pub spec fn have_same_nights(one: Word, other: Word, messages: [Message]) -> Bool {
   every message in messages { message.words.has(one) == message.words.has(other) }
 }
@@ -30,3 +36,72 @@ pub spec fn fits(wired: [WiredWord], fuses: Int) -> Bool {
 }
 
 pub spec fn length(wired: [WiredWord]) -> Int { wired.sum(each => each.word.size) }
+
+// Each message's words, for looking up. A message may have thousands.
+pub fn vocabularies(messages: [Message]) -> List<Set<Word>> {
+  claim are_vocabularies(result, messages)
+
+  messages.map(message => Set.of(message.words))
+}
+
+pub spec fn are_vocabularies(used: [Set<Word>], messages: [Message]) -> Bool {
+  used.size == messages.size and every night, message in messages {
+    every word: Word { used[night].has(word) == message.words.has(word) }
+  }
+}
+
+// Finds a word that comes next in every message that uses it, after each one's `placed` words.
+fn next_word(messages: [Message], used: [Set<Word>], placed: [Size]) -> Word? {
+  proved require are_vocabularies(used, messages) and placed.size == messages.size
+  claim if result is some(word) {
+    can_come_next(word, messages, placed) and messages.any(message => message.words.has(word))
+  } else {
+    is_stuck(messages, placed)
+  }
+
+  for night, message in messages {
+    word = message.words.get(placed[night]) else continue
+    is_next = every other in 0..messages.size {
+      not used[other].has(word) or messages[other].words.get(placed[other]) == word
+    }
+
+    if is_next { return word }
+  }
+
+  none
+}
+
+// Puts the words in order for a word sign, if there's any such order.
+pub fn find_order(messages: [Message]) -> List<Word>? {
+  claim if result is some(order) { is_word_order(order, messages) }
+  claim if result is none { have_no_order(messages) }
+
+  if messages.any(message => Set.of(message.words).size < message.words.size) {
+    proof repeats_rule_out_orders(messages)
+    return none
+  }
+
+  prove have_no_repeats(messages)
+  used = vocabularies(messages)
+  var order = List<Word>(), placed = List.filled(messages.size, Size(0))
+  while next_word(messages, used, placed) is some(word) {
+    invariant is_start_of_order(order, messages, placed)
+
+    spec before = placed
+    for night, vocabulary in used {
+      if vocabulary.has(word) { placed[night] += 1 }
+    }
+
+    proof start_grows(order, word, messages, before, placed)
+    order.push(word)
+  }
+
+  for night, message in messages {
+    if placed[night] < message.words.size {
+      proof getting_stuck_rules_out_orders(order, messages, placed, night)
+      return none
+    }
+  }
+
+  order
+}

@@ -13,16 +13,33 @@ messages() {
   }'
 }
 
-# Sets the puzzle, and then types the program's own answer back to it.
+# Prints nine messages that leave words out of a sign of $1 different four-letter words on 8 fuses.
+phrases() {
+  awk -v count="$1" 'BEGIN {
+    for (night = 0; night < 9; night++) {
+      for (word = 0; word < count; word++) {
+        if (word % 8 == night) continue
+        for (place = 0; place < 4; place++) printf "%c", 65 + int(word / 10 ^ place) % 10
+        printf " "
+      }
+      printf ","
+    }
+  }'
+}
+
+# Sets the puzzle $1, and then types the program's own answer back to it.
 make_par() {
-  echo "friend $(messages "$1" "$2")" > puzzle
+  echo "friend $1" > puzzle
   { cat puzzle; echo answer; } | "$PROGRAM" > answer
   { cat puzzle; awk -F '│' '/^  (Sign|Fuse) / { print $2 }' answer; } | "$PROGRAM" > played
   grep -q 'It works! .*right on par' played
 }
 
-make_par 2000 ABCDEFGHIJKLMNOPQRSTUVWXYZ
+make_par "$(messages 2000 ABCDEFGHIJKLMNOPQRSTUVWXYZ)"
 # The search has the most choices when messages want the same letter.
-make_par 500 AB
-make_par 8 A
-make_par 500 A
+make_par "$(messages 500 AB)"
+make_par "$(messages 8 A)"
+make_par "$(messages 500 A)"
+
+make_par "$(phrases 500) 8"
+test "$(sed -n 's/.*why par is \([0-9]*\).*/\1/p' answer)" -le 2000

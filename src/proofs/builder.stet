@@ -139,3 +139,107 @@ proof fn night_can_be_spelled(tubes: [Tube], path: [Move], circuits: [Nights], n
 
   same_letters_are_lit(tubes, path, sign.pull_of(dark), night)
 }
+
+spec fn lights_word(nights: Nights, word: letters.Word, messages: [Message]) -> Bool {
+  every night in 0..max_messages {
+    includes(nights, night) == (night < messages.size and messages[night].words.has(word))
+  }
+}
+
+spec fn are_nights_of(nights: [Nights], order: [letters.Word], messages: [Message]) -> Bool {
+  messages.size <= max_messages
+    and nights.size == order.size
+    and every at, word in order { lights_word(nights[at], word, messages) }
+}
+
+// On each night, the path lights those of these words that the message uses.
+spec fn spells_words(path: [Move], order: [letters.Word], messages: [Message]) -> Bool {
+  messages.size <= max_messages and every night, message in messages {
+    lit_on(path, night) == order.filter(word => message.words.has(word)).flat_map(word => word)
+  }
+}
+
+proof fn word_is_lit_whole(moves: [Move], word: letters.Word, nights: Nights, night: Night) {
+  require moves == word.map(letter => Move { letter, nights })
+  claim lit_on(moves, night) == if includes(nights, night) { word } else { [] }
+
+  if includes(nights, night) {
+    filter_all(moves, move => includes(move.nights, night))
+  } else {
+    filter_none(moves, move => includes(move.nights, night))
+  }
+}
+
+proof fn word_is_spelled(
+  path: [Move],
+  moves: [Move],
+  order: [letters.Word],
+  word: letters.Word,
+  nights: Nights,
+  messages: [Message],
+) {
+  require spells_words(path, order, messages), lights_word(nights, word, messages)
+  require moves == word.map(letter => Move { letter, nights })
+  claim spells_words(path + moves, order + [word], messages)
+
+  prove every night, message in messages {
+    lit_on(path + moves, night)
+      == (order + [word]).filter(each => message.words.has(each)).flat_map(each => each)
+  } by {
+    word_is_lit_whole(moves, word, nights, night)
+    prove lit_on(path + moves, night) == lit_on(path, night) + lit_on(moves, night)
+  }
+}
+
+proof fn same_nights_are_equal(one: Nights, other: Nights) {
+  require every night in 0..max_messages { includes(one, night) == includes(other, night) }
+  claim one == other
+}
+
+// Whatever their order, word signs have the same words, and need the same fuses.
+proof fn word_signs_are_alike(
+  wired: [WiredWord],
+  order: [letters.Word],
+  nights: [Nights],
+  circuits: [Nights],
+  messages: [Message],
+  fuses: FuseCount,
+) {
+  require words.is_word_sign(wired, messages), words.fits(wired, fuses)
+  require words.is_word_order(order, messages), are_nights_of(nights, order, messages)
+  require circuits.all_distinct(each => each), every each in circuits { nights.has(each) }
+  claim circuits.size <= fuses and order.sum(word => word.size) <= words.length(wired)
+
+  theirs = wired.map(each => each.word)
+  prove every word in order { theirs.has(word) }
+  words.no_more_letters(order, theirs)
+  prove every circuit in circuits { wired.any(each => lights_word(circuit, each.word, messages)) }
+  each_circuit_takes_a_fuse(wired, circuits, messages, fuses)
+}
+
+spec fn fuse_for(nights: Nights, wired: [WiredWord], messages: [Message]) -> Int {
+  at = wired.find_where(each => lights_word(nights, each.word, messages)) else return 0
+  wired[at].fuse
+}
+
+proof fn each_circuit_takes_a_fuse(
+  wired: [WiredWord],
+  circuits: [Nights],
+  messages: [Message],
+  fuses: FuseCount,
+) {
+  require words.is_word_sign(wired, messages), words.fits(wired, fuses)
+  require circuits.all_distinct(each => each)
+  require every circuit in circuits { wired.any(each => lights_word(circuit, each.word, messages)) }
+  claim circuits.size <= fuses
+
+  prove every one in circuits {
+    every other in circuits {
+      if fuse_for(one, wired, messages) == fuse_for(other, wired, messages) { one == other }
+    }
+  } by {
+    same_nights_are_equal(one, other)
+  }
+
+  pigeonhole_in_range(circuits, nights => fuse_for(nights, wired, messages), 1, fuses + 1)
+}

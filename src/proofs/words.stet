@@ -1,0 +1,163 @@
+// Why taking any word that can come next never loses an order that was there to be found.
+part of words
+
+spec fn have_no_repeats(messages: [Message]) -> Bool {
+  every message in messages { message.words.all_distinct(word => word) }
+}
+
+spec fn can_come_next(word: Word, messages: [Message], placed: [Size]) -> Bool {
+  placed.size == messages.size and every night, message in messages {
+    if message.words.has(word) { message.words.get(placed[night]) == word }
+  }
+}
+
+spec fn is_stuck(messages: [Message], placed: [Size]) -> Bool {
+  placed.size == messages.size and every night, message in messages {
+    not (message.words.get(placed[night]) is some(word) and can_come_next(word, messages, placed))
+  }
+}
+
+spec fn is_start_of_order(start: [Word], messages: [Message], placed: [Size]) -> Bool {
+  placed.size == messages.size
+    and start.all_distinct(word => word)
+    and (every word in start { messages.any(message => message.words.has(word)) })
+    and every night, message in messages { has_placed(start, message.words, placed[night]) }
+}
+
+spec fn has_placed(start: [Word], words: [Word], count: Size) -> Bool {
+  count <= words.size and start.filter(word => words.has(word)) == words[..count]
+}
+
+proof fn filter_keeps_distinct(order: [Word], words: [Word]) {
+  require order.all_distinct(word => word)
+  claim order.filter(word => words.has(word)).all_distinct(word => word)
+
+  if order.size > 0 { filter_keeps_distinct(order[..order.size - 1], words) }
+}
+
+proof fn repeats_rule_out_orders(messages: [Message]) {
+  require not have_no_repeats(messages)
+  claim have_no_order(messages)
+
+  prove every order: List<Word> {
+    if is_word_order(order, messages) { false }
+  } by {
+    prove every message in messages { message.words.all_distinct(word => word) } by {
+      filter_keeps_distinct(order, message.words)
+    }
+  }
+}
+
+proof fn start_has_just_the_placed(start: [Word], words: [Word], count: Size, at: Int) {
+  require has_placed(start, words, count), words.all_distinct(word => word), 0 <= at < words.size
+  claim start.has(words[at]) == (at < count)
+
+  filter_is(start, word => words.has(word))
+  prove words[..count].has(words[at]) == (at < count)
+}
+
+proof fn start_grows(
+  start: [Word],
+  word: Word,
+  messages: [Message],
+  placed: [Size],
+  after: [Size],
+) {
+  require have_no_repeats(messages), is_start_of_order(start, messages, placed)
+  require can_come_next(word, messages, placed), messages.any(message => message.words.has(word))
+  require after.size == messages.size,
+    every night, message in messages {
+      after[night] == placed[night] + if message.words.has(word) { 1 } else { 0 }
+    }
+
+  claim is_start_of_order(start + [word], messages, after)
+
+  if messages.find_where(message => message.words.has(word)) is some(night) {
+    start_has_just_the_placed(start, messages[night].words, placed[night], placed[night])
+  }
+
+  prove not start.has(word)
+  prove every night, message in messages { has_placed(start + [word], message.words, after[night]) }
+}
+
+proof fn first_missing_is_next(
+  order: [Word],
+  first: Int,
+  start: [Word],
+  words: [Word],
+  count: Size,
+) {
+  require 0 <= first < order.size, not start.has(order[first]), words.has(order[first])
+  require every word in order[..first] { start.has(word) }
+  require order.filter(word => words.has(word)) == words
+  require has_placed(start, words, count), words.all_distinct(word => word)
+  claim words.get(count) == order[first]
+
+  earlier = order[..first].filter(word => words.has(word))
+  prove order == order[..first + 1] + order[first + 1..]
+  filter_join(order[..first + 1], order[first + 1..], word => words.has(word))
+  prove order[..first + 1].filter(word => words.has(word)) == earlier + [order[first]]
+  prove earlier.size < words.size and words[earlier.size] == order[first]
+  start_has_just_the_placed(start, words, count, earlier.size)
+  if count < earlier.size {
+    filter_is(order[..first], word => words.has(word))
+    prove words[count] == earlier[count]
+    start_has_just_the_placed(start, words, count, count)
+  }
+}
+
+// It's the first word of a whole order that hasn't been placed yet.
+proof fn some_word_can_come_next(
+  order: [Word],
+  start: [Word],
+  messages: [Message],
+  placed: [Size],
+  unfinished: Size,
+) {
+  require is_word_order(order, messages), is_start_of_order(start, messages, placed)
+  require have_no_repeats(messages)
+  require unfinished < messages.size, placed[unfinished] < messages[unfinished].words.size
+  claim not is_stuck(messages, placed)
+
+  left = messages[unfinished].words
+  start_has_just_the_placed(start, left, placed[unfinished], placed[unfinished])
+  filter_is(order, word => left.has(word))
+  prove order.has(left[placed[unfinished]])
+  if order.find_where(word => not start.has(word)) is some(first) {
+    prove every night, message in messages {
+      if message.words.has(order[first]) { message.words.get(placed[night]) == order[first] }
+    } by {
+      first_missing_is_next(order, first, start, message.words, placed[night])
+    }
+
+    prove can_come_next(order[first], messages, placed)
+  }
+}
+
+proof fn getting_stuck_rules_out_orders(
+  start: [Word],
+  messages: [Message],
+  placed: [Size],
+  unfinished: Size,
+) {
+  require have_no_repeats(messages), is_start_of_order(start, messages, placed)
+  require unfinished < messages.size, placed[unfinished] < messages[unfinished].words.size
+  require is_stuck(messages, placed)
+  claim have_no_order(messages)
+
+  prove every order: List<Word> {
+    if is_word_order(order, messages) { false }
+  } by {
+    some_word_can_come_next(order, start, messages, placed, unfinished)
+  }
+}
+
+pub proof fn no_more_letters(few: [Word], all: [Word]) {
+  require few.all_distinct(word => word), every word in few { all.has(word) }
+  claim few.sum(word => word.size) <= all.sum(word => word.size)
+
+  if few.last() is some(last) and all.find(last) is some(at) {
+    sum_without(all, at, word => word.size)
+    no_more_letters(few[..few.size - 1], all.without(at))
+  }
+}
