@@ -39,10 +39,7 @@ fn is_read_as_row(row: [Char]) -> Bool {
 fn circuits(puzzle: Puzzle) -> List<Text> {
   claim never panics
 
-  pulls = puzzle.messages.map(message => {
-    sign.find_pull(puzzle.par_sign, message.letters) else panic("par's sign spells every message")
-  })
-
+  pulls = sign.pulls_for(puzzle.par_sign, puzzle.messages)
   var lines = List<Text>()
   for fuse in 1..=puzzle.fuses {
     count = puzzle.par_sign.count(tube => tube.fuse == fuse)

@@ -15,6 +15,10 @@ pub type Puzzle {
   // Par counts no letter that's never lit.
   claim sign.needs_every_fuse(@par_sign, @messages, @fuses)
 
+  // The hints and the answer number their fuses from 1, and no two are lit on the same nights.
+  claim sign.skips_no_fuse(@par_sign)
+  claim sign.has_no_twin_fuses(@par_sign, sign.pulls_for(@par_sign, @messages))
+
 pub type PuzzleError = message_count(Int) | too_few_fuses(messages: Int)
 
 PuzzleError is Shown {

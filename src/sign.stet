@@ -181,6 +181,16 @@ pub fn find_pull(sign: [Tube], wanted: [Char]) -> Pull? {
   none
 }
 
+// The fuses that the player is told to pull on each night.
+pub fn pulls_for(sign: [Tube], messages: [Message]) -> List<Pull> {
+  proved require every message in messages { can_spell(sign, message.letters) }
+  claim never panics
+  claim result.size == messages.size
+  claim every night, pull in result { reading(sign, pull) == messages[night].letters }
+
+  messages.map(message => find_pull(sign, message.letters) else panic("the sign spells it"))
+}
+
 // The judge of the player's signs. It knows nothing of par.
 pub fn solves(sign: [Tube], messages: [Message], fuses: FuseCount) -> Bool {
   claim result == is_solution(sign, messages, fuses)
@@ -196,6 +206,22 @@ pub fn without_fuse(sign: [Tube], fuse: Fuse) -> Sign { sign.filter(tube => tube
 pub spec fn needs_every_fuse(sign: [Tube], messages: [Message], fuses: Int) -> Bool {
   every tube in sign {
     not is_solution(without_fuse(sign, tube.fuse), messages, fuses)
+  }
+}
+
+pub spec fn skips_no_fuse(sign: [Tube]) -> Bool {
+  every tube in sign {
+    every fuse in 1..tube.fuse { sign.any(other => other.fuse == fuse) }
+  }
+}
+
+// For any two fuses in use, there's a night on which just one of them is lit.
+pub spec fn has_no_twin_fuses(sign: [Tube], pulls: [Pull]) -> Bool {
+  every one in sign {
+    every other in sign {
+      one.fuse == other.fuse
+        or pulls.any(pull => is_pulled(pull, one.fuse) != is_pulled(pull, other.fuse))
+    }
   }
 }
 
