@@ -46,7 +46,8 @@
 - A row that lacks a message leaves the previous row in place, to be wired.
 - If several sets of fuses spell a message, one with no idle fuse is shown. If none does, the night
   shows the set that leaves the fewest letters over.
-- Par's sign has no fuse that the messages could do without. Its fuse numbers may skip one.
+- Par's sign has no fuse that the messages could do without. In the hints and the answer, its fuses
+  are numbered from 1 with none skipped, and no two are lit on the same nights.
 - Hints and the answer cost nothing. The last hint says how to type a row that's also a command.
 - Of two working signs of one length, the earlier stays as the best.
 - Color is used only on a terminal, and not if NO_COLOR is set.

@@ -53,6 +53,8 @@ than messages may be refused though it has an answer.
   stay dark on every night. If a word sign fits the fuse box, a puzzle of 2 to 9 messages is
   accepted, and par is no longer than that sign. Where a message's words begin and end is only
   tested. For other puzzles, so are that the search finds a sign, and how short it is.
+- **Par's fuses.** They're numbered from 1 with none skipped, and with the pulls that the first hint
+  is made from, no two are lit on the same nights. That the answer shows the same is only tested.
 - **Scores.** A wiring that works is scored, and is answered with "It works!" and the score for that
   row's length and that puzzle's par. One that fits the row and the fuse box but doesn't work is
   answered with "Not yet." Only a wiring that works changes your best sign. No line loses that sign

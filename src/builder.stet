@@ -4,7 +4,7 @@
 // to right, by giving each new letter a set of nights, and it may use as many different sets as
 // there are fuses. This is a beam search: it keeps only the most promising drafts of each length.
 import ./letters { Message }
-import ./sign { FuseCount, Sign, Tube, max_fuses }
+import ./sign { FuseCount, Pull, Sign, Tube, max_fuses }
 import ./words { WiredWord }
 
 part proofs/builder
@@ -26,6 +26,24 @@ fn with_night(nights: Nights, added: Night) -> Nights {
   }
 
   nights | only(added)
+}
+
+fn nights_where(is_lit: [Bool]) -> Nights {
+  require is_lit.size <= max_messages
+  claim every night in 0..max_messages {
+    includes(result, night) == (night < is_lit.size and is_lit[night])
+  }
+
+  var nights: Nights = 0
+  for night in 0..is_lit.size {
+    invariant every other in 0..max_messages {
+      includes(nights, other) == (other < night and is_lit[other])
+    }
+
+    if is_lit[night] { nights = with_night(nights, night) }
+  }
+
+  nights
 }
 
 type FusesUsed = Int where 0 <= it <= max_fuses
@@ -178,10 +196,12 @@ fn wire_path(path: [Move], allowed: ProofOnly<List<Nights>>) -> Sign {
   proved require allowed.size <= max_fuses and every move in path { allowed.has(move.nights) }
   claim result.size == path.size and every tube in result { tube.fuse <= allowed.size }
   claim every night in 0..max_messages { sign.can_spell(result, lit_on(path, night)) }
+  claim sign.skips_no_fuse(result) and shares_fuses(result, path)
 
   var built = Sign(), circuits = List<Nights>()
   for at, move in path {
     invariant is_wiring_of(built, path[..at], circuits)
+    invariant every fuse in 1..=circuits.size { built.any(tube => tube.fuse == fuse) }
 
     // These are all different, and all allowed, so there's a fuse for each.
     invariant circuits.all_distinct(nights => nights)
@@ -257,24 +277,6 @@ fn search(messages: [Message], fuses: FuseCount, width: Int) -> Sign? {
   none
 }
 
-fn nights_using(word: letters.Word, used: [Set<letters.Word>]) -> Nights {
-  require used.size <= max_messages
-  claim every night in 0..max_messages {
-    includes(result, night) == (night < used.size and used[night].has(word))
-  }
-
-  var nights: Nights = 0
-  for night, vocabulary in used {
-    invariant every other in 0..max_messages {
-      includes(nights, other) == (other < night and used[other].has(word))
-    }
-
-    if vocabulary.has(word) { nights = with_night(nights, night) }
-  }
-
-  nights
-}
-
 // Lights each word whole, on the nights that use it. The search easily misses this sign, because it
 // spends fuses on sharing single letters.
 fn word_sign(messages: [Message], fuses: FuseCount) -> Sign? {
@@ -284,7 +286,7 @@ fn word_sign(messages: [Message], fuses: FuseCount) -> Sign? {
 
   order = try words.find_order(messages)
   used = words.vocabularies(messages)
-  nights = order.map(word => nights_using(word, used))
+  nights = order.map(word => nights_where(used.map(vocabulary => vocabulary.has(word))))
   circuits = Set.of(nights).keys()
   prove are_nights_of(nights, order, messages)
   prove every wired: List<WiredWord> {
@@ -341,6 +343,56 @@ fn without_spare_fuses(take built: Sign, messages: [Message], fuses: FuseCount) 
   built
 }
 
+// Wires the same row afresh, by the nights on which these pulls leave each letter lit.
+fn rewire(built: [Tube], pulls: [Pull], fuses: FuseCount) -> Sign {
+  require pulls.size <= max_messages
+  proved require every tube in built { tube.fuse <= fuses }
+  claim result.size == built.size and every tube in result { tube.fuse <= fuses }
+  claim every pull in pulls { sign.can_spell(result, sign.reading(built, pull)) }
+  claim if result == built {
+    sign.skips_no_fuse(built) and sign.has_no_twin_fuses(built, pulls)
+  }
+
+  circuits =
+    List.filled_by(fuses, at => nights_where(pulls.map(pull => not sign.is_pulled(pull, at + 1))))
+  path = built.map(tube => Move { letter: tube.letter, nights: circuits[tube.fuse - 1] })
+  prove every night, pull in pulls { sign.reading(built, pull) == lit_on(path, night) } by {
+    same_letters_are_lit(built, path, pull, night)
+  }
+
+  prove every one in 0..fuses {
+    every other in 0..fuses {
+      if every pull in pulls {
+        sign.is_pulled(pull, one + 1) == sign.is_pulled(pull, other + 1)
+      } {
+        circuits[one] == circuits[other]
+      }
+    }
+  } by {
+    same_nights_are_equal(circuits[one], circuits[other])
+  }
+
+  wire_path(path, proof_only(circuits))
+}
+
+// Rewiring can change which pulls the player is shown, so this goes on until nothing changes.
+fn tidied(take built: Sign, messages: [Message], fuses: FuseCount) -> Sign {
+  require messages.size <= max_messages
+  proved require sign.is_solution(built, messages, fuses)
+  claim is_tidy_solution(result, messages, fuses) and result.size <= (old built).size
+
+  needed = without_spare_fuses(built, messages, fuses)
+  rewired = rewire(needed, sign.pulls_for(needed, messages), fuses)
+  if rewired == needed { needed } else { tidied(rewired, messages, fuses) }
+}
+
+pub spec fn is_tidy_solution(built: Sign, messages: [Message], fuses: Int) -> Bool {
+  sign.is_solution(built, messages, fuses)
+    and sign.needs_every_fuse(built, messages, fuses)
+    and sign.skips_no_fuse(built)
+    and sign.has_no_twin_fuses(built, sign.pulls_for(built, messages))
+}
+
 // The beam's width times the letters in all the messages. Longer messages get a narrower beam, so
 // that they take about as long.
 const effort = 20_000
@@ -357,16 +409,12 @@ pub spec fn matches_word_signs(found: Sign?, messages: [Message], fuses: Int) ->
 // Returns none if no sign was found, which takes fewer fuses than messages.
 pub fn build(messages: [Message], fuses: FuseCount) -> Sign? {
   require 1 <= messages.size <= max_messages
-  claim if result is some(built) {
-    sign.is_solution(built, messages, fuses) and sign.needs_every_fuse(built, messages, fuses)
-  }
-
+  claim if result is some(built) { is_tidy_solution(built, messages, fuses) }
   claim matches_word_signs(result, messages, fuses)
 
   width = effort.ceil_div(messages.sum(message => message.letters.size))
-  searched =
-    search(messages, fuses, width).map(built => without_spare_fuses(built, messages, fuses))
+  searched = search(messages, fuses, width).map(built => tidied(built, messages, fuses))
   of_words = word_sign(messages, fuses) else return searched
   if searched is some(built) and built.size <= of_words.size { return searched }
-  without_spare_fuses(of_words, messages, fuses)
+  tidied(of_words, messages, fuses)
 }

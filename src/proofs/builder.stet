@@ -112,6 +112,14 @@ spec fn is_wiring_of(tubes: [Tube], path: [Move], circuits: [Nights]) -> Bool {
   }
 }
 
+spec fn shares_fuses(tubes: [Tube], path: [Move]) -> Bool {
+  tubes.size == path.size and every one in 0..path.size {
+    every other in 0..path.size {
+      if path[one].nights == path[other].nights { tubes[one].fuse == tubes[other].fuse }
+    }
+  }
+}
+
 proof fn same_letters_are_lit(tubes: [Tube], path: [Move], pull: sign.Pull, night: Night) {
   require tubes.size == path.size
   require every at, tube in tubes {
