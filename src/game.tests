@@ -200,6 +200,33 @@ test "copying the answer makes par at every motel, and at random ones" {
   }
 }
 
+// Side by side, these two letters would be read as one Hangul syllable.
+const loose_jamo = "\u{1100} \u{1161}, \u{1161}"
+
+// Asks for every hint, and returns what the last one says to type.
+fn Game.hinted_row(edit self) -> Text {
+  for _ in 0..2 { _ = @say("hint") }
+  hint = @say("hint")
+  hint.cut_text("type it as: ").1 else hint.trim_prefix("My row is ").cut('.').0
+}
+
+test "the last hint's row can be typed back, though its letters could join up" {
+  var game = hotel_game()
+  expect game.visit(loose_jamo).answer.size == 2
+  row = game.hinted_row()
+  expect game.say(row).contains("Every message fits")
+  expect game.say("look").contains("Type a wiring for {row},")
+  expect game.say("12").contains("It works! 2 letters, right on par.")
+}
+
+test "the answer's row can be typed back, though its letters could join up" {
+  var game = hotel_game()
+  _ = game.visit(loose_jamo)
+  answer = game.respond("answer")
+  expect game.say(inside_frame(answer[1])).contains("Every message fits")
+  expect game.say(inside_frame(answer[2])).contains("It works! 2 letters, right on par.")
+}
+
 test "a row that looks too hard to wire gets a warning, and may still be wired" {
   var game = game_of(["rest", "eat", "stay"])
 
