@@ -227,6 +227,60 @@ test "the answer's row can be typed back, though its letters could join up" {
   expect game.say(inside_frame(answer[2])).contains("It works! 2 letters, right on par.")
 }
 
+// Sets a puzzle whose par is just this row, and types the row back from each place that prints it.
+fn check_types_back(row: [Char]) {
+  spaced = row.map(letter => "{letter}").join(" ")
+  var game = game_of([spaced, spaced])
+  answer = game.respond("answer")
+  for line in [game.hinted_row(), inside_frame(answer[1])] {
+    var fresh = copy game
+    _ = fresh.say(line)
+    expect fresh.motels[0].round.row == row
+    (_, some(rest)) = fresh.say("look").cut_text("Type a wiring for ") else panic("no row")
+    expect Message.parse(rest.cut(',').0).letters == row
+    expect fresh.say(inside_frame(answer[2])).contains("right on par")
+  }
+}
+
+test "any letters that Unicode would join into one can be typed back" {
+  set_time_limit(120s)
+  for code in 0..=0x10_ffff {
+    c = Char.of(u32(code)) else continue
+    parts = unicode.nfd("{c}").char_list()
+    if parts.size > 1 and parts.all(part => unicode.is_letter(part)) { check_types_back(parts) }
+  }
+}
+
+// Commands, letters that join, and letters with odd capitals or widths.
+const row_pieces: List<Text> = [
+  "exit",
+  "help",
+  "sign",
+  "wire",
+  "friend",
+  "go",
+  "a",
+  "ß",
+  "ΐ",
+  "İ",
+  "ı",
+  "ŉ",
+  "旅",
+  "\u{1100}",
+  "\u{1161}",
+  "\u{11a8}",
+  "\u{ac00}",
+  "\u{16d63}",
+  "\u{16d67}",
+]
+
+type RowPiece = Int where 0 <= it < row_pieces.size
+type RowPieces = List<RowPiece> where 1 <= it.size <= 4
+
+test "par's row can be typed back, however its letters combine" (pieces: RowPieces) {
+  check_types_back(Message.parse(pieces.map(at => row_pieces[at]).join(" ")).letters)
+}
+
 test "a row that looks too hard to wire gets a warning, and may still be wired" {
   var game = game_of(["rest", "eat", "stay"])
 
