@@ -28,6 +28,7 @@
 6. A slip of the keyboard never ends the game or loses my best sign.
 7. If a word sign fits the fuse box, my puzzle is accepted, and par is no longer than that sign.
    README.md says what a word sign is.
+8. The hints and the answer describe one and the same sign, and I can type it back.
 
 ## Other rules
 - Case, spaces and the marks `' ’ - . , ! ?` are ignored in messages and rows. Any alphabet's letters
@@ -49,6 +50,8 @@
 - Par's sign has no fuse that the messages could do without. In the hints and the answer, its fuses
   are numbered from 1 with none skipped, and no two are lit on the same nights.
 - Hints and the answer cost nothing. The last hint says how to type a row that's also a command.
+- Letters that Unicode joins, such as Hangul jamo, are one letter if they're typed side by side. A
+  row that has them apart is printed with spaces, and is typed that way.
 - Of two working signs of one length, the earlier stays as the best.
 - Color is used only on a terminal, and not if NO_COLOR is set.
 - The exit code is 0 after `quit` or the end of input, 1 if the input can't be read, and 2 for a bad

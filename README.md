@@ -78,6 +78,8 @@ verdict on a wiring. That each reply draws the right sign, and has the right wor
 - The pictures, in color and without, which the tests read back with a fuse box of their own.
 - The verdicts, scores and map over whole games, against a scorecard, and the hints against the
   picture of the answer.
+- That the row in the last hint or the answer can be typed back, including every run of letters that
+  Unicode would join into one.
 - That the search finds a sign whenever there's a fuse for each message, and that on tiny puzzles
   it finds the shortest.
 - That the twelve motels and the random ones can always be made. That's also checked at run time,

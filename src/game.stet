@@ -216,7 +216,7 @@ fn Game.look(self) -> List<Text> {
     if round.row.is_empty() {
       "Type one row of letters that holds every message in order."
     } else {
-      "Type a wiring for {letters.to_text(round.row)}, or a new row."
+      "Type a wiring for {letters.row_text(round.row)}, or a new row."
     }
   )
 

@@ -20,9 +20,9 @@ pub fn Hint.lines(self, puzzle: Puzzle) -> List<Text> {
       ["My row goes {shown.join(" ")}."]
     }
     :whole_row => {
-      text = letters.to_text(row)
+      text = letters.row_text(row)
       var lines: List<Text> = ["My row is {text}. Wire it, or type answer to see my wiring."]
-      if not is_read_as_row(row) {
+      if not is_read_as_row(text) {
         lines.push("That's also a command, so type it as: sign {text}")
       }
 
@@ -31,8 +31,8 @@ pub fn Hint.lines(self, puzzle: Puzzle) -> List<Text> {
   }
 }
 
-fn is_read_as_row(row: [Char]) -> Bool {
-  typed = Command.parse(letters.to_text(row)) catch _ { return false }
+fn is_read_as_row(text: Str) -> Bool {
+  typed = Command.parse(text) catch _ { return false }
   typed is :write(_)
 }
 

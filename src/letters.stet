@@ -72,6 +72,13 @@ pub fn Message.parse(typed: Str) -> Message {
 
 pub fn to_text(letters: [Char]) -> Text { letters.map(letter => "{letter}").join("") }
 
+// Writes a row as it can be typed. Some letters, such as Hangul jamo, are read as one if they stand
+// side by side, so a row that has them is spaced out.
+pub fn row_text(row: [Char]) -> Text {
+  joined = to_text(row)
+  if in_capitals(joined) == joined { joined } else { row.map(letter => "{letter}").join(" ") }
+}
+
 // How many of the wanted letters are found, if each is taken at the first chance.
 pub spec fn found_count(row: [Char], wanted: [Char]) -> Int {
   claim 0 <= result <= wanted.size

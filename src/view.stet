@@ -6,8 +6,11 @@ import ./sign { Fuse, Pull, Tube, max_fuses }
 // One night's look at a sign: which letters glow, and what to say beside them.
 data Night { lit: List<Bool>, caption: Text }
 
-// Every letter takes two columns, so that a wide one lines up too.
-fn cell(symbol: Char) -> Text { unicode.pad_end("{symbol}", 2) }
+// Every letter takes two columns, so that a wide one lines up too. A letter with no width of its
+// own gets a space before it, or it could join a wide one there.
+fn cell(symbol: Char) -> Text {
+  if unicode.display_width("{symbol}") == 0 { " {symbol} " } else { unicode.pad_end("{symbol}", 2) }
+}
 
 // In color, each fuse's letters glow in a color of their own.
 pub type Style = plain | color
@@ -77,7 +80,7 @@ fn wired_night(tubes: [Tube], message: Message, text_width: Int) -> Night {
   pull = exact else sign.closest_pull(tubes, message.letters)
   text = unicode.pad_end(message.text, text_width)
   caption = if exact is none {
-    reading = letters.to_text(sign.lit_letters(tubes, pull))
+    reading = letters.row_text(sign.lit_letters(tubes, pull))
     "✗ {text}  at best {describe_pull(pull)}, which reads {reading}"
   } else {
     "✓ {text}  {describe_pull(pull)}"
@@ -107,7 +110,7 @@ fn unwired_night(row: [Char], message: Message, text_width: Int) -> Night {
   if places.size == message.letters.size { return Night { lit, caption: "  {message.text}" } }
 
   missing = message.letters[places.size]
-  found = letters.to_text(message.letters[..places.size])
+  found = letters.row_text(message.letters[..places.size])
   problem = if found.is_empty() { "there's no {missing}" } else { "no {missing} after {found}" }
   Night { lit, caption: "✗ {unicode.pad_end(message.text, text_width)}  {problem}" }
 }
