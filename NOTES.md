@@ -1,20 +1,7 @@
 # Notes
 
 ## Open questions
-- **How many are "a few" fuses and "several" messages?** We took a fuse box to hold at most 9, so
-  that a wiring is one digit under each letter. A puzzle has 2 to 9 messages, since each may need a
-  fuse of its own. A message or a sign can be of any length.
-- **Does a space in a phrase need a place on the sign?** We took it that only letters do.
-- **Who picks the fuses to pull?** We let the player write and wire the sign, and the program find
-  the fuses to pull on each night.
-- **Should a row that spells a command be taken as a row?** Where it holds every message, we take
-  it as a row if the command would end the game or be turned down, as with `exit` or `sign in`. To
-  leave from there, press Ctrl-D or quit at another motel. Other commands lose nothing, so they
-  win, and the row HELP has to be typed as `sign help`.
-- **Should a letter be able to carry a separate mark?** We took one place on the sign to be one
-  Unicode letter, so words with vowel signs or tone marks, as in Hindi and Thai, are refused.
-- **Should a Turkish İ count as I?** We kept them apart, like É and E, and the capital of i is
-  always I. So `izmir` doesn't hold İZMİR, and Turkish has to be typed in capitals.
+None.
 
 ## Rules that must always hold
 1. A sign only counts if, for every message, some fuses can be pulled so that the lit letters spell
@@ -31,6 +18,10 @@
 8. The hints and the answer describe one and the same sign, and I can type it back.
 
 ## Other rules
+- A fuse box holds at most 9 fuses, so that a wiring is one digit under each letter. A puzzle has 2
+  to 9 messages, since each may need a fuse of its own. A message or a sign can be of any length.
+- Only letters need a place on the sign, and spaces don't.
+- The player writes and wires the sign, and the program finds the fuses to pull on each night.
 - Case, spaces and the marks `' ’ - . , ! ?` are ignored in messages and rows. Any alphabet's letters
   will do, and É differs from E. Digits, other symbols, invisible letters and marks that don't
   compose with their letter are refused.
@@ -44,6 +35,9 @@
 - Friends' and random puzzles join the end of the road. `next` at the end deals a random one.
 - A line that isn't a command is a wiring if it starts with a digit, and otherwise a row. An empty
   line is `look`, `?` is `help` and `exit` is `quit`. `sign` or `wire` may come before either.
+- A line that spells a command and holds every message is taken as a row if the command would end
+  the game or be turned down, as with `exit` or `sign in`. To leave from there, press Ctrl-D or quit
+  at another motel. Other commands lose nothing, so they win, and the row HELP is typed `sign help`.
 - A row that lacks a message leaves the previous row in place, to be wired.
 - If several sets of fuses spell a message, one with no idle fuse is shown. If none does, the night
   shows the set that leaves the fewest letters over.

@@ -26,6 +26,13 @@ sign that the program has built.
 In the game, `help` lists the commands: `look`, `hint`, `answer`, `next`, `map`, `go 3`, `random`,
 `friend hot tub, bathtub` and `quit`. Scores last until you leave.
 
+Messages and rows can be in any alphabet and either case, with two limits:
+
+- A place on the sign holds one Unicode letter, so letters with separate marks are refused, such as
+  those with vowel signs or tone marks in Hindi and Thai.
+- İ and I are different letters, like É and E, and the capital of i is always I. So `izmir` doesn't
+  hold İZMİR, and Turkish has to be typed in capitals.
+
 ## How good par is
 
 An easy way to make a puzzle is to think of one sign, such as CHEAP HOT TV POOL, and leave words
