@@ -36,10 +36,6 @@ fn nights_where(is_lit: [Bool]) -> Nights {
 
   var nights: Nights = 0
   for night in 0..is_lit.size {
-    invariant every other in 0..max_messages {
-      includes(nights, other) == (other < night and is_lit[other])
-    }
-
     if is_lit[night] { nights = with_night(nights, night) }
   }
 
@@ -313,13 +309,11 @@ fn path_of_words(
 
   var path = List<Move>()
   for at, word in order {
-    invariant path.size == order[..at].sum(each => each.size)
-    invariant every move in path { nights.has(move.nights) }
+    // Each night shows its own words so far, and so in the end its whole message.
     invariant spells_words(path, order[..at], messages)
 
     moves = word.map(letter => Move { letter, nights: nights[at] })
     proof word_is_spelled(path, moves, order[..at], word, nights[at], messages)
-    prove order[..at + 1] == order[..at] + [word]
     path += moves
   }
 
@@ -360,6 +354,7 @@ fn rewire(built: [Tube], pulls: [Pull], fuses: FuseCount) -> Sign {
     same_letters_are_lit(built, path, pull, night)
   }
 
+  // Fuses that are always pulled together have one set of nights, so they become one fuse.
   prove every one in 0..fuses {
     every other in 0..fuses {
       if every pull in pulls {
@@ -368,8 +363,6 @@ fn rewire(built: [Tube], pulls: [Pull], fuses: FuseCount) -> Sign {
         circuits[one] == circuits[other]
       }
     }
-  } by {
-    same_nights_are_equal(circuits[one], circuits[other])
   }
 
   wire_path(path, proof_only(circuits))

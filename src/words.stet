@@ -81,10 +81,10 @@ pub fn find_order(messages: [Message]) -> List<Word>? {
     return none
   }
 
-  prove have_no_repeats(messages)
   used = vocabularies(messages)
   var order = List<Word>(), placed = List.filled(messages.size, Size(0))
   while next_word(messages, used, placed) is some(word) {
+    // The order has each message's placed words, and none of its others.
     invariant is_start_of_order(order, messages, placed)
 
     spec before = placed

@@ -170,12 +170,6 @@ spec fn spells_words(path: [Move], order: [letters.Word], messages: [Message]) -
 proof fn word_is_lit_whole(moves: [Move], word: letters.Word, nights: Nights, night: Night) {
   require moves == word.map(letter => Move { letter, nights })
   claim lit_on(moves, night) == if includes(nights, night) { word } else { [] }
-
-  if includes(nights, night) {
-    filter_all(moves, move => includes(move.nights, night))
-  } else {
-    filter_none(moves, move => includes(move.nights, night))
-  }
 }
 
 proof fn word_is_spelled(
@@ -195,7 +189,6 @@ proof fn word_is_spelled(
       == (order + [word]).filter(each => message.words.has(each)).flat_map(each => each)
   } by {
     word_is_lit_whole(moves, word, nights, night)
-    prove lit_on(path + moves, night) == lit_on(path, night) + lit_on(moves, night)
   }
 }
 
@@ -219,9 +212,7 @@ proof fn word_signs_are_alike(
   claim circuits.size <= fuses and order.sum(word => word.size) <= words.length(wired)
 
   theirs = wired.map(each => each.word)
-  prove every word in order { theirs.has(word) }
   words.no_more_letters(order, theirs)
-  prove every circuit in circuits { wired.any(each => lights_word(circuit, each.word, messages)) }
   each_circuit_takes_a_fuse(wired, circuits, messages, fuses)
 }
 

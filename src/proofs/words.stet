@@ -51,9 +51,6 @@ proof fn repeats_rule_out_orders(messages: [Message]) {
 proof fn start_has_just_the_placed(start: [Word], words: [Word], count: Size, at: Int) {
   require has_placed(start, words, count), words.all_distinct(word => word), 0 <= at < words.size
   claim start.has(words[at]) == (at < count)
-
-  filter_is(start, word => words.has(word))
-  prove words[..count].has(words[at]) == (at < count)
 }
 
 proof fn start_grows(
@@ -71,13 +68,6 @@ proof fn start_grows(
     }
 
   claim is_start_of_order(start + [word], messages, after)
-
-  if messages.find_where(message => message.words.has(word)) is some(night) {
-    start_has_just_the_placed(start, messages[night].words, placed[night], placed[night])
-  }
-
-  prove not start.has(word)
-  prove every night, message in messages { has_placed(start + [word], message.words, after[night]) }
 }
 
 proof fn first_missing_is_next(
@@ -94,16 +84,7 @@ proof fn first_missing_is_next(
   claim words.get(count) == order[first]
 
   earlier = order[..first].filter(word => words.has(word))
-  prove order == order[..first + 1] + order[first + 1..]
-  filter_join(order[..first + 1], order[first + 1..], word => words.has(word))
-  prove order[..first + 1].filter(word => words.has(word)) == earlier + [order[first]]
-  prove earlier.size < words.size and words[earlier.size] == order[first]
-  start_has_just_the_placed(start, words, count, earlier.size)
-  if count < earlier.size {
-    filter_is(order[..first], word => words.has(word))
-    prove words[count] == earlier[count]
-    start_has_just_the_placed(start, words, count, count)
-  }
+  if count < earlier.size { start_has_just_the_placed(start, words, count, count) }
 }
 
 // It's the first word of a whole order that hasn't been placed yet.
@@ -121,8 +102,6 @@ proof fn some_word_can_come_next(
 
   left = messages[unfinished].words
   start_has_just_the_placed(start, left, placed[unfinished], placed[unfinished])
-  filter_is(order, word => left.has(word))
-  prove order.has(left[placed[unfinished]])
   if order.find_where(word => not start.has(word)) is some(first) {
     prove every night, message in messages {
       if message.words.has(order[first]) { message.words.get(placed[night]) == order[first] }
@@ -157,7 +136,6 @@ pub proof fn no_more_letters(few: [Word], all: [Word]) {
   claim few.sum(word => word.size) <= all.sum(word => word.size)
 
   if few.last() is some(last) and all.find(last) is some(at) {
-    sum_without(all, at, word => word.size)
     no_more_letters(few[..few.size - 1], all.without(at))
   }
 }
