@@ -19,6 +19,15 @@ test "a letter whose capital has no character of its own is still a letter" {
   expect letters_of(each("μαΐου", "ΜΑΙ\u{308}\u{301}ΟΥ")) == "ΜΑΐΟΥ"
 }
 
+test "a Turkish İ isn't I, and the capital of i is I" {
+  expect letters_of("İZMİR") == "İZMİR" and letters_of("izmir") == "IZMIR"
+}
+
+test "a letter with a separate mark is refused" {
+  expect Message.parse("होटल") fails :not_a_letter('\u{94b}')
+  expect Message.parse("ห้อง") fails :not_a_letter('\u{e49}')
+}
+
 test "a sharp s is SS, even as a capital" {
   expect letters_of(each("straße", "STRAẞE", "Strasse")) == "STRASSE"
 }
