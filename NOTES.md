@@ -16,6 +16,9 @@ None.
 7. If a word sign fits the fuse box, my puzzle is accepted, and par is no longer than that sign.
    README.md says what a word sign is.
 8. The hints and the answer describe one and the same sign, and I can type it back.
+9. What I'm told about whether my row can be wired, or my draft finished, is never wrong, either way.
+10. A nudge never spoils a draft that could be finished.
+11. Only a working sign that I complete myself is scored. No draft loses my best sign.
 
 ## Other rules
 - A fuse box holds at most 9 fuses, so that a wiring is one digit under each letter. A puzzle has 2
@@ -33,12 +36,29 @@ None.
   says otherwise.
 - A random puzzle has 3 or 4 messages, and its par saves about 30% of their letters or more.
 - Friends' and random puzzles join the end of the road. `next` at the end deals a random one.
-- A line that isn't a command is a wiring if it starts with a digit, and otherwise a row. An empty
-  line is `look`, `?` is `help` and `exit` is `quit`. `sign` or `wire` may come before either.
+- A line that isn't a command is a wiring if it starts with a digit or `_`, and otherwise a row.
+  `sign` or `wire` may come before either. An empty line is `look`, `?` is `help` and `exit` is
+  `quit`. `set` alone or before letters is a row, and so is `check` or `nudge` before letters.
 - A line that spells a command and holds every message is taken as a row if the command would end
   the game or be turned down, as with `exit` or `sign in`. To leave from there, press Ctrl-D or quit
   at another motel. Other commands lose nothing, so they win, and the row HELP is typed `sign help`.
 - A row that lacks a message leaves the previous row in place, to be wired.
+- Each motel keeps a draft wiring of its row, with a fuse or a blank for each letter. A different row
+  starts all blank. A wiring or a `set` that fits the row and the box changes the draft, working or
+  not, and is judged if it leaves no blank. A line that's turned down changes nothing.
+- Places count from 1. A range can't fall, and `set 4-4 2` is `set 4 2`.
+- A draft can be finished if some way of filling its blanks works, and a row can be wired if its
+  blank draft can be finished. `check` changes nothing, and says the first of these that's true: the
+  row can't be wired; it can, but not from the draft; it can (the draft is all blank); the draft
+  works; the draft can be finished.
+- `nudge` answers as `check` does if the row can't be wired or the draft works. If the draft can't be
+  finished, it blanks the leftmost wired letter whose fuse can't stay with those to its left.
+  Otherwise it gives the leftmost blank the lowest fuse with which the draft can still be finished,
+  unless that's the only blank. It costs nothing, and doesn't advance the hints.
+- If a row takes too many fuses as it's first drawn, it's accepted, and the reply says whether it can
+  be wired another way, whatever the draft holds.
+- At the twelve motels and random ones, a row of up to 30 letters always gets a definite answer.
+  Elsewhere the program may give up, which changes nothing.
 - If several sets of fuses spell a message, one with no idle fuse is shown. If none does, the night
   shows the set that leaves the fewest letters over.
 - Par's sign has no fuse that the messages could do without. In the hints and the answer, its fuses
