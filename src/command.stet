@@ -1,11 +1,12 @@
 // Reads one line that the player typed.
 import unicode
+import ./drafts { Draft }
 import ./letters { Message }
 import ./sign { Fuse, FuseCount, max_fuses }
 
 pub type Command =
   | write(List<Char>)
-  | wire(List<Fuse>)
+  | wire(Draft)
   | look
   | hint
   | answer
@@ -22,7 +23,8 @@ pub type CommandError = bad_wiring | bad_motel | bad_fuse_count | no_commas
 CommandError is Shown {
   fn text(self) -> Text {
     match self {
-      :bad_wiring => "A wiring is a digit from 1 to {max_fuses} for each letter, such as 122233."
+      :bad_wiring =>
+        "A wiring is a digit from 1 to {max_fuses} for each letter, such as 122233. A blank is _."
       :bad_motel => "Type go and a motel's number, as in: go 3. Type map to see them all."
       :bad_fuse_count => "A fuse box holds 1 to {max_fuses} fuses."
       :no_commas => "Put commas between the messages, as in: friend hot tub, bathtub"
@@ -30,10 +32,15 @@ CommandError is Shown {
   }
 }
 
-fn parse_wiring(text: Str) -> List<Fuse> {
-  var wiring = List<Fuse>()
+fn parse_wiring(text: Str) -> Draft {
+  var wiring = Draft()
   for c in text.chars {
     if c.is_space() or c == ',' { continue }
+    if c == '_' {
+      wiring.push(none)
+      continue
+    }
+
     digit = c.to_digit(10) else fail CommandError.bad_wiring
     wiring.push(Fuse.of(digit) else fail CommandError.bad_wiring)
   }
@@ -58,8 +65,8 @@ fn parse_friend(text: Str) -> Command {
   :friend(items.map(item => Message.parse(item)), fuses)
 }
 
-// A line that isn't a command is a wiring if it starts with a digit, and otherwise a row of
-// letters.
+// A line that isn't a command is a wiring if it starts with a digit or a blank, and otherwise a row
+// of letters.
 pub fn Command.parse(line: Str) -> Command {
   (first_word, after) = unicode.split_prefix_where(unicode.trim(line), c => not c.is_space())
   rest = unicode.trim(after)
@@ -77,7 +84,7 @@ pub fn Command.parse(line: Str) -> Command {
     ("quit" | "exit", "") => :quit
     ("sign", _) => :write(Message.parse(rest).letters)
     ("wire", _) => :wire(parse_wiring(rest))
-    _ if first_word[0].is_digit() => :wire(parse_wiring(line))
+    _ if first_word[0] is '0'..='9' | '_' => :wire(parse_wiring(line))
     _ => :write(Message.parse(line).letters)
   }
 }

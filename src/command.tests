@@ -23,6 +23,11 @@ test "quit is only a row where it holds every message" {
 
 test "an empty line looks again" { expect Command.parse(each("", " \t")) == :look }
 
+test "a wiring may have blanks, even at its start" {
+  expect Command.parse(each("_12_", " _ 1,2 _", "wire _12_")) == :wire([none, 1, 2, none])
+  expect Command.parse(each("_a", "_0")) fails CommandError.bad_wiring
+}
+
 test "a wiring has only the digits 1 to 9" {
   expect Command.parse(each("120", "12a", "wire", "wire -1")) fails CommandError.bad_wiring
 }

@@ -3,6 +3,7 @@ import random { Rng }
 import unicode
 import ./command { Command }
 import ./dealer
+import ./drafts
 import ./highway { Motel }
 import ./puzzle { Puzzle }
 import ./round { Round }
@@ -67,7 +68,7 @@ const rules = """
 
 const commands = """
   LETTERS    write a row. If it looks like a command, type: sign LETTERS
-  DIGITS     wire the row, with a fuse number for each letter
+  DIGITS     wire the row, with a fuse number for each letter, or _ for a blank
   look       show the puzzle again
   hint       get a hint. There are three, and each says more
   answer     see the sign that set par
@@ -121,9 +122,10 @@ pub fn Game.respond(edit self, line: [u8]) -> List<Text> {
       and result.has("It works! {view.score(was.row.size, was.puzzle.par_sign.size)}.")
   }
 
-  // A wiring that fits the row and the fuse box, but doesn't work, is told so.
+  // A wiring with no blank that fits the row and the fuse box, but doesn't work, is told so.
   claim if command is some(:wire(wiring))
       and was.can_take(wiring)
+      and not wiring.has(none)
       and not was.is_solved_by(wiring) {
     result.has(not_yet)
   }
@@ -132,7 +134,7 @@ pub fn Game.respond(edit self, line: [u8]) -> List<Text> {
   claim @motels[old @current].round.best == was.best
     or (command is some(:wire(wiring))
       and was.is_solved_by(wiring)
-      and @motels[old @current].round.best == sign.wire(was.row, wiring))
+      and @motels[old @current].round.best == drafts.to_sign(was.row, wiring))
 
   // Each motel keeps its own row, score and hints.
   claim every at, motel in old @motels { at == old @current or @motels.get(at) == motel }
@@ -212,13 +214,12 @@ fn Game.look(self) -> List<Text> {
     lines.append(view.wired_sign(best, puzzle.messages, @style))
   }
 
-  lines.push(
-    if round.row.is_empty() {
-      "Type one row of letters that holds every message in order."
-    } else {
-      "Type a wiring for {letters.row_text(round.row)}, or a new row."
-    }
-  )
+  if round.row.is_empty() {
+    lines.push("Type one row of letters that holds every message in order.")
+  } else {
+    lines.append(view.draft_wiring(round.row, round.draft, @style))
+    lines.push("Type a wiring for {letters.row_text(round.row)}, or a new row.")
+  }
 
   lines
 }
@@ -245,9 +246,10 @@ fn write(edit round: Round, row: [Char], style: Style) -> List<Text> {
   lines
 }
 
-fn wire(edit round: Round, wiring: [Fuse], style: Style) -> List<Text> {
+fn wire(edit round: Round, wiring: [Fuse?], style: Style) -> List<Text> {
   works = round.wire(wiring)
-  var lines = view.wired_sign(sign.wire(round.row, wiring), round.puzzle.messages, style)
+  tubes = drafts.to_sign(round.row, wiring) else return view.draft_wiring(round.row, wiring, style)
+  var lines = view.wired_sign(tubes, round.puzzle.messages, style)
   length = round.row.size
   par = round.puzzle.par()
   if works {

@@ -291,10 +291,27 @@ test "a row that looks too hard to wire gets a warning, and may still be wired" 
   expect not game.say("hmotel").contains("lit this way")
 }
 
+fn Game.draft(edit self) -> Text { player.draft_in(@respond("look")) }
+
+test "a draft lasts until another wiring or a different row is accepted" {
+  var game = hotel_game()
+  _ = game.say("hmotel")
+  expect player.draft_in(game.respond("12____")) == "12____"
+  for line in ["12___", "14____", "hotel", "hmotel", "answer", "friend a, b", "ab", "_1", "go 1"] {
+    _ = game.say(line)
+  }
+
+  expect game.draft() == "12____"
+  expect game.say("113333").contains("Not yet.") and game.draft() == "113333"
+  _ = game.say("mhotel")
+  expect game.draft() == "______"
+}
+
 // Between them, these reach every command, and signs that work, fail and make no sense.
 const typed_lines: List<Text> = [
   "hmotel", "hotelmotel", "motel", "123333", "112222", "1111122222", "129999", "0", "look", "hint",
   "answer", "map", "help", "go 1", "go 2", "go 99", "friend a, b", "friend a, b, 1", "sign", "wire",
+  "_2333_",
 ]
 
 type TypedLine = Int where 0 <= it < typed_lines.size
@@ -331,6 +348,7 @@ data Card {
   fuses: Int,
   answer: Sign,
   row: List<Char> = [],
+  draft: Text = "",
   best: Sign? = none,
 }
 
@@ -384,18 +402,37 @@ fn Card.type_row(edit self, edit game: Game, tubes: [Tube]) {
   reply = game.say(row.map(letter => "{letter}").join(" "))
   fits = @messages.all(message => player.has_in_order(row, message.letters))
   expect reply.contains("Every message fits") == fits and reply.contains("doesn't hold") != fits
-  if fits { @row = row }
+  if fits and row != @row {
+    @row = row
+    @draft = "_".repeat(row.size)
+  }
 }
 
-fn Card.type_wiring(edit self, edit game: Game, typed: [Tube]) {
-  reply = game.respond(typed.map(tube => "{tube.fuse}").join(""))
+fn Card.type_wiring(edit self, edit game: Game, tubes: [Tube], blanks: [Place] = []) {
+  typed = List.filled_by(tubes.size, at => if blanks.any(blank => blank == at) {
+    "_"
+  } else {
+    "{tubes[at].fuse}"
+  })
+
+  @take_wiring(typed.join(""), game.respond(typed.join("")))
+}
+
+fn Card.take_wiring(edit self, wiring: Str, reply: [Text]) {
+  fuses = wiring.chars.filter_map(c => c.to_digit(10))
   verdicts = reply.filter(line => line.starts_with("It works!") or line.starts_with("Not yet."))
-  if typed.size != @row.size or typed.any(tube => tube.fuse > @fuses) {
+  if wiring.size != @row.size or fuses.any(fuse => fuse > @fuses) {
     expect reply.size == 1 and verdicts.is_empty()
     return
   }
 
-  tubes = List.filled_by(typed.size, at => Tube { ..typed[at], letter: @row[at] })
+  @draft = wiring
+  if wiring.has('_') {
+    expect verdicts.is_empty() and player.draft_in(reply) == wiring
+    return
+  }
+
+  tubes = List.filled_by(fuses.size, at => Tube { letter: @row[at], fuse: fuses[at] })
   player.check_picture(reply, tubes, @messages)
   if player.spells_all(tubes, @messages) {
     expect verdicts == ["It works! {@score(tubes.size)}."]
@@ -420,11 +457,19 @@ fn Game.check_scores(edit self, cards: [Card], here: Int) {
   expect look[0].starts_with("Motel {here + 1}: ")
   expect look.has("Type a wiring for {letters.to_text(card.row)}, or a new row.")
     != card.row.is_empty()
+  (scores, draft) = player.cut_at_draft(look)
+  if card.row.is_empty() {
+    expect draft.is_empty()
+  } else {
+    expect player.strip_of(draft, "Sign").symbols == card.row
+    expect player.draft_in(draft) == card.draft
+  }
+
   if card.best is some(best) {
     expect look.has("Your best: {card.score(best.size)}.")
-    player.check_picture(look, best, card.messages)
+    player.check_picture(scores, best, card.messages)
   } else {
-    expect not look.any(line => line.contains("Your best") or line.contains("│"))
+    expect not scores.any(line => line.contains("Your best") or line.contains("│"))
   }
 }
 
@@ -439,6 +484,7 @@ type Turn =
   | attempts(Attempts)
   | row_only(Attempt)
   | wiring_only(Attempt)
+  | with_blanks(Attempt, List<Place>)
   | aside(Aside)
   | go(MotelNumber)
   | next
@@ -459,6 +505,11 @@ test "every verdict, picture and score agrees with a scorecard" (turns: Turns) {
       }
       :row_only(attempt) => cards[here].type_row(edit game, cards[here].sign_for(attempt))
       :wiring_only(attempt) => cards[here].type_wiring(edit game, cards[here].sign_for(attempt))
+      :with_blanks(attempt, blanks) => {
+        tubes = cards[here].sign_for(attempt)
+        cards[here].type_row(edit game, tubes)
+        cards[here].type_wiring(edit game, tubes, blanks)
+      }
       :aside(aside) => _ = game.say(aside.name)
       :go(number) => {
         _ = game.say("go {number}")

@@ -40,6 +40,17 @@ pub fn sign_in(lines: [Text]) -> Sign {
   List.filled_by(row.size, at => Tube { letter: row[at], fuse: digits[at] })
 }
 
+// Splits a reply into what comes before the draft, and the rest.
+pub fn cut_at_draft(lines: [Text]) -> (List<Text>, List<Text>) {
+  at = lines.find("Your draft:") else lines.size
+  (copy lines[..at], copy lines[at..])
+}
+
+// The draft that a reply shows, as it would be typed.
+pub fn draft_in(lines: [Text]) -> Text {
+  strip_of(cut_at_draft(lines).1, "Fuse").symbols.map(symbol => "{symbol}").join("")
+}
+
 // A message has no digits, so every number in a caption is a fuse.
 pub fn Strip.pulled(self) -> List<Int> {
   @caption.words().filter_map(word => word.trim_suffix(",").to_int())

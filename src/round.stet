@@ -1,4 +1,5 @@
-// The player's work on one puzzle: the row that's being wired, and the best sign so far.
+// The player's work on one puzzle: a row, its draft wiring, and the best sign so far.
+import ./drafts { Draft }
 import ./letters
 import ./puzzle { Puzzle }
 import ./sign { Fuse, Sign }
@@ -7,9 +8,11 @@ pub type Round {
   pub readonly puzzle: Puzzle,
   // This is empty until a row has been accepted.
   pub readonly row: List<Char> = [],
+  pub readonly draft: Draft = [],
   pub readonly best: Sign? = none,
 }
   claim @row.is_empty() or letters.holds_all(@row, @puzzle.messages)
+  claim drafts.fits(@draft, @row, @puzzle.fuses)
   // Only a sign that works is ever scored.
   claim if @best is some(best) { sign.is_solution(best, @puzzle.messages, @puzzle.fuses) }
 
@@ -29,6 +32,7 @@ pub spec fn keeps_best(before: Round, after: Round) -> Bool {
 pub fn Round.write(edit self, row: [Char]) -> Bool {
   claim result == letters.holds_all(row, @puzzle.messages)
   claim @row == if result { row } else { old @row }
+  claim @draft == if @row == old @row { old @draft } else { drafts.blank(row.size) }
   claim @best == old @best and @puzzle == old @puzzle
 
   // No row is turned down that could have been wired.
@@ -49,6 +53,7 @@ pub fn Round.write(edit self, row: [Char]) -> Bool {
     return false
   }
 
+  if row != @row { @draft = drafts.blank(row.size) }
   @row = row
   true
 }
@@ -70,38 +75,38 @@ WiringError is Shown {
   }
 }
 
-// There's a row, and the wiring gives each of its letters one of the box's fuses.
-pub spec fn Round.can_take(self, wiring: [Fuse]) -> Bool {
-  0 < @row.size and wiring.size == @row.size and not wiring.any(fuse => fuse > @puzzle.fuses)
+// There's a row, and the wiring gives each of its letters a blank or one of the box's fuses.
+pub spec fn Round.can_take(self, wiring: [Fuse?]) -> Bool {
+  0 < @row.size and drafts.fits(wiring, @row, @puzzle.fuses)
 }
 
-pub spec fn Round.is_solved_by(self, wiring: [Fuse]) -> Bool {
-  0 < wiring.size
-    and wiring.size == @row.size
-    and sign.is_solution(sign.wire(@row, wiring), @puzzle.messages, @puzzle.fuses)
+pub spec fn Round.is_solved_by(self, wiring: Draft) -> Bool {
+  0 < wiring.size and drafts.works(@row, wiring, @puzzle)
 }
 
-// Wires the row, and returns whether that sign works. The shortest one that has worked is kept.
-pub fn Round.wire(edit self, wiring: [Fuse]) -> Bool {
+// Takes the wiring as the draft, and returns whether it's a whole sign that works. The shortest one
+// that has worked is kept.
+pub fn Round.wire(edit self, wiring: [Fuse?]) -> Bool {
   claim @row == old @row and @puzzle == old @puzzle
   claim succeeds == @can_take(wiring)
   claim if fails { self == old self }
-  claim if succeeds {
-    result == sign.is_solution(sign.wire(@row, wiring), @puzzle.messages, @puzzle.fuses)
-  }
+  claim if succeeds { @draft == wiring and result == @is_solved_by(wiring) }
 
   // A sign that works is scored, and nothing makes the score worse.
   claim if succeeds and result { @best is some(best) and best.size <= @row.size }
   claim keeps_best(old self, self)
-  claim @best == old @best or (succeeds and result and @best == sign.wire(@row, wiring))
+  claim @best == old @best or (succeeds and result and @best == drafts.to_sign(@row, wiring))
 
   if @row.is_empty() { fail WiringError.no_row }
   if wiring.size != @row.size { fail WiringError.wrong_count(@row.size, wiring.size) }
-  if wiring.first_where(fuse => fuse > @puzzle.fuses) is some(fuse) {
-    fail WiringError.no_such_fuse(fuse, @puzzle.fuses)
+  for entry in wiring {
+    if entry is some(fuse) and fuse > @puzzle.fuses {
+      fail WiringError.no_such_fuse(fuse, @puzzle.fuses)
+    }
   }
 
-  tubes = sign.wire(@row, wiring)
+  @draft = wiring
+  tubes = drafts.to_sign(@row, wiring) else return false
   if not sign.solves(tubes, @puzzle.messages, @puzzle.fuses) { return false }
   if @best is some(best) and best.size <= tubes.size { return true }
   @best = tubes

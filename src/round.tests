@@ -1,6 +1,6 @@
 fn hotel_round() -> Round { Round.new(Puzzle.parse(["hotel", "motel"])) }
 
-fn Round.try_sign(edit self, row: Str, wiring: [Fuse]) -> Bool {
+fn Round.try_sign(edit self, row: Str, wiring: [Fuse?]) -> Bool {
   expect @write(row.char_list())
   @wire(wiring)
 }

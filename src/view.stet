@@ -27,12 +27,14 @@ fn Style.glowing(self, symbol: Char, fuse: Fuse?) -> Text {
   }
 }
 
+fn Style.digit(self, fuse: Fuse) -> Text { @glowing(Char(u8('0' + fuse)), fuse) }
+
 fn framed(label: Str, cells: Str, caption: Str = "") -> Text {
   "  {label.pad_end(8)}│ {cells}│  {caption}".trim_end()
 }
 
-fn edge(left: Str, letter_count: Size, right: Str) -> Text {
-  "{" ".repeat(10)}{left}{"─".repeat(2 * letter_count + 1)}{right}"
+fn edge(left: Str, columns: Size, right: Str) -> Text {
+  "{" ".repeat(10)}{left}{"─".repeat(columns + 1)}{right}"
 }
 
 // Draws the whole row and any wiring, and below them each night.
@@ -40,19 +42,19 @@ fn board(row: [Char], wiring: [Fuse], nights: [Night], style: Style) -> List<Tex
   require every night in nights { night.lit.size == row.size }
 
   tubes = List.filled_by(row.size, at => style.glowing(row[at], wiring.get(at)))
-  var lines: List<Text> = [edge("╭", row.size, "╮"), framed("Sign", tubes.join(""))]
+  var lines: List<Text> = [edge("╭", 2 * row.size, "╮"), framed("Sign", tubes.join(""))]
   if not wiring.is_empty() {
-    digits = wiring.map(fuse => style.glowing(Char(u8('0' + fuse)), fuse))
+    digits = wiring.map(fuse => style.digit(fuse))
     lines.push(framed("Fuse", digits.join("")))
   }
 
-  lines.push(edge("├", row.size, "┤"))
+  lines.push(edge("├", 2 * row.size, "┤"))
   for number, night in nights {
     cells = List.filled_by(row.size, at => if night.lit[at] { tubes[at] } else { cell('·') })
     lines.push(framed("Night {number + 1}", cells.join(""), night.caption))
   }
 
-  lines.push(edge("╰", row.size, "╯"))
+  lines.push(edge("╰", 2 * row.size, "╯"))
   lines
 }
 
@@ -124,6 +126,28 @@ pub fn unwired_row(row: [Char], messages: [Message], style: Style = :plain) -> L
 pub fn fuses_as_drawn(row: [Char], messages: [Message]) -> Int {
   nights = messages.map(message => unwired_night(row, message, 0))
   Set.of(List.filled_by(row.size, at => nights.map(night => night.lit[at]))).size
+}
+
+// Every letter gets as much room as the last place's number needs.
+pub fn draft_wiring(row: [Char], draft: [Fuse?], style: Style = :plain) -> List<Text> {
+  require draft.size == row.size
+
+  gap = " ".repeat("{row.size}".size - 1)
+  width = 2 + gap.size
+  tubes = List.filled_by(row.size, at => {
+    (draft[at].map(fuse => style.glowing(row[at], fuse)) else cell(row[at])) + gap
+  })
+
+  fuses = draft.map(entry => (entry.map(fuse => style.digit(fuse)) else cell('_')) + gap)
+  places = List.filled_by(row.size, at => "{at + 1}".pad_end(width))
+  [
+    "Your draft:",
+    edge("╭", width * row.size, "╮"),
+    framed("Sign", tubes.join("")),
+    framed("Fuse", fuses.join("")),
+    framed("Place", places.join("")),
+    edge("╰", width * row.size, "╯"),
+  ]
 }
 
 pub fn score(length: Size, par: Size) -> Text {

@@ -35,6 +35,36 @@ test "wide letters stay above their fuses" {
   expect lines[1] == "  Sign    │ 旅館É │" and lines[2] == "  Fuse    │ 1 2 3 │"
 }
 
+test "a draft's letters, fuses and places line up past 9" {
+  draft: List<Fuse?> = [1, 1, none, 2, 2, 2, 2, none, none, 3, none]
+  row = "HOTBATH旅UBS".char_list()
+  expect draft_wiring(row, draft).join("\n") == """
+    Your draft:
+              ╭──────────────────────────────────╮
+      Sign    │ H  O  T  B  A  T  H  旅 U  B  S  │
+      Fuse    │ 1  1  _  2  2  2  2  _  _  3  _  │
+      Place   │ 1  2  3  4  5  6  7  8  9  10 11 │
+              ╰──────────────────────────────────╯
+    """
+
+  // Only the wired letters glow.
+  colored = draft_wiring(row, draft, :color).map(line => split_colors(line))
+  expect colored.map(line => line.0) == draft_wiring(row, draft)
+  expect colored[2].1 == colored[3].1 and colored[2].1.size == 7
+}
+
+test "each place's number starts under its letter, however long the row" {
+  size = each(1, 9, 10, 99, 100, 1000)
+  lines = draft_wiring(List.filled(size, 'A'), List.filled(size, none))
+  [row, fuses, places] =
+    lines[2..5].map(line => "{line.split_text("│").list()[1]}") else panic("three lines")
+  expect row.size == places.size and fuses.size == places.size
+  for place in 1..=size {
+    at = places.find_bytes(" {place} ") else panic("no place {place}")
+    expect row[at + 1] == 'A' and fuses[at + 1] == '_'
+  }
+}
+
 type Letter = a | b | c
 
 // This reads the picture back as a player would, and works the fuse box by hand.

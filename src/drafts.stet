@@ -1,0 +1,36 @@
+// A wiring that the player is still working on, and what it means to finish it.
+import ./puzzle { Puzzle }
+import ./sign { Fuse, Sign, Tube }
+
+// A fuse or a blank for each letter of a row.
+pub type Draft = List<Fuse?>
+
+pub fn blank(size: Size) -> Draft { List.filled(size, none) }
+
+pub spec fn fits(draft: [Fuse?], row: [Char], fuses: Int) -> Bool {
+  draft.size == row.size and not draft.any(entry => entry is some(fuse) and fuse > fuses)
+}
+
+// The sign is this row, with the draft's fuses, and any fuses where it's blank.
+pub spec fn fills(tubes: [Tube], row: [Char], draft: [Fuse?]) -> Bool {
+  tubes.size == row.size and draft.size == row.size and every at, tube in tubes {
+    tube.letter == row[at] and (draft[at] is none or draft[at] == tube.fuse)
+  }
+}
+
+// Returns none if the draft has a blank.
+pub fn to_sign(row: [Char], draft: [Fuse?]) -> Sign? {
+  require draft.size == row.size
+  claim (result is none) == draft.has(none)
+  claim if result is some(tubes) { fills(tubes, row, draft) }
+
+  var wiring = List<Fuse>()
+  for entry in draft { wiring.push(try entry) }
+  sign.wire(row, wiring)
+}
+
+pub spec fn works(row: List<Char>, draft: Draft, puzzle: Puzzle) -> Bool {
+  draft.size == row.size
+    and to_sign(row, draft) is some(tubes)
+    and sign.is_solution(tubes, puzzle.messages, puzzle.fuses)
+}
