@@ -1,12 +1,13 @@
 // Reads one line that the player typed.
 import unicode
-import ./drafts { Draft }
+import ./drafts { Draft, Patch }
 import ./letters { Message }
 import ./sign { Fuse, FuseCount, max_fuses }
 
 pub type Command =
   | write(List<Char>)
   | wire(Draft)
+  | set(Patch)
   | look
   | hint
   | answer
@@ -18,13 +19,21 @@ pub type Command =
   | help
   | quit
 
-pub type CommandError = bad_wiring | bad_motel | bad_fuse_count | no_commas
+pub type CommandError =
+  | bad_wiring
+  | bad_set
+  | falling_range
+  | bad_motel
+  | bad_fuse_count
+  | no_commas
 
 CommandError is Shown {
   fn text(self) -> Text {
     match self {
       :bad_wiring =>
         "A wiring is a digit from 1 to {max_fuses} for each letter, such as 122233. A blank is _."
+      :bad_set => "Type set, a place or a range in your row, and a fuse or _, as in: set 4-7 2"
+      :falling_range => "A range starts at its lower place, as in: set 4-7 2"
       :bad_motel => "Type go and a motel's number, as in: go 3. Type map to see them all."
       :bad_fuse_count => "A fuse box holds 1 to {max_fuses} fuses."
       :no_commas => "Put commas between the messages, as in: friend hot tub, bathtub"
@@ -47,6 +56,23 @@ fn parse_wiring(text: Str) -> Draft {
 
   if wiring.is_empty() { fail CommandError.bad_wiring }
   wiring
+}
+
+// A digit or a blank comes before any letter, so this isn't the end of a row such as SET SAIL.
+fn looks_like_patch(text: Str) -> Bool {
+  text.chars.first_where(c => unicode.is_letter(c) or c is '0'..='9' | '_') is some('0'..='9' | '_')
+}
+
+fn patch_number(text: Str) -> Int { text.to_int() else fail CommandError.bad_set }
+
+// Reads what follows `set`, such as "4 2" or "4-7 _".
+fn parse_patch(text: Str) -> Patch {
+  [places, entry] = unicode.words(text) else fail CommandError.bad_set
+  (from, to) = places.cut('-')
+  first = patch_number(from)
+  last = patch_number(to else from)
+  if first > last { fail CommandError.falling_range }
+  Patch { first, last, fuse: if entry == "_" { none } else { patch_number(entry) } }
 }
 
 // Reads messages with commas between them. The last item may be a size, such as "4" or "4 fuses".
@@ -83,6 +109,7 @@ pub fn Command.parse(line: Str) -> Command {
     ("help" | "?", "") => :help
     ("quit" | "exit", "") => :quit
     ("sign", _) => :write(Message.parse(rest).letters)
+    ("set", _) if looks_like_patch(rest) => :set(parse_patch(rest))
     ("wire", _) => :wire(parse_wiring(rest))
     _ if first_word[0] is '0'..='9' | '_' => :wire(parse_wiring(line))
     _ => :write(Message.parse(line).letters)

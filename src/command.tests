@@ -32,6 +32,21 @@ test "a wiring has only the digits 1 to 9" {
   expect Command.parse(each("120", "12a", "wire", "wire -1")) fails CommandError.bad_wiring
 }
 
+test "set takes a place or a rising range, and a fuse or a blank" {
+  expect Command.parse(each("set 4 2", " SET\t4\u{a0} 2", "set 4-4 2"))
+    == :set(Patch { first: 4, last: 4, fuse: 2 })
+  expect Command.parse("set 4-17 _") == :set(Patch { first: 4, last: 17, fuse: none })
+  expect Command.parse("set 5-3 3") fails CommandError.falling_range
+  rest = each("3", "_", "1 2 3", "-1 2", "1- 2", "1-2-3 1", "1 x", "99999999999999999999 1")
+  expect Command.parse("set {rest}") fails CommandError.bad_set
+}
+
+test "set alone, or followed by letters, is a row" {
+  expect Command.parse(each("set", "set !")) == :write("SET".char_list())
+  expect Command.parse(each("set sail", "set - sail")) == :write("SETSAIL".char_list())
+  expect Command.parse("set a 1") fails letters.TextError.not_a_letter('1')
+}
+
 test "go takes a number" {
   expect Command.parse("go 3") == :go(3)
   expect Command.parse(each("go", "go 1 2", "go 99999999999999999999")) fails CommandError.bad_motel

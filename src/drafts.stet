@@ -7,6 +7,10 @@ pub type Draft = List<Fuse?>
 
 pub fn blank(size: Size) -> Draft { List.filled(size, none) }
 
+// A fuse or a blank for the places from `first` to `last`, which count from 1. These are the
+// numbers as they were typed, so they may be outside the row or the fuse box.
+pub data Patch { first: Int, last: Int, fuse: Int? } where first <= last
+
 pub spec fn fits(draft: [Fuse?], row: [Char], fuses: Int) -> Bool {
   draft.size == row.size and not draft.any(entry => entry is some(fuse) and fuse > fuses)
 }

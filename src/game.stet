@@ -3,7 +3,7 @@ import random { Rng }
 import unicode
 import ./command { Command }
 import ./dealer
-import ./drafts
+import ./drafts { Draft }
 import ./highway { Motel }
 import ./puzzle { Puzzle }
 import ./round { Round }
@@ -29,6 +29,15 @@ spec fn keeps_scores(before: [Motel], after: [Motel]) -> Bool {
 spec fn command_in(line: [u8], messages: [Message]) -> Command? {
   text = line.utf8() else return none
   if Command.read(text, messages) returns command { command } else { none }
+}
+
+// The wiring that the player typed, whole or as a change to the draft.
+spec fn wiring_in(command: Command?, round: Round) -> Draft? {
+  match command {
+    some(:wire(wiring)) => wiring
+    some(:set(patch)) => if round.patched(patch) returns wiring { wiring } else { none }
+    else => none
+  }
 }
 
 // The line's own letters hold every message, whatever else it looks like.
@@ -69,7 +78,9 @@ const rules = """
 const commands = """
   LETTERS    write a row. If it looks like a command, type: sign LETTERS
   DIGITS     wire the row, with a fuse number for each letter, or _ for a blank
-  look       show the puzzle again
+  set 4-7 2  put letters 4 to 7 on fuse 2. For one letter, type: set 4 2
+             To blank it, type: set 4 _
+  look       show the puzzle again, and your draft wiring
   hint       get a hint. There are three, and each says more
   answer     see the sign that set par
   next       drive on to the next motel
@@ -94,6 +105,7 @@ pub fn Game.welcome(self) -> List<Text> {
 pub fn Game.respond(edit self, line: [u8]) -> List<Text> {
   spec was = (old self).round_here()
   spec command = command_in(line, was.puzzle.messages)
+  spec typed = wiring_in(command, was)
   claim if command is none { identical(self, old self) }
 
   // Only quitting ends the game.
@@ -116,14 +128,14 @@ pub fn Game.respond(edit self, line: [u8]) -> List<Text> {
   }
 
   // A wiring that works is scored, and the reply gives the row's length against par.
-  claim if command is some(:wire(wiring)) and was.is_solved_by(wiring) {
+  claim if typed is some(wiring) and was.is_solved_by(wiring) {
     @round_here().best is some(best)
       and best.size <= was.row.size
       and result.has("It works! {view.score(was.row.size, was.puzzle.par_sign.size)}.")
   }
 
   // A wiring with no blank that fits the row and the fuse box, but doesn't work, is told so.
-  claim if command is some(:wire(wiring))
+  claim if typed is some(wiring)
       and was.can_take(wiring)
       and not wiring.has(none)
       and not was.is_solved_by(wiring) {
@@ -132,7 +144,7 @@ pub fn Game.respond(edit self, line: [u8]) -> List<Text> {
 
   // Nothing else earns a score here, not even a look at the answer.
   claim @motels[old @current].round.best == was.best
-    or (command is some(:wire(wiring))
+    or (typed is some(wiring)
       and was.is_solved_by(wiring)
       and @motels[old @current].round.best == drafts.to_sign(was.row, wiring))
 
@@ -150,6 +162,10 @@ fn Game.obey(edit self, command: Command) -> List<Text> {
   match command {
     :write(row) => write(edit @motels[@current].round, row, @style)
     :wire(wiring) => wire(edit @motels[@current].round, wiring, @style)
+    :set(patch) => {
+      wiring = @motels[@current].round.patched(patch)
+      wire(edit @motels[@current].round, wiring, @style)
+    }
     :look => @look()
     :hint => {
       edit motel = @motels[@current]

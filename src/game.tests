@@ -307,11 +307,37 @@ test "a draft lasts until another wiring or a different row is accepted" {
   expect game.draft() == "______"
 }
 
+test "set fills in a draft, which is judged once it has no blank" {
+  var game = Game.new(highway.motels(), seed: 1)
+  for line in ["go 5", "hotbathtub", "set 1-3 1"] { _ = game.say(line) }
+  expect player.draft_in(game.respond("set 4-7 2")) == "1112222___"
+  expect game.respond("set 8-10 3").has("It works! 10 letters, right on par.")
+  expect player.draft_in(game.respond("set 1 _")) == "_112222333"
+  expect game.respond("map")[4].ends_with("10 letters, right on par")
+}
+
+test "a set that doesn't fit is turned down with the reason" {
+  (line, reason) = each(
+    ("set 7 1", "There's no place 7. Your row goes from 1 to 6."),
+    ("set 0 1", "There's no place 0. Your row goes from 1 to 6."),
+    ("set 3-7 3", "There's no place 7. Your row goes from 1 to 6."),
+    ("set 5-3 3", "A range starts at its lower place, as in: set 4-7 2"),
+    ("set 3 4", "There's no fuse 4. This fuse box stops at 3."),
+    ("set 3 0", "There's no fuse 0. This fuse box stops at 3."),
+    ("set 3 12", "There's no fuse 12. This fuse box stops at 3."),
+    ("set 3", "Type set, a place or a range in your row, and a fuse or _, as in: set 4-7 2"),
+  )
+  var game = hotel_game()
+  expect game.say("set 4 2") == "Write a row of letters first, and then wire it."
+  for typed in ["hmotel", "12____"] { _ = game.say(typed) }
+  expect game.say(line) == reason and game.draft() == "12____"
+}
+
 // Between them, these reach every command, and signs that work, fail and make no sense.
 const typed_lines: List<Text> = [
   "hmotel", "hotelmotel", "motel", "123333", "112222", "1111122222", "129999", "0", "look", "hint",
   "answer", "map", "help", "go 1", "go 2", "go 99", "friend a, b", "friend a, b, 1", "sign", "wire",
-  "_2333_",
+  "_2333_", "set", "set 1 1", "set 2-6 3", "set 1-2 _",
 ]
 
 type TypedLine = Int where 0 <= it < typed_lines.size
@@ -418,6 +444,16 @@ fn Card.type_wiring(edit self, edit game: Game, tubes: [Tube], blanks: [Place] =
   @take_wiring(typed.join(""), game.respond(typed.join("")))
 }
 
+fn Card.type_set(edit self, edit game: Game, first: Int, last: Int, fuse: Int?) {
+  entry = fuse.map(number => "{number}") else "_"
+  reply = game.respond("set {first}-{last} {entry}")
+  if 1 <= first <= last <= @row.size {
+    @take_wiring("{@draft[..first - 1]}{entry.repeat(last - first + 1)}{@draft[last..]}", reply)
+  } else {
+    expect reply.size == 1
+  }
+}
+
 fn Card.take_wiring(edit self, wiring: Str, reply: [Text]) {
   fuses = wiring.chars.filter_map(c => c.to_digit(10))
   verdicts = reply.filter(line => line.starts_with("It works!") or line.starts_with("Not yet."))
@@ -485,6 +521,7 @@ type Turn =
   | row_only(Attempt)
   | wiring_only(Attempt)
   | with_blanks(Attempt, List<Place>)
+  | set(Place, Place, LowFuse?)
   | aside(Aside)
   | go(MotelNumber)
   | next
@@ -510,6 +547,7 @@ test "every verdict, picture and score agrees with a scorecard" (turns: Turns) {
         cards[here].type_row(edit game, tubes)
         cards[here].type_wiring(edit game, tubes, blanks)
       }
+      :set(first, last, fuse) => cards[here].type_set(edit game, first, last, fuse)
       :aside(aside) => _ = game.say(aside.name)
       :go(number) => {
         _ = game.say("go {number}")

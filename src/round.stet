@@ -1,5 +1,5 @@
 // The player's work on one puzzle: a row, its draft wiring, and the best sign so far.
-import ./drafts { Draft }
+import ./drafts { Draft, Patch }
 import ./letters
 import ./puzzle { Puzzle }
 import ./sign { Fuse, Sign }
@@ -61,7 +61,8 @@ pub fn Round.write(edit self, row: [Char]) -> Bool {
 pub type WiringError =
   | no_row
   | wrong_count(letters: Int, digits: Int)
-  | no_such_fuse(Fuse, last: Int)
+  | no_such_fuse(Int, last: Int)
+  | no_such_place(Int, last: Int)
 
 WiringError is Shown {
   fn text(self) -> Text {
@@ -71,8 +72,39 @@ WiringError is Shown {
         "Give one fuse for each letter: that's {letter_count.with_noun("digit", "digits")}, not {digits}."
       }
       :no_such_fuse(fuse, last) => "There's no fuse {fuse}. This fuse box stops at {last}."
+      :no_such_place(place, last) => "There's no place {place}. Your row goes from 1 to {last}."
     }
   }
+}
+
+// The wiring that the patch makes of the draft.
+pub fn Round.patched(self, patch: Patch) -> Draft {
+  claim fails
+    == (patch.first < 1
+      or patch.last > @row.size
+      or (patch.fuse is some(fuse) and (fuse < 1 or fuse > @puzzle.fuses)))
+  claim if succeeds {
+    @can_take(result) and every at, entry in result {
+      if patch.first <= at + 1 <= patch.last { entry == patch.fuse } else { entry == @draft[at] }
+    }
+  }
+
+  if @row.is_empty() { fail WiringError.no_row }
+  for place in [patch.first, patch.last] {
+    if place < 1 or place > @row.size { fail WiringError.no_such_place(place, @row.size) }
+  }
+
+  var entry: Fuse? = none
+  if patch.fuse is some(fuse) {
+    if fuse < 1 or fuse > @puzzle.fuses { fail WiringError.no_such_fuse(fuse, @puzzle.fuses) }
+    entry = fuse
+  }
+
+  List.filled_by(@row.size, at => if patch.first <= at + 1 <= patch.last {
+    entry
+  } else {
+    @draft[at]
+  })
 }
 
 // There's a row, and the wiring gives each of its letters a blank or one of the box's fuses.
