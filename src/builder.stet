@@ -4,43 +4,13 @@
 // to right, by giving each new letter a set of nights, and it may use as many different sets as
 // there are fuses. This is a beam search: it keeps only the most promising drafts of each length.
 import ./letters { Message }
+import ./night_sets {
+  Night, Nights, includes, is_inside, max_messages, nights_where, only, with_night,
+}
 import ./sign { FuseCount, Pull, Sign, Tube, max_fuses }
 import ./words { WiredWord }
 
 part proofs/builder
-
-// With a fuse for each message, there's always a sign.
-pub const max_messages = max_fuses
-
-// A set of nights, with a bit for each message.
-type Nights = Int where 0 <= it < 1 << max_messages
-
-type Night = Int where 0 <= it < max_messages
-
-fn only(night: Night) -> Nights { 1 << night }
-fn includes(nights: Nights, night: Night) -> Bool { (nights & only(night)) != 0 }
-
-fn with_night(nights: Nights, added: Night) -> Nights {
-  claim every night in 0..max_messages {
-    includes(result, night) == (night == added or includes(nights, night))
-  }
-
-  nights | only(added)
-}
-
-fn nights_where(is_lit: [Bool]) -> Nights {
-  require is_lit.size <= max_messages
-  claim every night in 0..max_messages {
-    includes(result, night) == (night < is_lit.size and is_lit[night])
-  }
-
-  var nights: Nights = 0
-  for night in 0..is_lit.size {
-    if is_lit[night] { nights = with_night(nights, night) }
-  }
-
-  nights
-}
 
 type FusesUsed = Int where 0 <= it <= max_fuses
 
@@ -116,7 +86,7 @@ fn Progress.moves(self, messages: [Message], fuses: FuseCount) -> List<Move> {
     seen |= waiting
     if @fuses_used == fuses {
       for nights in @circuits[..@fuses_used] {
-        proof overlap_is_inside(nights, waiting)
+        proof night_sets.overlap_is_inside(nights, waiting)
         if (nights & waiting) == nights { moves.push(Move { letter, nights }) }
       }
     } else {

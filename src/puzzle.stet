@@ -1,6 +1,7 @@
 // A puzzle: the messages, the size of the fuse box, and the sign that sets par.
-import ./builder { max_messages }
+import ./builder
 import ./letters { Message }
+import ./night_sets { max_messages }
 import ./sign { FuseCount, Sign, max_fuses }
 import ./words { WiredWord }
 

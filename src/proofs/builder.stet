@@ -1,16 +1,6 @@
 // Why a sign that the search finishes always works: each draft's progress is true of its letters.
 part of builder
 
-spec fn is_inside(nights: Nights, others: Nights) -> Bool {
-  every night in 0..max_messages {
-    if includes(nights, night) { includes(others, night) }
-  }
-}
-
-proof fn overlap_is_inside(nights: Nights, others: Nights) {
-  claim is_inside(nights & others, others)
-}
-
 spec fn points_before(last: Step?, end: Int) -> Bool {
   if last is some(step) and step.previous is some(at) { at < end } else { true }
 }
