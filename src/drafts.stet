@@ -38,3 +38,9 @@ pub spec fn works(row: List<Char>, draft: Draft, puzzle: Puzzle) -> Bool {
     and to_sign(row, draft) is some(tubes)
     and sign.is_solution(tubes, puzzle.messages, puzzle.fuses)
 }
+
+pub spec fn can_be_finished(row: [Char], draft: [Fuse?], puzzle: Puzzle) -> Bool {
+  any tubes: Sign {
+    fills(tubes, row, draft) and sign.is_solution(tubes, puzzle.messages, puzzle.fuses)
+  }
+}

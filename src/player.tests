@@ -23,6 +23,21 @@ pub fn spells_all(tubes: [Tube], messages: [Message]) -> Bool {
   messages.all(message => readings.has(message.letters))
 }
 
+// Tries every way to fill the draft's blanks.
+pub fn can_finish(row: Str, draft: Str, messages: [Message], fuses: Int) -> Bool {
+  if draft.cut('_') is (before, some(after)) {
+    for fuse in 1..=fuses {
+      if can_finish(row, "{before}{fuse}{after}", messages, fuses) { return true }
+    }
+
+    return false
+  }
+
+  symbols = row.char_list()
+  tubes = List.filled_by(draft.size, at => Tube { letter: symbols[at], fuse: draft[at] - '0' })
+  spells_all(tubes, messages)
+}
+
 // One line of a picture: the symbols inside the frame, and the words beside it.
 pub data Strip { symbols: List<Char>, caption: Text }
 
