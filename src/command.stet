@@ -8,6 +8,7 @@ pub type Command =
   | write(List<Char>)
   | wire(Draft)
   | set(Patch)
+  | check
   | look
   | hint
   | answer
@@ -98,6 +99,7 @@ pub fn Command.parse(line: Str) -> Command {
   rest = unicode.trim(after)
   match (first_word.lower_ascii()[..], rest) {
     ("" | "look", "") => :look
+    ("check", "") => :check
     ("hint", "") => :hint
     ("answer", "") => :answer
     ("next", "") => :next

@@ -44,3 +44,7 @@ pub spec fn can_be_finished(row: [Char], draft: [Fuse?], puzzle: Puzzle) -> Bool
     fills(tubes, row, draft) and sign.is_solution(tubes, puzzle.messages, puzzle.fuses)
   }
 }
+
+pub spec fn can_be_wired(row: List<Char>, puzzle: Puzzle) -> Bool {
+  can_be_finished(row, blank(row.size), puzzle)
+}

@@ -21,6 +21,10 @@ pub GaveUp is Shown {
 // How much more work the searches for one reply may do.
 pub type Patience = endless | limited(Size)
 
+pub spec fn Patience.is_enough_for(self, row: [Char]) -> Bool {
+  self is :endless and row.size <= longest_row
+}
+
 // This lasts about a second.
 pub const usual_patience: Patience = :limited(150_000_000)
 
@@ -169,9 +173,7 @@ fn Search.try_letters(
 pub fn can_finish(row: [Char], draft: [Fuse?], puzzle: Puzzle, edit patience: Patience) -> Bool {
   proved require drafts.fits(draft, row, puzzle.fuses)
   claim if succeeds { result == drafts.can_be_finished(row, draft, puzzle) }
-  claim if old patience is :endless and row.size <= longest_row {
-    succeeds and patience is :endless
-  }
+  claim if (old patience).is_enough_for(row) { succeeds and patience is :endless }
 
   if row.size > longest_row { fail GaveUp {} }
   job = Job.new(row, draft, puzzle.messages)
@@ -179,4 +181,11 @@ pub fn can_finish(row: [Char], draft: [Fuse?], puzzle: Puzzle, edit patience: Pa
   is_found = search.try_box(job, FuseBox.new(puzzle.fuses), Progress {})
   patience = search.patience
   is_found
+}
+
+pub fn can_wire(row: List<Char>, puzzle: Puzzle, edit patience: Patience) -> Bool {
+  claim if succeeds { result == drafts.can_be_wired(row, puzzle) }
+  claim if (old patience).is_enough_for(row) { succeeds and patience is :endless }
+
+  can_finish(row, drafts.blank(row.size), puzzle, edit patience)
 }

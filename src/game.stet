@@ -80,6 +80,7 @@ const commands = """
   DIGITS     wire the row, with a fuse number for each letter, or _ for a blank
   set 4-7 2  put letters 4 to 7 on fuse 2. For one letter, type: set 4 2
              To blank it, type: set 4 _
+  check      ask whether your row can be wired, and your draft finished
   look       show the puzzle again, and your draft wiring
   hint       get a hint. There are three, and each says more
   answer     see the sign that set par
@@ -165,6 +166,10 @@ fn Game.obey(edit self, command: Command) -> List<Text> {
     :set(patch) => {
       wiring = @motels[@current].round.patched(patch)
       wire(edit @motels[@current].round, wiring, @style)
+    }
+    :check => {
+      motel = @motels[@current]
+      [motel.round.check(motel.patience_for(motel.round.row)).text(motel.round.puzzle.fuses)]
     }
     :look => @look()
     :hint => {

@@ -333,11 +333,64 @@ test "a set that doesn't fit is turned down with the reason" {
   expect game.say(line) == reason and game.draft() == "12____"
 }
 
+fn Game.say_all(edit self, lines: [Str]) {
+  for line in lines { _ = @say(line) }
+}
+
+test "check follows a draft from blank to working" {
+  var game = Game.new(highway.motels(), seed: 1)
+  game.say_all(["go 5", "hotbathtub"])
+  expect game.say("check") == "This row can be wired."
+  game.say_all(["set 1-3 1", "set 4-7 2"])
+  expect game.say("check") == "Your draft can be finished." and game.draft() == "1112222___"
+  for line in ["set 8 2", "set 8-10 2"] {
+    _ = game.say(line)
+    expect game.say("check") == "This row can be wired, but not from your draft."
+  }
+
+  _ = game.say("set 8-10 3")
+  expect game.say("check") == "Your draft works."
+}
+
+test "check knows a hopeless row" {
+  (motel, row, fuses) = each((7, "cabsinoes", 5), (1, "hmotelx", 3), (12, "novacancyevanon", 6))
+  var game = Game.new(highway.motels(), seed: 1)
+  game.say_all(["go {motel}", row])
+  expect game.say("check") == "This row can't be wired with {fuses} fuses."
+}
+
+test "check is a command even where it's the answer" {
+  var game = hotel_game()
+  _ = game.say("friend check, heck")
+  expect game.say(each("check", "set 1 1")) == "Write a row of letters first, and then wire it."
+  expect game.hinted_row() == "sign CHECK"
+  game.say_all(["sign check", "_123_"])
+  expect game.say("check") == "This row can be wired, but not from your draft."
+  expect game.say("check in").contains("Now wire it: type 7 digits")
+}
+
+test "a row may be too long to tell about, unless its draft works" {
+  var game = game_of(["a", "aa"])
+  game.say_all(["a".repeat(1001), "set 1 1"])
+  expect game.say("check") == "I can't tell." and game.draft() == "1" + "_".repeat(1000)
+  game.say_all(["set 2 2", "set 3-1001 3"])
+  expect game.say("check") == "Your draft works."
+}
+
+test "patience is endless for 30 letters at the twelve motels and random ones" {
+  var game = Game.new(highway.motels(), seed: 1)
+  game.say_all(["random", "next", "friend a, b"])
+  for at, motel in game.motels {
+    expect (motel.patience_for(List.filled(30, 'A')) is :endless) == (at < 14)
+    expect motel.patience_for(List.filled(31, 'A')) is :limited(_)
+  }
+}
+
 // Between them, these reach every command, and signs that work, fail and make no sense.
 const typed_lines: List<Text> = [
   "hmotel", "hotelmotel", "motel", "123333", "112222", "1111122222", "129999", "0", "look", "hint",
   "answer", "map", "help", "go 1", "go 2", "go 99", "friend a, b", "friend a, b, 1", "sign", "wire",
-  "_2333_", "set", "set 1 1", "set 2-6 3", "set 1-2 _",
+  "_2333_", "set", "set 1 1", "set 2-6 3", "set 1-2 _", "check",
 ]
 
 type TypedLine = Int where 0 <= it < typed_lines.size

@@ -1,16 +1,31 @@
 // The program's own puzzles: a road of motels, from easy to hard.
+import ./electrician { Patience }
 import ./hints { Hint }
 import ./puzzle { Puzzle }
 import ./round { Round }
 import ./sign { FuseCount }
 
-pub data Motel { name: Text, round: Round, next_hint: Hint = :circuits }
+pub data Motel {
+  name: Text,
+  round: Round,
+  next_hint: Hint = :circuits,
+  is_from_friend: Bool = false,
+}
 
 pub fn Motel.new(name: Str, take puzzle: Puzzle) -> Motel {
   Motel { name, round: Round.new(puzzle) }
 }
 
-pub fn Motel.of_friend(take puzzle: Puzzle) -> Motel { Motel.new("A Friend's Place", puzzle) }
+pub fn Motel.of_friend(take puzzle: Puzzle) -> Motel {
+  Motel { ..Motel.new("A Friend's Place", puzzle), is_from_friend: true }
+}
+
+// At the program's own motels, a row of up to this many letters always gets a definite answer.
+const longest_sure_row = 30
+
+pub fn Motel.patience_for(self, row: [Char]) -> Patience {
+  if @is_from_friend or row.size > longest_sure_row { electrician.usual_patience } else { :endless }
+}
 
 // From the fourth on, most of these have a shorter row that the fuse box is too small to wire.
 const road: List<(Text, FuseCount, Text)> = [

@@ -1,5 +1,7 @@
 // The player's work on one puzzle: a row, its draft wiring, and the best sign so far.
+import ./advice { Outlook }
 import ./drafts { Draft, Patch }
+import ./electrician { Patience }
 import ./letters
 import ./puzzle { Puzzle }
 import ./sign { Fuse, Sign }
@@ -143,4 +145,13 @@ pub fn Round.wire(edit self, wiring: [Fuse?]) -> Bool {
   if @best is some(best) and best.size <= tubes.size { return true }
   @best = tubes
   true
+}
+
+pub fn Round.check(self, patience: Patience) -> Outlook {
+  claim if succeeds { result == advice.true_outlook(@row, @draft, @puzzle) }
+  claim if @row.size > 0 and patience.is_enough_for(@row) { succeeds }
+
+  if @row.is_empty() { fail WiringError.no_row }
+  var left = patience
+  advice.outlook(@row, @draft, @puzzle, edit left)
 }
