@@ -39,3 +39,17 @@ pub fn outlook(row: List<Char>, draft: Draft, puzzle: Puzzle, edit patience: Pat
     :bad_draft
   }
 }
+
+const other_copies = "It can be wired, if you light other copies of the letters."
+const no_other_way = "No other way of lighting it fits, so you'll need another row."
+const open_question = "Can you light other copies of the letters? If not, you'll need another row."
+
+// What to say of a row that takes too many fuses as it's first drawn.
+pub fn other_lighting(row: List<Char>, puzzle: Puzzle, patience: Patience) -> Text {
+  claim result == (if drafts.can_be_wired(row, puzzle) { other_copies } else { no_other_way })
+    or (result == open_question and not patience.is_enough_for(row))
+
+  var left = patience
+  can_wire = electrician.can_wire(row, puzzle, edit left) catch _ { return open_question }
+  if can_wire { other_copies } else { no_other_way }
+}

@@ -1,9 +1,11 @@
 // The conversation with the player. It takes a line and returns lines, and uses no ports.
 import random { Rng }
 import unicode
+import ./advice
 import ./command { Command }
 import ./dealer
 import ./drafts { Draft }
+import ./electrician { Patience }
 import ./highway { Motel }
 import ./puzzle { Puzzle }
 import ./round { Round }
@@ -161,7 +163,10 @@ fn Game.obey(edit self, command: Command) -> List<Text> {
   claim @is_over == (old @is_over or command is :quit)
 
   match command {
-    :write(row) => write(edit @motels[@current].round, row, @style)
+    :write(row) => {
+      patience = @motels[@current].patience_for(row)
+      write(edit @motels[@current].round, row, patience, @style)
+    }
     :wire(wiring) => wire(edit @motels[@current].round, wiring, @style)
     :set(patch) => {
       wiring = @motels[@current].round.patched(patch)
@@ -245,7 +250,7 @@ fn Game.look(self) -> List<Text> {
   lines
 }
 
-fn write(edit round: Round, row: [Char], style: Style) -> List<Text> {
+fn write(edit round: Round, row: List<Char>, patience: Patience, style: Style) -> List<Text> {
   var lines = view.unwired_row(row, round.puzzle.messages, style)
   if not round.write(row) {
     return lines + ["That row doesn't hold every message in order. Try another, or type help."]
@@ -257,7 +262,7 @@ fn write(edit round: Round, row: [Char], style: Style) -> List<Text> {
     lines.push(
       "Every message fits, but lit this way it takes {needed} fuses, and you have {fuses}."
     )
-    lines.push("Can you light other copies of the letters? If not, you'll need another row.")
+    lines.push(advice.other_lighting(row, round.puzzle, patience))
   } else {
     lines.push("Every message fits. Letters that are lit on the same nights can share a fuse.")
   }

@@ -359,6 +359,27 @@ test "check knows a hopeless row" {
   expect game.say("check") == "This row can't be wired with {fuses} fuses."
 }
 
+test "a row that looks too hard to wire is told whether it is" {
+  (motel, row, answer) = each(
+    (5, "hotbathtub", "It can be wired, if you light other copies of the letters."),
+    (7, "cabsinoes", "No other way of lighting it fits, so you'll need another row."),
+  )
+  var game = Game.new(highway.motels(), seed: 1)
+
+  // The answer is about the row, whatever its draft.
+  game.say_all(["go {motel}", row, each("look", "set 1-8 1")])
+  [.., warning, verdict, prompt] = game.respond(row) else panic("no reply")
+  expect warning.contains("lit this way it takes {if motel == 5 { 5 } else { 7 }} fuses")
+  expect verdict == answer and prompt.starts_with("Now wire it")
+}
+
+test "a row that's too long to tell about keeps the question" {
+  var game = hotel_game()
+  expect game.respond("hmotel" + "x".repeat(1000))
+    .has("Can you light other copies of the letters? If not, you'll need another row.")
+  expect game.draft() == "_".repeat(1006)
+}
+
 test "check is a command even where it's the answer" {
   var game = hotel_game()
   _ = game.say("friend check, heck")
