@@ -2,7 +2,7 @@
 import ./drafts { Draft }
 import ./electrician { Patience }
 import ./puzzle { Puzzle }
-import ./sign
+import ./sign { Fuse }
 
 pub type Outlook = bad_row | bad_draft | good_row | works | good_draft
 
@@ -19,7 +19,7 @@ pub fn Outlook.text(self, fuses: Int) -> Text {
 pub spec fn true_outlook(row: List<Char>, draft: Draft, puzzle: Puzzle) -> Outlook {
   if not drafts.can_be_wired(row, puzzle) { return :bad_row }
   if not drafts.can_be_finished(row, draft, puzzle) { return :bad_draft }
-  if draft.all(entry => entry is none) { return :good_row }
+  if drafts.is_blank(draft) { return :good_row }
   if draft.has(none) { :good_draft } else { :works }
 }
 
@@ -32,7 +32,7 @@ pub fn outlook(row: List<Char>, draft: Draft, puzzle: Puzzle, edit patience: Pat
   whole = drafts.to_sign(row, draft)
   if whole is some(tubes) and sign.solves(tubes, puzzle.messages, puzzle.fuses) { return :works }
   if not electrician.can_wire(row, puzzle, edit patience) { return :bad_row }
-  if draft.all(entry => entry is none) { return :good_row }
+  if drafts.is_blank(draft) { return :good_row }
   if whole is none and electrician.can_finish(row, draft, puzzle, edit patience) {
     :good_draft
   } else {
@@ -52,4 +52,102 @@ pub fn other_lighting(row: List<Char>, puzzle: Puzzle, patience: Patience) -> Te
   var left = patience
   can_wire = electrician.can_wire(row, puzzle, edit left) catch _ { return open_question }
   if can_wire { other_copies } else { no_other_way }
+}
+
+pub type Nudge = no_step(Outlook) | take_off(at: Size, Fuse) | put_on(at: Size, Fuse) | last_letter
+
+pub spec fn is_right_nudge(step: Nudge, row: List<Char>, draft: Draft, puzzle: Puzzle) -> Bool {
+  truth = true_outlook(row, draft, puzzle)
+  match step {
+    :no_step(told) => told == truth and truth is :bad_row | :works
+    :take_off(at, fuse) =>
+      truth is :bad_draft and is_first_misfit(at, row, draft, puzzle) and draft[at] == fuse
+    :put_on(at, fuse) => truth is :good_draft
+      and draft.find(none) == at
+      and draft[at + 1..].has(none)
+      and is_lowest_fuse(fuse, at, row, draft, puzzle)
+    :last_letter => truth is :good_draft and draft.count_of(none) == 1
+  }
+}
+
+// The letters before this one can all keep their fuses, but not along with this one's.
+pub spec fn is_first_misfit(at: Size, row: [Char], draft: Draft, puzzle: Puzzle) -> Bool {
+  at < draft.size
+    and drafts.can_be_finished(row, drafts.start_of(draft, at), puzzle)
+    and not drafts.can_be_finished(row, drafts.start_of(draft, at + 1), puzzle)
+}
+
+pub spec fn is_lowest_fuse(
+  fuse: Fuse,
+  at: Size,
+  row: [Char],
+  draft: Draft,
+  puzzle: Puzzle,
+) -> Bool {
+  at < draft.size and fuse <= puzzle.fuses and every other in 1..=fuse {
+    drafts.can_be_finished(row, draft.with_item_at(at, other), puzzle) == (other == fuse)
+  }
+}
+
+// A binary search, which needn't try a start that only differs by blanks from one that it knows.
+fn first_misfit(row: List<Char>, draft: Draft, puzzle: Puzzle, edit patience: Patience) -> Size {
+  proved require drafts.fits(draft, row, puzzle.fuses)
+  proved require drafts.can_be_wired(row, puzzle) and not drafts.can_be_finished(row, draft, puzzle)
+  claim if succeeds {
+    is_first_misfit(result, row, draft, puzzle) and draft[result] is not none
+  }
+
+  claim if (old patience).is_enough_for(row) { succeeds }
+
+  var good: Size = 0, bad = draft.size
+  while bad - good > 1 {
+    middle = (good + bad) / 2
+    can_stay = drafts.is_blank(draft[good..middle])
+      or (not drafts.is_blank(draft[middle..bad])
+        and electrician.can_finish(row, drafts.start_of(draft, middle), puzzle, edit patience))
+    if can_stay { good = middle } else { bad = middle }
+  }
+
+  good
+}
+
+fn lowest_fuse(
+  at: Size,
+  row: List<Char>,
+  draft: Draft,
+  puzzle: Puzzle,
+  edit patience: Patience,
+) -> Fuse {
+  proved require drafts.fits(draft, row, puzzle.fuses) and at < draft.size
+  proved require drafts.can_be_finished(row, draft, puzzle)
+  claim if succeeds { is_lowest_fuse(result, at, row, draft, puzzle) }
+  claim if (old patience).is_enough_for(row) { succeeds }
+
+  var tried = copy draft
+  for fuse in 1..puzzle.fuses {
+    tried[at] = fuse
+    if electrician.can_finish(row, tried, puzzle, edit patience) { return fuse }
+  }
+
+  puzzle.fuses
+}
+
+pub fn nudge(row: List<Char>, draft: Draft, puzzle: Puzzle, edit patience: Patience) -> Nudge {
+  proved require drafts.fits(draft, row, puzzle.fuses) and row.size > 0
+  claim if succeeds { is_right_nudge(result, row, draft, puzzle) }
+  claim if (old patience).is_enough_for(row) { succeeds }
+
+  found = outlook(row, draft, puzzle, edit patience)
+  match found {
+    :bad_row | :works => :no_step(found)
+    :bad_draft => {
+      at = first_misfit(row, draft, puzzle, edit patience)
+      :take_off(at, draft[at] else panic("a blank is never a misfit"))
+    }
+    :good_row | :good_draft => {
+      at = draft.find(none) else panic("an unfinished draft has a blank")
+      if not draft[at + 1..].has(none) { return :last_letter }
+      :put_on(at, lowest_fuse(at, row, draft, puzzle, edit patience))
+    }
+  }
 }

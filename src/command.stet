@@ -9,6 +9,7 @@ pub type Command =
   | wire(Draft)
   | set(Patch)
   | check
+  | nudge
   | look
   | hint
   | answer
@@ -100,6 +101,7 @@ pub fn Command.parse(line: Str) -> Command {
   match (first_word.lower_ascii()[..], rest) {
     ("" | "look", "") => :look
     ("check", "") => :check
+    ("nudge", "") => :nudge
     ("hint", "") => :hint
     ("answer", "") => :answer
     ("next", "") => :next

@@ -7,6 +7,13 @@ pub type Draft = List<Fuse?>
 
 pub fn blank(size: Size) -> Draft { List.filled(size, none) }
 
+pub fn is_blank(draft: [Fuse?]) -> Bool { draft.all(entry => entry is none) }
+
+// Keeps the first `count` places, and blanks the rest.
+pub fn start_of(draft: Draft, count: Int) -> Draft {
+  List.filled_by(draft.size, at => if at < count { draft[at] } else { none })
+}
+
 // A fuse or a blank for the places from `first` to `last`, which count from 1. These are the
 // numbers as they were typed, so they may be outside the row or the fuse box.
 pub data Patch { first: Int, last: Int, fuse: Int? } where first <= last

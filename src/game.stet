@@ -83,6 +83,7 @@ const commands = """
   set 4-7 2  put letters 4 to 7 on fuse 2. For one letter, type: set 4 2
              To blank it, type: set 4 _
   check      ask whether your row can be wired, and your draft finished
+  nudge      have me take one step with your draft. It costs nothing
   look       show the puzzle again, and your draft wiring
   hint       get a hint. There are three, and each says more
   answer     see the sign that set par
@@ -175,6 +176,10 @@ fn Game.obey(edit self, command: Command) -> List<Text> {
     :check => {
       motel = @motels[@current]
       [motel.round.check(motel.patience_for(motel.round.row)).text(motel.round.puzzle.fuses)]
+    }
+    :nudge => {
+      patience = @motels[@current].patience_for(@motels[@current].round.row)
+      nudge(edit @motels[@current].round, patience, @style)
     }
     :look => @look()
     :hint => {
@@ -288,6 +293,17 @@ fn wire(edit round: Round, wiring: [Fuse?], style: Style) -> List<Text> {
   }
 
   lines
+}
+
+fn nudge(edit round: Round, patience: Patience, style: Style) -> List<Text> {
+  step = match round.nudge(patience) {
+    :no_step(outlook) => return [outlook.text(round.puzzle.fuses)]
+    :last_letter => return ["One letter to go, and that one's yours."]
+    :take_off(at, fuse) => "Take letter {at + 1}, {round.row[at]}, off fuse {fuse}."
+    :put_on(at, fuse) => "Put letter {at + 1}, {round.row[at]}, on fuse {fuse}."
+  }
+
+  [step] + view.draft_wiring(round.row, round.draft, style)
 }
 
 table owners_verdict(letters_over_par: Int) -> Str {

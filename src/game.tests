@@ -161,7 +161,7 @@ test "the first hint skips no fuse, and has no two for the same messages" {
 }
 
 test "following the last hint doesn't run a command" {
-  word = each("EXIT", "QUIT", "HELP", "GO", "SIGN", "FRIEND")
+  word = each("EXIT", "QUIT", "HELP", "GO", "SIGN", "FRIEND", "CHECK", "NUDGE")
   var game = game_of([word, word[1..]])
   for _ in 0..2 { _ = game.say("hint") }
   expect game.say("hint").ends_with("type it as: sign {word}")
@@ -349,14 +349,14 @@ test "check follows a draft from blank to working" {
   }
 
   _ = game.say("set 8-10 3")
-  expect game.say("check") == "Your draft works."
+  expect game.say(each("check", "nudge")) == "Your draft works."
 }
 
-test "check knows a hopeless row" {
+test "check and nudge know a hopeless row" {
   (motel, row, fuses) = each((7, "cabsinoes", 5), (1, "hmotelx", 3), (12, "novacancyevanon", 6))
   var game = Game.new(highway.motels(), seed: 1)
   game.say_all(["go {motel}", row])
-  expect game.say("check") == "This row can't be wired with {fuses} fuses."
+  expect game.say(each("check", "nudge")) == "This row can't be wired with {fuses} fuses."
 }
 
 test "a row that looks too hard to wire is told whether it is" {
@@ -380,20 +380,80 @@ test "a row that's too long to tell about keeps the question" {
   expect game.draft() == "_".repeat(1006)
 }
 
+fn Game.nudge(edit self) -> Text { @respond("nudge")[0] }
+
+test "a nudge takes a letter off its fuse, but leaves the last blank to the player" {
+  var game = hotel_game()
+  game.say_all(["hmotel", "113333"])
+  expect game.say("check") == "This row can be wired, but not from your draft."
+  expect game.nudge() == "Take letter 2, M, off fuse 1." and game.draft() == "1_3333"
+  expect game.say("nudge") == "One letter to go, and that one's yours."
+  expect game.say("map").ends_with("par 6")
+  expect game.respond("set 2 2").has("It works! 6 letters, right on par.")
+}
+
+test "a nudge heeds the letters to the right when it fills, and not when it blanks" {
+  var game = hotel_game()
+  game.say_all(["hmotel", "_____1"])
+  expect game.nudge() == "Put letter 1, H, on fuse 2."
+  expect game.nudge() == "Put letter 2, M, on fuse 3." and game.draft() == "23___1"
+  _ = game.say("1____1")
+  expect game.nudge() == "Take letter 6, L, off fuse 1." and game.draft() == "1_____"
+}
+
+test "nudges wire all but one letter at the last motel, and use up no hint" {
+  set_time_limit(120s)
+  var game = Game.new(highway.motels(), seed: 1)
+  game.say_all(["go 12", "canynovacancyonean"])
+  for _ in 0..17 { expect game.nudge().starts_with("Put letter") }
+  expect game.nudge().starts_with("One letter to go") and game.draft() == "12223453453331266_"
+  expect game.respond("set 18 6").has("It works! 18 letters, right on par.")
+  expect game.say("hint").starts_with("Here's what each fuse does")
+}
+
+test "check and nudge agree with trying every wiring, until the nudges stop" (seed: Int) {
+  set_time_limit(120s)
+  (row, typed, puzzle) = helpers.small_case(seed) else return
+  var game = Game.new([Motel.of_friend(puzzle)], seed: 1), draft = typed
+  written = game.say(row)
+  can_wire = player.can_finish(row, "_".repeat(row.size), puzzle.messages, puzzle.fuses)
+  expect written.contains("No other way") != can_wire
+  expect written.contains("It can be wired") == (can_wire and written.contains("lit this way"))
+  _ = game.say(draft)
+  map = game.say("map")
+  loop {
+    expect game.say("check") == player.check_reply(row, draft, puzzle.messages, puzzle.fuses)
+    (step, next) = player.nudge_reply(row, draft, puzzle.messages, puzzle.fuses)
+    reply = game.respond("nudge")
+    expect game.draft() == next and game.say("map") == map
+    if next == draft {
+      expect reply == [step]
+      return
+    }
+
+    expect reply[0] == step and player.draft_in(reply) == next
+    draft = next
+  }
+}
+
 test "check is a command even where it's the answer" {
   var game = hotel_game()
   _ = game.say("friend check, heck")
-  expect game.say(each("check", "set 1 1")) == "Write a row of letters first, and then wire it."
+  expect game.say(each("check", "nudge", "set 1 1"))
+    == "Write a row of letters first, and then wire it."
   expect game.hinted_row() == "sign CHECK"
   game.say_all(["sign check", "_123_"])
   expect game.say("check") == "This row can be wired, but not from your draft."
+  expect game.nudge() == "Take letter 4, C, off fuse 3."
+  expect game.nudge() == "Put letter 1, C, on fuse 3."
   expect game.say("check in").contains("Now wire it: type 7 digits")
 }
 
 test "a row may be too long to tell about, unless its draft works" {
   var game = game_of(["a", "aa"])
   game.say_all(["a".repeat(1001), "set 1 1"])
-  expect game.say("check") == "I can't tell." and game.draft() == "1" + "_".repeat(1000)
+  expect game.say(each("check", "nudge")) == "I can't tell."
+  expect game.draft() == "1" + "_".repeat(1000)
   game.say_all(["set 2 2", "set 3-1001 3"])
   expect game.say("check") == "Your draft works."
 }
@@ -411,7 +471,7 @@ test "patience is endless for 30 letters at the twelve motels and random ones" {
 const typed_lines: List<Text> = [
   "hmotel", "hotelmotel", "motel", "123333", "112222", "1111122222", "129999", "0", "look", "hint",
   "answer", "map", "help", "go 1", "go 2", "go 99", "friend a, b", "friend a, b, 1", "sign", "wire",
-  "_2333_", "set", "set 1 1", "set 2-6 3", "set 1-2 _", "check",
+  "_2333_", "set", "set 1 1", "set 2-6 3", "set 1-2 _", "check", "nudge",
 ]
 
 type TypedLine = Int where 0 <= it < typed_lines.size

@@ -38,6 +38,41 @@ pub fn can_finish(row: Str, draft: Str, messages: [Message], fuses: Int) -> Bool
   spells_all(tubes, messages)
 }
 
+pub fn check_reply(row: Str, draft: Str, messages: [Message], fuses: Int) -> Text {
+  if not can_finish(row, "_".repeat(draft.size), messages, fuses) {
+    return "This row can't be wired with {fuses} fuses."
+  }
+
+  if not can_finish(row, draft, messages, fuses) {
+    return "This row can be wired, but not from your draft."
+  }
+
+  if draft.count("_") == draft.size { return "This row can be wired." }
+  if draft.has('_') { "Your draft can be finished." } else { "Your draft works." }
+}
+
+// What a nudge says, and the draft that it leaves.
+pub fn nudge_reply(row: Str, draft: Str, messages: [Message], fuses: Int) -> (Text, Text) {
+  checked = check_reply(row, draft, messages, fuses)
+  if checked.contains("can't be wired") or checked.contains("works") { return (checked, draft) }
+  is_stuck = checked.contains("not from your draft")
+  for at, letter in row.char_list() {
+    (left, here, right) = (draft[..at], draft[at..at + 1], draft[at + 1..])
+    if is_stuck and not can_finish(row, "{left}{here}{"_".repeat(right.size)}", messages, fuses) {
+      return ("Take letter {at + 1}, {letter}, off fuse {here}.", "{left}_{right}")
+    }
+
+    if is_stuck or here != "_" or draft.count("_") == 1 { continue }
+    for fuse in 1..=fuses {
+      if can_finish(row, "{left}{fuse}{right}", messages, fuses) {
+        return ("Put letter {at + 1}, {letter}, on fuse {fuse}.", "{left}{fuse}{right}")
+      }
+    }
+  }
+
+  ("One letter to go, and that one's yours.", draft)
+}
+
 // One line of a picture: the symbols inside the frame, and the words beside it.
 pub data Strip { symbols: List<Char>, caption: Text }
 

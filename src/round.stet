@@ -1,5 +1,5 @@
 // The player's work on one puzzle: a row, its draft wiring, and the best sign so far.
-import ./advice { Outlook }
+import ./advice { Nudge, Outlook }
 import ./drafts { Draft, Patch }
 import ./electrician { Patience }
 import ./letters
@@ -154,4 +154,38 @@ pub fn Round.check(self, patience: Patience) -> Outlook {
   if @row.is_empty() { fail WiringError.no_row }
   var left = patience
   advice.outlook(@row, @draft, @puzzle, edit left)
+}
+
+// Takes one step for the player.
+pub fn Round.nudge(edit self, patience: Patience) -> Nudge {
+  claim @row == old @row and @puzzle == old @puzzle and @best == old @best
+  claim if fails { self == old self }
+  claim if @row.size > 0 and patience.is_enough_for(@row) { succeeds }
+  claim if succeeds {
+    advice.is_right_nudge(result, @row, old @draft, @puzzle) and match result {
+      :take_off(at, _) => @draft == (old @draft).with_item_at(at, none)
+      :put_on(at, fuse) => @draft == (old @draft).with_item_at(at, fuse)
+      :no_step(_) | :last_letter => @draft == old @draft
+    }
+  }
+
+  claim is_harmless(old self, self)
+
+  if @row.is_empty() { fail WiringError.no_row }
+  var left = patience
+  step = advice.nudge(@row, @draft, @puzzle, edit left)
+  match step {
+    :take_off(at, _) => @draft[at] = none
+    :put_on(at, fuse) => @draft[at] = fuse
+    :no_step(_) | :last_letter => {}
+  }
+
+  step
+}
+
+// A draft that could be finished still can, and it hasn't been completed for the player.
+pub spec fn is_harmless(before: Round, after: Round) -> Bool {
+  (after.draft == before.draft or after.draft.has(none))
+    and (drafts.can_be_finished(after.row, after.draft, after.puzzle)
+      or not drafts.can_be_finished(before.row, before.draft, before.puzzle))
 }
