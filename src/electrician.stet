@@ -7,7 +7,7 @@ import ./fuse_box { Circuit, FuseBox }
 import ./letters { Message }
 import ./night_sets { Nights, includes, max_messages, with_night }
 import ./puzzle { Puzzle }
-import ./sign { Fuse }
+import ./sign { Fuse, FuseCount }
 
 // The search goes one call deeper for each letter, so it gives up on a longer row than this.
 pub const longest_row = 1000
@@ -74,18 +74,26 @@ fn due_counts(row: [Char], wanted: [Char]) -> List<Size> {
   due
 }
 
+fn unused_fuses(draft: [Fuse?], fuses: FuseCount) -> List<Fuse> {
+  List.filled_by(fuses, at => Fuse(at + 1)).filter(fuse => not draft.has(fuse))
+}
+
 type Job {
   row: List<Char>,
   draft: Draft,
   messages: List<Message>,
+  fuses: FuseCount,
   due_by_night: List<List<Size>>,
   needs: List<Need>,
+  // For each place, the fuses that the draft doesn't use from there on.
+  retired: List<List<Fuse>>,
 }
 
-fn Job.new(row: [Char], draft: [Fuse?], messages: [Message]) -> Job {
+fn Job.new(row: [Char], draft: [Fuse?], messages: [Message], fuses: FuseCount) -> Job {
   due_by_night = messages.map(message => due_counts(row, message.letters))
   needs = Set.of(row).keys().map(letter => need_for(letter, messages))
-  Job { row, draft, messages, due_by_night, needs }
+  retired = List.filled_by(draft.size + 1, at => unused_fuses(draft[at..], fuses))
+  Job { row, draft, messages, fuses, due_by_night, needs, retired }
 }
 
 // The nights whose messages want the row's next letter next.
@@ -127,6 +135,19 @@ fn Job.is_hopeless(self, box: FuseBox, progress: Progress) -> Bool {
     or (box.is_full() and not @needs.all(need => need.is_served(box.in_use(), progress)))
 }
 
+// Once the draft is done with two fuses, it no longer matters which has which number.
+fn Job.tidied(self, box: FuseBox, progress: Progress) -> FuseBox {
+  var tidy = box
+  retired = @retired[progress.at]
+  for nth, one in retired {
+    for other in retired[nth + 1..] {
+      if not tidy.is_in_order(one, other) { tidy = tidy.swapped(one, other) }
+    }
+  }
+
+  tidy
+}
+
 // Most letters leave the box as it was, so a small set for each box is much faster than one of
 // pairs.
 data Search { dead_ends: Map<FuseBox, Set<Progress>> = Map(), patience: Patience }
@@ -134,12 +155,12 @@ data Search { dead_ends: Map<FuseBox, Set<Progress>> = Map(), patience: Patience
 fn Search.try_box(edit self, job: Job, box: FuseBox, progress: Progress) -> Bool {
   @patience.spend(box_cost)
   var seen = @dead_ends.swap_remove(box) else Set()
-  if @try_letters(job, box, progress, edit seen) { return true }
+  if @try_letter(job, box, progress, edit seen) { return true }
   @dead_ends[box] = seen
   false
 }
 
-fn Search.try_letters(
+fn Search.try_letter(
   edit self,
   job: Job,
   box: FuseBox,
@@ -152,21 +173,30 @@ fn Search.try_letters(
   waiting = Circuit(job.waiting(progress))
   var circuit = waiting
   loop {
-    @patience.spend(step_cost + job.needs.size)
-    next = progress.after(circuit)
-    if box.with_letter(circuit, job.draft[progress.at]) is some(next_box)
-        and not job.is_hopeless(next_box, next) {
-      is_found = if next_box == box {
-        @try_letters(job, box, next, edit seen)
-      } else {
-        @try_box(job, next_box, next)
-      }
-
-      if is_found { return true }
-    }
-
+    if @try_circuit(job, box, progress, circuit, edit seen) { return true }
     if circuit == 0 { return false }
     circuit = (circuit - 1) & waiting  // This is the next smaller subset.
+  }
+}
+
+fn Search.try_circuit(
+  edit self,
+  job: Job,
+  box: FuseBox,
+  progress: Progress,
+  circuit: Circuit,
+  edit seen: Set<Progress>,
+) -> Bool {
+  @patience.spend(step_cost + job.needs.size)
+  entry = job.draft[progress.at]
+  var next_box = box.with_letter(circuit, entry) else return false
+  next = progress.after(circuit)
+  if job.is_hopeless(next_box, next) { return false }
+  if entry is not none { next_box = job.tidied(next_box, next) }
+  if next_box == box {
+    @try_letter(job, box, next, edit seen)
+  } else {
+    @try_box(job, next_box, next)
   }
 }
 
@@ -176,7 +206,7 @@ pub fn can_finish(row: [Char], draft: [Fuse?], puzzle: Puzzle, edit patience: Pa
   claim if (old patience).is_enough_for(row) { succeeds and patience is :endless }
 
   if row.size > longest_row { fail GaveUp {} }
-  job = Job.new(row, draft, puzzle.messages)
+  job = Job.new(row, draft, puzzle.messages, puzzle.fuses)
   var search = Search { patience }
   is_found = search.try_box(job, FuseBox.new(puzzle.fuses), Progress {})
   patience = search.patience

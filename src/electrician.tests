@@ -39,7 +39,7 @@ test "any part of a working sign can be finished, with nine fuses and nine night
   messages = texts.map(text => Message.parse(if text.is_empty() { row } else { text }))
   draft = draft_of(parts.map(part => if part.2 { "_" } else { "{part.1}" }).join(""))
   var search = Search { patience: :endless }
-  expect search.try_box(Job.new(row.char_list(), draft, messages), FuseBox.new(9), Progress {})
+  expect search.try_box(Job.new(row.char_list(), draft, messages, 9), FuseBox.new(9), Progress {})
 }
 
 test "the search gives up when its patience runs out, or the row is too long" {

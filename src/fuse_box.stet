@@ -49,3 +49,15 @@ pub fn FuseBox.with_letter(self, circuit: Circuit, entry: Fuse?) -> FuseBox? {
   spare = if takes_fuse { @spare - 1 } else { @spare }
   FuseBox { size: @size, spare, numbered, circuits, circuit_count }
 }
+
+// Fuses with no circuit come first.
+pub fn FuseBox.is_in_order(self, one: Fuse, other: Fuse) -> Bool {
+  first = @numbered[one - 1] else return true
+  @numbered[other - 1] is some(second) and first <= second
+}
+
+pub fn FuseBox.swapped(self, one: Fuse, other: Fuse) -> FuseBox {
+  var numbered = @numbered
+  numbered.swap(one - 1, other - 1)
+  FuseBox { ..self, numbered }
+}
