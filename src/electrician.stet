@@ -25,12 +25,13 @@ pub spec fn Patience.is_enough_for(self, row: [Char]) -> Bool {
   self is :endless and row.size <= longest_row
 }
 
-// This lasts about a second.
-pub const usual_patience: Patience = :limited(150_000_000)
+// This lasts a second or two.
+pub const usual_patience: Patience = :limited(250_000_000)
 
-// A step also costs 1 for each different letter in the row.
+// Rough weights of trying a circuit, of changing boxes, and of each place in a new box's notes.
 const step_cost = 10
-const box_cost = 200
+const box_cost = 100
+const place_cost = 50
 
 fn Patience.spend(edit self, cost: Size) {
   if self is :limited(left) { self = :limited(Size.of(left - cost) else fail GaveUp {}) }
@@ -63,37 +64,68 @@ fn end_of_last(letter: Char, wanted: [Char]) -> Size {
   at + 1
 }
 
-// For each place, how much has to be spelled before it, for the rest of the row to hold the rest.
-fn due_counts(row: [Char], wanted: [Char]) -> List<Size> {
-  var due = List<Size>.filled(row.size + 1, wanted.size)
-  for at in reverse 0..row.size {
-    later = due[at + 1]
-    due[at] = if later > 0 and wanted[later - 1] == row[at] { later - 1 } else { later }
-  }
-
-  due
+// The nights whose messages have this after their first `count` letters. None is a message's end.
+fn nights_with(letter: Char?, count: Size, messages: [Message]) -> Circuit {
+  Circuit(night_sets.nights_where(messages.map(message => message.letters.get(count) == letter)))
 }
 
 fn unused_fuses(draft: [Fuse?], fuses: FuseCount) -> List<Fuse> {
   List.filled_by(fuses, at => Fuse(at + 1)).filter(fuse => not draft.has(fuse))
 }
 
+// A set of nights for each number of letters that a message may have spelled.
+type NightsByCount = List<Circuit>
+
 type Job {
   row: List<Char>,
   draft: Draft,
   messages: List<Message>,
   fuses: FuseCount,
-  due_by_night: List<List<Size>>,
+  // For each place, the nights that want its letter next.
+  wanting: List<NightsByCount>,
+  finished: NightsByCount,
   needs: List<Need>,
   // For each place, the fuses that the draft doesn't use from there on.
   retired: List<List<Fuse>>,
 }
 
 fn Job.new(row: [Char], draft: [Fuse?], messages: [Message], fuses: FuseCount) -> Job {
-  due_by_night = messages.map(message => due_counts(row, message.letters))
+  counts = 1 + (messages.map(message => message.letters.size).max() else 0)
+  wanting = row.map(letter => List.filled_by(counts, count => nights_with(letter, count, messages)))
+  finished = List.filled_by(counts, count => nights_with(none, count, messages))
   needs = Set.of(row).keys().map(letter => need_for(letter, messages))
   retired = List.filled_by(draft.size + 1, at => unused_fuses(draft[at..], fuses))
-  Job { row, draft, messages, fuses, due_by_night, needs, retired }
+  Job { row, draft, messages, fuses, wanting, finished, needs, retired }
+}
+
+// For each place, the nights that could each be finished from there, if the others didn't matter.
+type Chances = List<NightsByCount>
+
+fn Job.chances(self, box: FuseBox) -> Chances {
+  var chances = List.filled(@row.size + 1, @finished)
+  for at in reverse 0..@row.size {
+    settled = if @draft[at] is some(fuse) { box.circuit_of(fuse) } else { none }
+    chances[at] = chances_before(chances[at + 1], @wanting[at], settled)
+  }
+
+  chances
+}
+
+// Steps back over one letter. Unless its circuit is settled, it may be lit or dark on any night.
+fn chances_before(later: [Circuit], wanting: [Circuit], settled: Circuit?) -> NightsByCount {
+  List.filled_by(later.size, count => {
+    if_lit = wanting[count] & (later.get(count + 1) else 0)
+    if_dark = later[count]
+    if settled is some(lit) { (if_lit & lit) | (if_dark & ~lit) } else { if_lit | if_dark }
+  })
+}
+
+fn Job.has_chance(self, chances: [NightsByCount], progress: Progress) -> Bool {
+  for night in 0..@messages.size {
+    if not includes(chances[progress.at][progress.spelled[night]], night) { return false }
+  }
+
+  true
 }
 
 // The nights whose messages want the row's next letter next.
@@ -106,14 +138,6 @@ fn Job.waiting(self, progress: Progress) -> Nights {
   }
 
   waiting
-}
-
-fn Job.is_behind(self, progress: Progress) -> Bool {
-  for night, due in @due_by_night {
-    if progress.spelled[night] < due[progress.at] { return true }
-  }
-
-  false
 }
 
 // Each night that still needs the letter has a circuit that's only lit on such nights.
@@ -130,9 +154,8 @@ fn Need.is_served(self, circuits: [Circuit], progress: Progress) -> Bool {
   served == needing
 }
 
-fn Job.is_hopeless(self, box: FuseBox, progress: Progress) -> Bool {
-  @is_behind(progress)
-    or (box.is_full() and not @needs.all(need => need.is_served(box.in_use(), progress)))
+fn Job.lacks_fuse(self, box: FuseBox, progress: Progress) -> Bool {
+  box.is_full() and not @needs.all(need => need.is_served(box.in_use(), progress))
 }
 
 // Once the draft is done with two fuses, it no longer matters which has which number.
@@ -148,15 +171,23 @@ fn Job.tidied(self, box: FuseBox, progress: Progress) -> FuseBox {
   tidy
 }
 
-// Most letters leave the box as it was, so a small set for each box is much faster than one of
-// pairs.
-data Search { dead_ends: Map<FuseBox, Set<Progress>> = Map(), patience: Patience }
+// What the search knows of one box. Most letters leave the box as it was, so a small set for each
+// is much faster than one set of pairs.
+data Notes { chances: Chances, seen: Set<Progress> = Set() }
+
+data Search { notes_by_box: Map<FuseBox, Notes> = Map(), patience: Patience }
+
+fn Search.take_notes(edit self, job: Job, box: FuseBox) -> Notes {
+  @patience.spend(box_cost)
+  if take @notes_by_box.swap_remove(box) is some(notes) { return notes }
+  @patience.spend(job.row.size * (place_cost + job.finished.size))
+  Notes { chances: job.chances(box) }
+}
 
 fn Search.try_box(edit self, job: Job, box: FuseBox, progress: Progress) -> Bool {
-  @patience.spend(box_cost)
-  var seen = @dead_ends.swap_remove(box) else Set()
-  if @try_letter(job, box, progress, edit seen) { return true }
-  @dead_ends[box] = seen
+  var notes = @take_notes(job, box)
+  if @try_letter(job, box, progress, edit notes) { return true }
+  @notes_by_box[box] = notes
   false
 }
 
@@ -165,15 +196,15 @@ fn Search.try_letter(
   job: Job,
   box: FuseBox,
   progress: Progress,
-  edit seen: Set<Progress>,
+  edit notes: Notes,
 ) -> Bool {
-  if progress.at == job.row.size { return not job.is_behind(progress) }
-  if not seen.add(progress) { return false }
+  if progress.at == job.row.size { return job.has_chance(notes.chances, progress) }
+  if not notes.seen.add(progress) { return false }
 
   waiting = Circuit(job.waiting(progress))
   var circuit = waiting
   loop {
-    if @try_circuit(job, box, progress, circuit, edit seen) { return true }
+    if @try_circuit(job, box, progress, circuit, edit notes) { return true }
     if circuit == 0 { return false }
     circuit = (circuit - 1) & waiting  // This is the next smaller subset.
   }
@@ -185,16 +216,16 @@ fn Search.try_circuit(
   box: FuseBox,
   progress: Progress,
   circuit: Circuit,
-  edit seen: Set<Progress>,
+  edit notes: Notes,
 ) -> Bool {
   @patience.spend(step_cost + job.needs.size)
   entry = job.draft[progress.at]
   var next_box = box.with_letter(circuit, entry) else return false
   next = progress.after(circuit)
-  if job.is_hopeless(next_box, next) { return false }
+  if not job.has_chance(notes.chances, next) or job.lacks_fuse(next_box, next) { return false }
   if entry is not none { next_box = job.tidied(next_box, next) }
   if next_box == box {
-    @try_letter(job, box, next, edit seen)
+    @try_letter(job, box, next, edit notes)
   } else {
     @try_box(job, next_box, next)
   }

@@ -23,6 +23,8 @@ pub fn FuseBox.new(size: FuseCount) -> FuseBox { FuseBox { size: u8(size), spare
 
 pub fn FuseBox.in_use(self) -> [Circuit] { @circuits[..@circuit_count] }
 
+pub fn FuseBox.circuit_of(self, fuse: Fuse) -> Circuit? { @numbered[fuse - 1] }
+
 pub fn FuseBox.is_full(self) -> Bool { @spare == 0 }
 
 // Makes room for a letter on this circuit, and on the draft's fuse if it has one.
