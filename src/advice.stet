@@ -62,19 +62,19 @@ pub spec fn is_right_nudge(step: Nudge, row: List<Char>, draft: Draft, puzzle: P
     :no_step(told) => told == truth and truth is :bad_row | :works
     :take_off(at, fuse) =>
       truth is :bad_draft and is_first_misfit(at, row, draft, puzzle) and draft[at] == fuse
-    :put_on(at, fuse) => truth is :good_draft
+    :put_on(at, fuse) => truth is :good_row | :good_draft
       and draft.find(none) == at
       and draft[at + 1..].has(none)
       and is_lowest_fuse(fuse, at, row, draft, puzzle)
-    :last_letter => truth is :good_draft and draft.count_of(none) == 1
+    :last_letter => truth is :good_row | :good_draft and draft.count_of(none) == 1
   }
 }
 
 // The letters before this one can all keep their fuses, but not along with this one's.
 pub spec fn is_first_misfit(at: Size, row: [Char], draft: Draft, puzzle: Puzzle) -> Bool {
-  at < draft.size
-    and drafts.can_be_finished(row, drafts.start_of(draft, at), puzzle)
-    and not drafts.can_be_finished(row, drafts.start_of(draft, at + 1), puzzle)
+  at < draft.size and every count in 0..=at + 1 {
+    drafts.can_be_finished(row, drafts.start_of(draft, count), puzzle) == (count <= at)
+  }
 }
 
 pub spec fn is_lowest_fuse(

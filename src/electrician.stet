@@ -5,9 +5,11 @@
 import ./drafts { Draft }
 import ./fuse_box { Circuit, FuseBox }
 import ./letters { Message }
-import ./night_sets { Nights, includes, max_messages, with_night }
+import ./night_sets { Night, Nights, includes, is_inside, max_messages, with_night }
 import ./puzzle { Puzzle }
-import ./sign { Fuse, FuseCount }
+import ./sign { Fuse, FuseCount, Tube }
+
+part proofs/electrician
 
 // The search goes one call deeper for each letter, so it gives up on a longer row than this.
 pub const longest_row = 1000
@@ -44,6 +46,9 @@ type Count = u16 where it <= longest_row
 data Progress { at: Count = 0, spelled: [Count; max_messages] = [0; max_messages] }
 
 fn Progress.after(self, circuit: Circuit) -> Progress {
+  proved require @at < longest_row and every count in @spelled { count <= @at }
+  claim result.follows(self, circuit)
+
   var spelled = @spelled
   for night in 0..max_messages {
     if includes(circuit, night) { spelled[night] += 1 }
@@ -56,16 +61,25 @@ fn Progress.after(self, circuit: Circuit) -> Progress {
 data Need { letter: Char, until: List<Size> }
 
 fn need_for(letter: Char, messages: [Message]) -> Need {
+  claim result.is_true_of(messages)
+
   Need { letter, until: messages.map(message => end_of_last(letter, message.letters)) }
 }
 
 fn end_of_last(letter: Char, wanted: [Char]) -> Size {
+  claim every count in 0..=wanted.size { wanted[count..].has(letter) == (count < result) }
+
   at = wanted.find_last_where(each => each == letter) else return 0
   at + 1
 }
 
 // The nights whose messages have this after their first `count` letters. None is a message's end.
 fn nights_with(letter: Char?, count: Size, messages: [Message]) -> Circuit {
+  require messages.size <= max_messages
+  claim every night, message in messages {
+    includes(result, night) == (message.letters.get(count) == letter)
+  }
+
   Circuit(night_sets.nights_where(messages.map(message => message.letters.get(count) == letter)))
 }
 
@@ -87,9 +101,24 @@ type Job {
   needs: List<Need>,
   // For each place, the fuses that the draft doesn't use from there on.
   retired: List<List<Fuse>>,
-}
+} where messages.size <= max_messages and row.size <= longest_row
+  claim drafts.fits(@draft, @row, @fuses)
+  claim every message in @messages { message.letters.size < @finished.size }
+  claim are_nights_with(@finished, none, @messages)
+  claim @wanting.size == @row.size and every at, nights in @wanting {
+    nights.size == @finished.size and are_nights_with(nights, @row[at], @messages)
+  }
+  claim every need in @needs { need.is_true_of(@messages) }
+  claim @retired.size == @draft.size + 1 and every at, unused in @retired {
+    every fuse in unused { fuse <= @fuses and not @draft[at..].has(fuse) }
+  }
 
 fn Job.new(row: [Char], draft: [Fuse?], messages: [Message], fuses: FuseCount) -> Job {
+  require messages.size <= max_messages and row.size <= longest_row
+  proved require drafts.fits(draft, row, fuses)
+  claim result.row == row and result.draft == draft
+  claim result.messages == messages and result.fuses == fuses
+
   counts = 1 + (messages.map(message => message.letters.size).max() else 0)
   wanting = row.map(letter => List.filled_by(counts, count => nights_with(letter, count, messages)))
   finished = List.filled_by(counts, count => nights_with(none, count, messages))
@@ -102,8 +131,13 @@ fn Job.new(row: [Char], draft: [Fuse?], messages: [Message], fuses: FuseCount) -
 type Chances = List<NightsByCount>
 
 fn Job.chances(self, box: FuseBox) -> Chances {
+  claim @are_chances(result, box)
+
   var chances = List.filled(@row.size + 1, @finished)
   for at in reverse 0..@row.size {
+    invariant chances.size == @row.size + 1
+    invariant every place in at..=@row.size { @are_chances_at(chances[place], box, place) }
+
     settled = if @draft[at] is some(fuse) { box.circuit_of(fuse) } else { none }
     chances[at] = chances_before(chances[at + 1], @wanting[at], settled)
   }
@@ -113,6 +147,18 @@ fn Job.chances(self, box: FuseBox) -> Chances {
 
 // Steps back over one letter. Unless its circuit is settled, it may be lit or dark on any night.
 fn chances_before(later: [Circuit], wanting: [Circuit], settled: Circuit?) -> NightsByCount {
+  require wanting.size == later.size
+  claim result.size == later.size and every count, nights in result {
+    every night in 0..max_messages {
+      includes(nights, night)
+        == ((may_be_dark(settled, night) and includes(later[count], night))
+          or (may_be_lit(settled, night)
+            and includes(wanting[count], night)
+            and count + 1 < later.size
+            and includes(later[count + 1], night)))
+    }
+  }
+
   List.filled_by(later.size, count => {
     if_lit = wanting[count] & (later.get(count + 1) else 0)
     if_dark = later[count]
@@ -121,6 +167,11 @@ fn chances_before(later: [Circuit], wanting: [Circuit], settled: Circuit?) -> Ni
 }
 
 fn Job.has_chance(self, chances: [NightsByCount], progress: Progress) -> Bool {
+  proved require @is_sound(progress) and @has_shape(chances)
+  claim result == every night in 0..@messages.size {
+    includes(chances[progress.at][progress.spelled[night]], night)
+  }
+
   for night in 0..@messages.size {
     if not includes(chances[progress.at][progress.spelled[night]], night) { return false }
   }
@@ -130,8 +181,15 @@ fn Job.has_chance(self, chances: [NightsByCount], progress: Progress) -> Bool {
 
 // The nights whose messages want the row's next letter next.
 fn Job.waiting(self, progress: Progress) -> Nights {
+  proved require progress.at < @row.size
+  claim every night in 0..max_messages { includes(result, night) == @wants_next(progress, night) }
+
   var waiting: Nights = 0
   for night, message in @messages {
+    invariant every other in 0..max_messages {
+      includes(waiting, other) == (other < night and @wants_next(progress, other))
+    }
+
     if message.letters.get(progress.spelled[night]) == @row[progress.at] {
       waiting = with_night(waiting, night)
     }
@@ -142,28 +200,57 @@ fn Job.waiting(self, progress: Progress) -> Nights {
 
 // Each night that still needs the letter has a circuit that's only lit on such nights.
 fn Need.is_served(self, circuits: [Circuit], progress: Progress) -> Bool {
+  proved require @until.size <= max_messages
+  claim if @can_be_served(circuits, progress) { result }
+
   var needing: Nights = 0, served: Nights = 0
   for night, end in @until {
+    invariant every other in 0..max_messages {
+      includes(needing, other) == (other < night and @is_open(progress, other))
+    }
+
     if progress.spelled[night] < end { needing = with_night(needing, night) }
   }
 
-  for circuit in circuits {
+  for at, circuit in circuits {
+    invariant is_inside(served, needing)
+    invariant every each in circuits[..at] {
+      if is_inside(each, needing) { is_inside(each, served) }
+    }
+
+    proof inside_by_bits(circuit, needing)
+    proof union_by_bits(served, circuit)
     if (circuit & needing) == circuit { served |= circuit }
   }
 
+  proof inside_by_bits(served, needing)
+  proof inside_by_bits(needing, served)
   served == needing
 }
 
 fn Job.lacks_fuse(self, box: FuseBox, progress: Progress) -> Bool {
+  proved require @is_sound(progress)
+  claim if result { not @can_end(box, progress) }
+
+  proof full_box_serves_needs(self, box, progress)
   box.is_full() and not @needs.all(need => need.is_served(box.in_use(), progress))
 }
 
 // Once the draft is done with two fuses, it no longer matters which has which number.
 fn Job.tidied(self, box: FuseBox, progress: Progress) -> FuseBox {
+  proved require @is_sound(progress) and box.size == @fuses
+  claim result.size == @fuses and @can_end(result, progress) == @can_end(box, progress)
+
   var tidy = box
   retired = @retired[progress.at]
   for nth, one in retired {
+    invariant tidy.size == @fuses and @can_end(tidy, progress) == @can_end(box, progress)
+
     for other in retired[nth + 1..] {
+      invariant tidy.size == @fuses and @can_end(tidy, progress) == @can_end(box, progress)
+
+      proof swap_keeps_endings(self, tidy, tidy.swapped(one, other), progress, one, other)
+      proof swap_keeps_endings(self, tidy.swapped(one, other), tidy, progress, one, other)
       if not tidy.is_in_order(one, other) { tidy = tidy.swapped(one, other) }
     }
   }
@@ -178,13 +265,24 @@ data Notes { chances: Chances, seen: Set<Progress> = Set() }
 data Search { notes_by_box: Map<FuseBox, Notes> = Map(), patience: Patience }
 
 fn Search.take_notes(edit self, job: Job, box: FuseBox) -> Notes {
+  proved require job.has_dead_ends(@notes_by_box)
+  claim job.has_dead_ends(@notes_by_box)
+  claim if succeeds { job.are_notes(result, box, from: 0) }
+  claim if old @patience is :endless { succeeds and @patience is :endless }
+
   @patience.spend(box_cost)
   if take @notes_by_box.swap_remove(box) is some(notes) { return notes }
-  @patience.spend(job.row.size * (place_cost + job.finished.size))
+  for by_count in job.wanting { @patience.spend(place_cost + by_count.size) }
   Notes { chances: job.chances(box) }
 }
 
 fn Search.try_box(edit self, job: Job, box: FuseBox, progress: Progress) -> Bool {
+  proved require job.is_sound(progress) and box.size == job.fuses
+  proved require job.has_dead_ends(@notes_by_box)
+  claim if succeeds { result == job.can_end(box, progress) }
+  claim if succeeds and not result { job.has_dead_ends(@notes_by_box) }
+  claim if old @patience is :endless { succeeds and @patience is :endless }
+
   var notes = @take_notes(job, box)
   if @try_letter(job, box, progress, edit notes) { return true }
   @notes_by_box[box] = notes
@@ -198,12 +296,36 @@ fn Search.try_letter(
   progress: Progress,
   edit notes: Notes,
 ) -> Bool {
-  if progress.at == job.row.size { return job.has_chance(notes.chances, progress) }
+  proved require job.is_sound(progress) and box.size == job.fuses
+  proved require job.has_dead_ends(@notes_by_box) and job.are_notes(notes, box, from: progress.at)
+  claim if succeeds { result == job.can_end(box, progress) }
+  claim if succeeds and not result {
+    job.has_dead_ends(@notes_by_box) and job.adds_dead_ends(old notes, notes, box)
+  }
+
+  claim if old @patience is :endless { succeeds and @patience is :endless }
+
+  if progress.at == job.row.size {
+    proof last_place_ends(job, box, progress)
+    return job.has_chance(notes.chances, progress)
+  }
+
   if not notes.seen.add(progress) { return false }
 
   waiting = Circuit(job.waiting(progress))
+  proof some_circuit_is_next(job, box, progress, waiting)
+  proof next_subset(waiting, waiting)
+  spec before = notes
   var circuit = waiting
   loop {
+    invariant is_inside(circuit, waiting)
+    invariant if old @patience is :endless { @patience is :endless }
+    invariant job.has_dead_ends(@notes_by_box) and job.adds_dead_ends(before, notes, box)
+    invariant every tried: Circuit {
+      if tried > circuit and is_inside(tried, waiting) { not job.can_end_by(box, progress, tried) }
+    }
+
+    proof next_subset(circuit, waiting)
     if @try_circuit(job, box, progress, circuit, edit notes) { return true }
     if circuit == 0 { return false }
     circuit = (circuit - 1) & waiting  // This is the next smaller subset.
@@ -218,10 +340,31 @@ fn Search.try_circuit(
   circuit: Circuit,
   edit notes: Notes,
 ) -> Bool {
+  proved require job.is_sound(progress)
+    and box.size == job.fuses
+    and job.may_light(progress, circuit)
+  proved require job.has_dead_ends(@notes_by_box)
+    and job.are_notes(notes, box, from: progress.at + 1)
+  claim if succeeds { result == job.can_end_by(box, progress, circuit) }
+  claim if succeeds and not result {
+    job.has_dead_ends(@notes_by_box) and job.adds_dead_ends(old notes, notes, box)
+  }
+
+  claim if old @patience is :endless { succeeds and @patience is :endless }
+
   @patience.spend(step_cost + job.needs.size)
   entry = job.draft[progress.at]
+  proof step_keeps_endings(
+    job,
+    box,
+    progress,
+    circuit,
+    box.with_letter(circuit, entry),
+    progress.after(circuit),
+  )
   var next_box = box.with_letter(circuit, entry) else return false
   next = progress.after(circuit)
+  proof endings_have_a_chance(job, box, next)
   if not job.has_chance(notes.chances, next) or job.lacks_fuse(next_box, next) { return false }
   if entry is not none { next_box = job.tidied(next_box, next) }
   if next_box == box {
@@ -238,6 +381,8 @@ pub fn can_finish(row: [Char], draft: [Fuse?], puzzle: Puzzle, edit patience: Pa
 
   if row.size > longest_row { fail GaveUp {} }
   job = Job.new(row, draft, puzzle.messages, puzzle.fuses)
+  proof endings_are_solutions(job, puzzle)
+  proof solutions_are_endings(job, puzzle)
   var search = Search { patience }
   is_found = search.try_box(job, FuseBox.new(puzzle.fuses), Progress {})
   patience = search.patience

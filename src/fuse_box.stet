@@ -5,6 +5,8 @@
 import ./night_sets { max_messages }
 import ./sign { Fuse, FuseCount, max_fuses }
 
+part proofs/fuse_box
+
 // The nights on which one fuse is lit. These types are narrow because a search keeps many boxes.
 pub type Circuit = u16 where it < 1 << max_messages
 type Count = u8 where it <= max_fuses
@@ -18,8 +20,26 @@ pub type FuseBox {
   circuits: [Circuit; max_fuses] = [0; max_fuses],
   circuit_count: Count = 0,
 }
+  claim is_consistent(@numbered[..@size], @circuits[..@circuit_count])
+  claim @spare + fuses_taken(@numbered[..@size], @circuits[..@circuit_count]) == @size
+  claim @spare + @circuit_count <= @size
 
-pub fn FuseBox.new(size: FuseCount) -> FuseBox { FuseBox { size: u8(size), spare: u8(size) } }
+// A plan has a circuit for each fuse, starting with fuse 1. This one keeps all that's settled.
+pub spec fn FuseBox.allows(self, plan: [Circuit]) -> Bool {
+  is_plan_for(plan, @numbered[..@size], @circuits[..@circuit_count])
+}
+
+// The plan has a fuse for a letter on this circuit, which is the draft's fuse if it has one.
+pub spec fn has_fuse_for(plan: [Circuit], circuit: Circuit, entry: Fuse?) -> Bool {
+  if entry is some(fuse) { plan.get(fuse - 1) == circuit } else { plan.has(circuit) }
+}
+
+pub fn FuseBox.new(size: FuseCount) -> FuseBox {
+  claim result.size == size
+  claim every plan: List<Circuit> { result.allows(plan) == (plan.size == size) }
+
+  FuseBox { size: u8(size), spare: u8(size) }
+}
 
 pub fn FuseBox.in_use(self) -> [Circuit] { @circuits[..@circuit_count] }
 
@@ -29,6 +49,13 @@ pub fn FuseBox.is_full(self) -> Bool { @spare == 0 }
 
 // Makes room for a letter on this circuit, and on the draft's fuse if it has one.
 pub fn FuseBox.with_letter(self, circuit: Circuit, entry: Fuse?) -> FuseBox? {
+  proved require if entry is some(fuse) { fuse <= @size }
+  claim if result is some(box) { box.size == @size }
+  claim every plan: List<Circuit> {
+    (result is some(box) and box.allows(plan))
+      == (@allows(plan) and has_fuse_for(plan, circuit, entry))
+  }
+
   is_new = not @in_use().has(circuit)
   var numbered = @numbered, takes_fuse = is_new
   if entry is some(fuse) {
@@ -40,7 +67,26 @@ pub fn FuseBox.with_letter(self, circuit: Circuit, entry: Fuse?) -> FuseBox? {
     numbered[fuse - 1] = circuit
   }
 
-  if takes_fuse and @is_full() { return none }
+  spec in_use = if is_new { @in_use() + [circuit] } else { @in_use() }
+  prove fuses_taken(numbered[..@size], in_use)
+      == @size - @spare + (if takes_fuse { 1 } else { 0 }) by {
+    prove fuses_taken(@numbered[..@size], in_use) == @size - @spare + (if is_new { 1 } else { 0 })
+    if entry is some(fuse) {
+      numbering_takes(@numbered[..@size], in_use, fuse - 1, circuit)
+      prove numbered[..@size] == @numbered[..@size].with_item_at(fuse - 1, circuit)
+    }
+  }
+
+  if takes_fuse and @is_full() {
+    prove every plan: List<Circuit> {
+      if @allows(plan) and has_fuse_for(plan, circuit, entry) { false }
+    } by {
+      plan_has_room(plan, numbered[..@size], in_use)
+    }
+
+    return none
+  }
+
   var circuits = @circuits, circuit_count = @circuit_count
   if is_new {
     circuits[circuit_count] = circuit
@@ -48,6 +94,8 @@ pub fn FuseBox.with_letter(self, circuit: Circuit, entry: Fuse?) -> FuseBox? {
     circuits[..circuit_count].sort()
   }
 
+  prove is_permutation(circuits[..circuit_count], in_use)
+  proof order_is_ignored(numbered[..@size], in_use, circuits[..circuit_count])
   spare = if takes_fuse { @spare - 1 } else { @spare }
   FuseBox { size: @size, spare, numbered, circuits, circuit_count }
 }
@@ -58,8 +106,21 @@ pub fn FuseBox.is_in_order(self, one: Fuse, other: Fuse) -> Bool {
   @numbered[other - 1] is some(second) and first <= second
 }
 
+pub spec fn swapped_plan(plan: [Circuit], one: Fuse, other: Fuse) -> [Circuit] {
+  if one > plan.size or other > plan.size { return plan }
+  plan.with_item_at(one - 1, plan[other - 1]).with_item_at(other - 1, plan[one - 1])
+}
+
 pub fn FuseBox.swapped(self, one: Fuse, other: Fuse) -> FuseBox {
+  proved require one <= @size and other <= @size
+  claim result.size == @size
+  claim every plan: List<Circuit> {
+    @allows(plan) == result.allows(swapped_plan(plan, one, other))
+      and result.allows(plan) == @allows(swapped_plan(plan, one, other))
+  }
+
   var numbered = @numbered
-  numbered.swap(one - 1, other - 1)
+  numbered[..@size].swap(one - 1, other - 1)
+  proof numbering_is_ignored(@numbered[..@size], numbered[..@size], @in_use())
   FuseBox { ..self, numbered }
 }
