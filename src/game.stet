@@ -146,7 +146,21 @@ pub fn Game.respond(edit self, line: [u8]) -> List<Text> {
     result.has(not_yet)
   }
 
-  // Nothing else earns a score here, not even a look at the answer.
+  // A wiring that fits becomes the draft, whether or not it works.
+  claim if typed is some(wiring) and was.can_take(wiring) { @round_here().draft == wiring }
+
+  // A check changes nothing, and a nudge does no harm.
+  claim if command is some(:check) { identical(self, old self) }
+  claim if command is some(:nudge) { round.is_harmless(was, @round_here()) }
+
+  // At the program's own motels, a check of up to 30 letters is answered with the truth.
+  claim if command is some(:check)
+      and not (old @motels)[old @current].is_from_friend
+      and 1 <= was.row.size <= 30 {
+    result == [advice.true_outlook(was.row, was.draft, was.puzzle).text(was.puzzle.fuses)]
+  }
+
+  // Nothing else earns a score here, not even a nudge or a look at the answer.
   claim @motels[old @current].round.best == was.best
     or (typed is some(wiring)
       and was.is_solved_by(wiring)

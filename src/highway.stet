@@ -24,6 +24,8 @@ pub fn Motel.of_friend(take puzzle: Puzzle) -> Motel {
 const longest_sure_row = 30
 
 pub fn Motel.patience_for(self, row: [Char]) -> Patience {
+  claim if not @is_from_friend and row.size <= 30 { result.is_enough_for(row) }
+
   if @is_from_friend or row.size > longest_sure_row { electrician.usual_patience } else { :endless }
 }
 
