@@ -23,8 +23,9 @@ sign that the program has built.
     out/motel-sign "hot tub" bathtub           # a friend's puzzle
     out/motel-sign rest eat stay --fuses 5
 
-In the game, `help` lists the commands: `look`, `hint`, `answer`, `next`, `map`, `go 3`, `random`,
-`friend hot tub, bathtub` and `quit`. Scores last until you leave.
+In the game, `help` lists the commands: `set 4 2`, `check`, `nudge`, `look`, `hint`, `answer`,
+`next`, `map`, `go 3`, `random`, `friend hot tub, bathtub` and `quit`. Scores and drafts last until
+you leave.
 
 Messages and rows can be in any alphabet and either case, with two limits:
 
@@ -32,6 +33,21 @@ Messages and rows can be in any alphabet and either case, with two limits:
   those with vowel signs or tone marks in Hindi and Thai.
 - İ and I are different letters, like É and E, and the capital of i is always I. So `izmir` doesn't
   hold İZMİR, and Turkish has to be typed in capitals.
+
+## Help with your own row
+
+Each motel keeps a *draft* wiring of your row, which `look` shows. Type `_` for a blank, as in
+`12____`, or change part of it with `set 4 2`, `set 4-6 3` or `set 4 _`. Once it has no blank, it's
+judged.
+
+- `check` says whether your row can be wired, and whether your draft can be finished.
+- `nudge` fills the first blank, or blanks the first letter whose fuse can't stay. It's free, but it
+  leaves the last blank to you.
+
+At the twelve motels and random ones, a row of up to 30 letters always gets a definite answer, in
+about a second at most. With a longer row or a friend's puzzle, the program may give up after a
+second or two, and past 1,000 letters it does so at once, unless your draft works. `check` and
+`nudge` then say "I can't tell.", and change nothing.
 
 ## How good par is
 
@@ -63,10 +79,20 @@ than messages may be refused though it has an answer.
 - **Par's fuses.** They're numbered from 1 with none skipped, and with the pulls that the first hint
   is made from, no two are lit on the same nights. That the answer shows the same is only tested.
 - **Scores.** A wiring that works is scored, and is answered with "It works!" and the score for that
-  row's length and that puzzle's par. One that fits the row and the fuse box but doesn't work is
-  answered with "Not yet." Only a wiring that works changes your best sign. No line loses that sign
-  at any motel, replaces it with one that isn't shorter, or changes a motel that you weren't at.
-  Putting a score into words is only tested.
+  row's length and that puzzle's par. One with no blank that fits the row and the fuse box but
+  doesn't work is answered with "Not yet." Only a wiring that works, typed whole or completed by
+  `set`, changes your best sign. No line loses that sign at any motel, replaces it with one that
+  isn't shorter, or changes a motel that you weren't at. Putting a score into words is only tested.
+- **Drafts.** A wiring or a `set` changes the draft just when it fits the row and the fuse box, and
+  `set` changes only the places that it names. A different row starts all blank.
+- **Check.** Unless it gives up, its verdict is the true one: the search finds that a draft can be
+  finished exactly when the judge would accept some way of filling it. The same goes for the answer
+  about lighting a new row another way. `check` changes nothing.
+- **Nudge.** It blanks the leftmost letter whose fuse can't stay, or gives the leftmost blank the
+  lowest fuse that will do. It never spoils a draft that could be finished, completes one or scores.
+- **Giving up.** Up to 30 letters, `check` only gives up at a motel that's marked as a friend's.
+  Which motels are marked is only tested. `nudge` and a new row are given the same limit, which is
+  outside the proof.
 - **Each night of a wired sign.** It gets a ✓ exactly when its message can be spelled. Its lit
   letters are those of one set of pulled fuses, which spells the message and has no idle fuse, or
   else leaves the fewest letters over. Laying that out in the frame, and naming the fuses beside it,
@@ -76,7 +102,8 @@ than messages may be refused though it has an answer.
   game's own code can fail. Other ways to crash are only tested.
 
 These proofs start once a line has been read as a command. Of the replies, they only cover the
-verdict on a wiring. That each reply draws the right sign, and has the right words, is only tested.
+verdict on a wiring, and which verdict `check` gives where it can't give up. That each reply draws
+the right sign or draft, and has the right words, is only tested.
 
 ## What's only tested
 
@@ -85,6 +112,7 @@ verdict on a wiring. That each reply draws the right sign, and has the right wor
 - The pictures, in color and without, which the tests read back with a fuse box of their own.
 - The verdicts, scores and map over whole games, against a scorecard, and the hints against the
   picture of the answer.
+- The replies to `check`, `nudge` and a new row, against trying every wiring of a small row.
 - That the row in the last hint or the answer can be typed back, including every run of letters that
   Unicode would join into one.
 - That the search finds a sign whenever there's a fuse for each message, and that on tiny puzzles
@@ -94,3 +122,4 @@ verdict on a wiring. That each reply draws the right sign, and has the right wor
 - That nothing else stops it: a panic in a library, a counter that overflows or an endless loop.
 - Speed. Ordinary puzzles take about a second at most. Nine messages of one repeated letter, the
   worst case that we found, take a few seconds and about 400 MB, and more time if they're very long.
+  The slowest nudge that we found within 30 letters at the twelve motels takes about a second.
