@@ -99,13 +99,33 @@ fn first_misfit(row: List<Char>, draft: Draft, puzzle: Puzzle, edit patience: Pa
 
   claim if (old patience).is_enough_for(row) { succeeds }
 
+  // The search starts from the blank draft and the whole one.
+  prove drafts.start_of(draft, 0) == drafts.blank(row.size)
+    and drafts.start_of(draft, draft.size) == draft
   var good: Size = 0, bad = draft.size
   while bad - good > 1 {
+    // The misfit is always between these two.
+    invariant good < bad <= draft.size
+      and drafts.can_be_finished(row, drafts.start_of(draft, good), puzzle)
+      and not drafts.can_be_finished(row, drafts.start_of(draft, bad), puzzle)
+
     middle = (good + bad) / 2
     can_stay = drafts.is_blank(draft[good..middle])
       or (not drafts.is_blank(draft[middle..bad])
         and electrician.can_finish(row, drafts.start_of(draft, middle), puzzle, edit patience))
     if can_stay { good = middle } else { bad = middle }
+  }
+
+  // Every shorter start can be finished too.
+  prove every count in 0..=good {
+    drafts.can_be_finished(row, drafts.start_of(draft, count), puzzle)
+  } by {
+    drafts.blanking_never_spoils(
+      row,
+      drafts.start_of(draft, good),
+      drafts.start_of(draft, count),
+      puzzle,
+    )
   }
 
   good

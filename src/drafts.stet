@@ -55,3 +55,9 @@ pub spec fn can_be_finished(row: [Char], draft: [Fuse?], puzzle: Puzzle) -> Bool
 pub spec fn can_be_wired(row: List<Char>, puzzle: Puzzle) -> Bool {
   can_be_finished(row, blank(row.size), puzzle)
 }
+
+pub proof fn blanking_never_spoils(row: [Char], draft: [Fuse?], blanker: [Fuse?], puzzle: Puzzle) {
+  require blanker.size == draft.size
+  require every at, entry in blanker { entry is none or entry == draft[at] }
+  claim if can_be_finished(row, draft, puzzle) { can_be_finished(row, blanker, puzzle) }
+}
