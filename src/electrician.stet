@@ -135,7 +135,6 @@ fn Job.chances(self, box: FuseBox) -> Chances {
 
   var chances = List.filled(@row.size + 1, @finished)
   for at in reverse 0..@row.size {
-    invariant chances.size == @row.size + 1
     invariant every place in at..=@row.size { @are_chances_at(chances[place], box, place) }
 
     settled = if @draft[at] is some(fuse) { box.circuit_of(fuse) } else { none }
@@ -219,7 +218,6 @@ fn Need.is_served(self, circuits: [Circuit], progress: Progress) -> Bool {
     }
 
     proof inside_by_bits(circuit, needing)
-    proof union_by_bits(served, circuit)
     if (circuit & needing) == circuit { served |= circuit }
   }
 
@@ -247,8 +245,6 @@ fn Job.tidied(self, box: FuseBox, progress: Progress) -> FuseBox {
     invariant tidy.size == @fuses and @can_end(tidy, progress) == @can_end(box, progress)
 
     for other in retired[nth + 1..] {
-      invariant tidy.size == @fuses and @can_end(tidy, progress) == @can_end(box, progress)
-
       proof swap_keeps_endings(self, tidy, tidy.swapped(one, other), progress, one, other)
       proof swap_keeps_endings(self, tidy.swapped(one, other), tidy, progress, one, other)
       if not tidy.is_in_order(one, other) { tidy = tidy.swapped(one, other) }

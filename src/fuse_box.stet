@@ -70,7 +70,6 @@ pub fn FuseBox.with_letter(self, circuit: Circuit, entry: Fuse?) -> FuseBox? {
   spec in_use = if is_new { @in_use() + [circuit] } else { @in_use() }
   prove fuses_taken(numbered[..@size], in_use)
       == @size - @spare + (if takes_fuse { 1 } else { 0 }) by {
-    prove fuses_taken(@numbered[..@size], in_use) == @size - @spare + (if is_new { 1 } else { 0 })
     if entry is some(fuse) {
       numbering_takes(@numbered[..@size], in_use, fuse - 1, circuit)
       prove numbered[..@size] == @numbered[..@size].with_item_at(fuse - 1, circuit)

@@ -66,12 +66,6 @@ proof fn inside_by_bits(nights: Nights, others: Nights) {
   claim is_inside(nights, others) == ((nights & others) == nights)
 }
 
-proof fn union_by_bits(nights: Nights, others: Nights) {
-  claim every night in 0..max_messages {
-    includes(nights | others, night) == (includes(nights, night) or includes(others, night))
-  }
-}
-
 proof fn next_subset(circuit: Circuit, waiting: Circuit) {
   require is_inside(circuit, waiting)
   claim if circuit > 0 { is_inside((circuit - 1) & waiting, waiting) }
@@ -126,7 +120,6 @@ proof fn some_circuit_is_next(job: Job, box: FuseBox, progress: Progress, waitin
   } by {
     first = circuit_in(ending.plan, ending.tubes[0].fuse)
     first_letter_is_wanted(job, progress, ending, first)
-    prove is_inside(first, waiting) and job.can_end_by(box, progress, first)
   }
 }
 
@@ -142,12 +135,6 @@ proof fn rest_is_ending(
   require whole.starts_with(circuit), job.is_rest(whole.tubes, progress.at)
   require rest.plan == whole.plan, rest.tubes == whole.tubes[1..]
   claim job.is_ending(whole, progress) == job.is_ending(rest, next)
-
-  prove job.is_sound(next) and job.is_rest(rest.tubes, next.at)
-  prove every night in 0..max_messages {
-    (lit_on(whole.tubes, whole.plan, night) == job.wanted(night)[progress.spelled[night]..])
-      == (lit_on(rest.tubes, rest.plan, night) == job.wanted(night)[next.spelled[night]..])
-  }
 }
 
 proof fn step_keeps_endings(
@@ -177,9 +164,6 @@ proof fn step_keeps_endings(
   } by {
     rest = Ending { tubes: whole.tubes[1..], plan: whole.plan }
     rest_is_ending(job, progress, circuit, next, whole, rest)
-    prove fuse_box.has_fuse_for(whole.plan, circuit, entry)
-    ends_with(job, box, next, rest)
-    if next_box is some(after) { ends_with(job, after, next, rest) }
   }
 
   prove every rest: Ending {
@@ -187,7 +171,6 @@ proof fn step_keeps_endings(
       job.can_end_by(box, progress, circuit)
     }
   } by {
-    prove box.allows(rest.plan) and fuse_box.has_fuse_for(rest.plan, circuit, entry)
     fuse = entry else Fuse(1 + (rest.plan.find(circuit) else 0))
     whole = Ending {
       tubes: [Tube { letter: job.row[progress.at], fuse }] + rest.tubes,
@@ -195,7 +178,6 @@ proof fn step_keeps_endings(
     }
 
     rest_is_ending(job, progress, circuit, next, whole, rest)
-    prove box.allows(whole.plan) and job.is_ending(whole, progress) and whole.starts_with(circuit)
   }
 }
 
@@ -439,6 +421,8 @@ proof fn swap_keeps_endings(
     }
 
     prove job.is_rest(tubes, progress.at)
+
+    // This is the same ending, with the two numbers traded.
     ends_with(job, swapped, progress, Ending { tubes, plan })
   }
 }
@@ -500,9 +484,6 @@ proof fn endings_are_solutions(job: Job, puzzle: Puzzle) {
     } by {
       night_can_be_spelled(ending.tubes, ending.plan, night)
     }
-
-    prove drafts.fills(ending.tubes, job.row, job.draft)
-    prove sign.is_solution(ending.tubes, puzzle.messages, puzzle.fuses)
   }
 }
 

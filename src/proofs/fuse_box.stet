@@ -62,6 +62,7 @@ proof fn plan_has_room(plan: [Circuit], numbered: [Circuit?], in_use: [Circuit])
 
   if in_use.first_where(each => not numbered.has(each)) is some(circuit)
       and plan.find(circuit) is some(at) {
+    // Numbering a circuit as the plan does takes no more fuses.
     numbering_takes(numbered, in_use, at, circuit)
     plan_has_room(plan, numbered.with_item_at(at, circuit), in_use)
   }
