@@ -1,7 +1,10 @@
 # Notes
 
 ## Open questions
-None.
+- What should `fuses N` do if my best sign or my draft uses a fuse above N? The ticket says that
+  they stay, but rule 2 forbids a fuse that the box lacks, and rule 6 forbids losing the sign. For
+  now the box changes, and what doesn't fit is set aside, as below. Turning the line down would keep
+  both rules too, but then a motel that I've solved could seldom be made harder.
 
 ## Rules that must always hold
 1. A sign only counts if, for every message, some fuses can be pulled so that the lit letters spell
@@ -9,7 +12,7 @@ None.
 2. Letters on one fuse always go dark together, and a sign never uses a fuse that the box lacks.
 3. A sign that works is never turned down, whether it's shorter than par or longer.
 4. Par can always be reached: it's the length of a working sign that the program has built, with no
-   letter that can stay dark every night.
+   letter that can stay dark every night. After a change of box, that's with the box that I have.
 5. What I'm shown is true: each night's picture is my sign with the named fuses pulled, and my score
    is my sign's length against par.
 6. A slip of the keyboard never ends the game or loses my best sign.
@@ -19,6 +22,7 @@ None.
 9. What I'm told about whether my row can be wired, or my draft finished, is never wrong, either way.
 10. A nudge never spoils a draft that could be finished.
 11. Only a working sign that I complete myself is scored. No draft loses my best sign.
+12. A `fuses` line that's turned down changes nothing.
 
 ## Other rules
 - A fuse box holds at most 9 fuses, so that a wiring is one digit under each letter. A puzzle has 2
@@ -34,11 +38,22 @@ None.
   counts toward the length. Unused fuses don't affect the score.
 - A friend's or a random puzzle has one more fuse than it has messages, up to 9, unless the friend
   says otherwise.
+- `fuses N` gives this motel, and no other, a box of N fuses, and shows what `look` would. The motel
+  keeps its name, messages, place, row, draft and best sign. Par, the hints and the answer become
+  those of a friend's puzzle with N fuses, and the hints start again. Asking for the size that the
+  box has changes nothing.
+- `fuses N` is turned down in the words that such a friend's puzzle would be, as is a whole number
+  outside 1 to 9, however long. Anything else with a digit and no letter gets an example.
+- What uses a fuse that the box lacks is set aside, and `look` says so. My best sign is the shortest
+  that I've completed at this motel, in any box, whose fuses this box has. Fuses aren't renumbered.
+  A draft's letters on missing fuses are blank. They get their fuses back with a bigger box, unless
+  a wiring, a `set`, a nudge's step or a different row has replaced the draft since.
 - A random puzzle has 3 or 4 messages, and its par saves about 30% of their letters or more.
 - Friends' and random puzzles join the end of the road. `next` at the end deals a random one.
 - A line that isn't a command is a wiring if it starts with a digit or `_`, and otherwise a row.
   `sign` or `wire` may come before either. An empty line is `look`, `?` is `help` and `exit` is
-  `quit`. `set` alone or before letters is a row, and so is `check` or `nudge` before letters.
+  `quit`. `set` or `fuses`, alone or before letters, is a row, and so is `check` or `nudge` before
+  letters.
 - A line that spells a command and holds every message is taken as a row if the command would end
   the game or be turned down, as with `exit` or `sign in`. To leave from there, press Ctrl-D or quit
   at another motel. Other commands lose nothing, so they win, and the row HELP is typed `sign help`.
@@ -57,8 +72,9 @@ None.
   unless that's the only blank. It costs nothing, and doesn't advance the hints.
 - If a row takes too many fuses as it's first drawn, it's accepted, and the reply says whether it can
   be wired another way, whatever the draft holds.
-- At the twelve motels and random ones, a row of up to 30 letters always gets a definite answer.
-  Elsewhere the program may give up, which changes nothing.
+- At the twelve motels and random ones, a row of up to 30 letters always gets a definite answer,
+  while the box is the size that it began with. Otherwise the program may give up, which changes
+  nothing.
 - If several sets of fuses spell a message, one with no idle fuse is shown. If none does, the night
   shows the set that leaves the fewest letters over.
 - Par's sign has no fuse that the messages could do without. In the hints and the answer, its fuses
