@@ -9,7 +9,7 @@ import ./electrician { Patience }
 import ./highway { Motel }
 import ./puzzle { Puzzle }
 import ./round { Round }
-import ./sign { Fuse }
+import ./sign { Fuse, max_fuses }
 import ./view { Style }
 import ./letters { Message }
 
@@ -133,7 +133,7 @@ pub fn Game.respond(edit self, line: [u8]) -> List<Text> {
 
   // A wiring that works is scored, and the reply gives the row's length against par.
   claim if typed is some(wiring) and was.is_solved_by(wiring) {
-    @round_here().best is some(best)
+    @round_here().best() is some(best)
       and best.size <= was.row.size
       and result.has("It works! {view.score(was.row.size, was.puzzle.par_sign.size)}.")
   }
@@ -161,10 +161,12 @@ pub fn Game.respond(edit self, line: [u8]) -> List<Text> {
   }
 
   // Nothing else earns a score here, not even a nudge or a look at the answer.
-  claim @motels[old @current].round.best == was.best
-    or (typed is some(wiring)
-      and was.is_solved_by(wiring)
-      and @motels[old @current].round.best == drafts.to_sign(was.row, wiring))
+  claim every fuses in 1..=max_fuses {
+    @motels[old @current].round.best_with(fuses) == was.best_with(fuses)
+      or (typed is some(wiring)
+        and was.is_solved_by(wiring)
+        and @motels[old @current].round.best_with(fuses) == drafts.to_sign(was.row, wiring))
+  }
 
   // Each motel keeps its own row, score and hints.
   claim every at, motel in old @motels { at == old @current or @motels.get(at) == motel }
@@ -240,7 +242,7 @@ fn Game.map(self) -> List<Text> {
   var rows = List<List<Text>>()
   for at, motel in @motels {
     par = motel.round.puzzle.par()
-    score = motel.round.best.map(best => view.score(best.size, par)) else ""
+    score = motel.round.best().map(best => view.score(best.size, par)) else ""
     rows.push([if at == @current { "→" } else { "" }, "{at + 1}", motel.name, "par {par}", score])
   }
 
@@ -253,7 +255,7 @@ fn Game.look(self) -> List<Text> {
   var lines: List<Text> = ["Motel {@current + 1}: {@motels[@current].name}"]
   for night, message in puzzle.messages { lines.push("  Night {night + 1}   {message.text}") }
   lines.push("Par {puzzle.par()}, with {puzzle.fuses.with_noun("fuse", "fuses")}.")
-  if round.best is some(best) {
+  if round.best() is some(best) {
     lines.push("Your best: {view.score(best.size, puzzle.par())}.")
     proof sign.solution_holds_all(best, puzzle.messages, puzzle.fuses)
     lines.append(view.wired_sign(best, puzzle.messages, @style))

@@ -477,7 +477,7 @@ const typed_lines: List<Text> = [
 type TypedLine = Int where 0 <= it < typed_lines.size
 type Input = listed(TypedLine) | noise(List<u8>) | after_command(TypedLine, Text)
 
-fn Game.best_at_first_motel(self) -> Int? { @motels[0].round.best?.size }
+fn Game.best_at_first_motel(self) -> Int? { @motels[0].round.best()?.size }
 
 test "only quitting ends the game, and no line loses the best sign" (inputs: List<Input>) {
   set_time_limit(5m)  // A long search finds the line "random", and deals dozens of motels.

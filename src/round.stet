@@ -4,30 +4,37 @@ import ./drafts { Draft, Patch }
 import ./electrician { Patience }
 import ./letters
 import ./puzzle { Puzzle }
-import ./sign { Fuse, Sign }
+import ./sign { Fuse, FuseCount, Sign, max_fuses }
 
 pub type Round {
   pub readonly puzzle: Puzzle,
   // This is empty until a row has been accepted.
   pub readonly row: List<Char> = [],
   pub readonly draft: Draft = [],
-  pub readonly best: Sign? = none,
+  // The best sign for each size of fuse box, from one fuse up.
+  bests: [Sign?; max_fuses] = [none; max_fuses],
 }
   claim @row.is_empty() or letters.holds_all(@row, @puzzle.messages)
   claim drafts.fits(@draft, @row, @puzzle.fuses)
-  // Only a sign that works is ever scored.
-  claim if @best is some(best) { sign.is_solution(best, @puzzle.messages, @puzzle.fuses) }
+  // Only a sign that works, and fits the box, is ever scored.
+  claim every fuses in 1..=max_fuses {
+    if @bests[fuses - 1] is some(best) { sign.is_solution(best, @puzzle.messages, fuses) }
+  }
 
 pub fn Round.new(take puzzle: Puzzle) -> Round { Round { puzzle } }
 
-// The puzzle is the same, and any best sign is still there, unless a shorter one has replaced it.
+// The shortest sign that has worked, of those that fit a box of this size.
+pub fn Round.best_with(self, fuses: FuseCount) -> Sign? { @bests[fuses - 1] }
+
+pub fn Round.best(self) -> Sign? { @best_with(@puzzle.fuses) }
+
+// The puzzle is the same, and each best sign is still there, unless a shorter one has replaced it.
 pub spec fn keeps_best(before: Round, after: Round) -> Bool {
-  after.puzzle == before.puzzle
-    and if before.best is some(was) {
-      after.best is some(now) and (now == was or now.size < was.size)
-    } else {
-      true
+  after.puzzle == before.puzzle and every fuses in 1..=max_fuses {
+    if before.best_with(fuses) is some(was) {
+      after.best_with(fuses) is some(now) and (now == was or now.size < was.size)
     }
+  }
 }
 
 // Takes the row as the one to wire, if it holds every message in order.
@@ -35,7 +42,7 @@ pub fn Round.write(edit self, row: [Char]) -> Bool {
   claim result == letters.holds_all(row, @puzzle.messages)
   claim @row == if result { row } else { old @row }
   claim @draft == if @row == old @row { old @draft } else { drafts.blank(row.size) }
-  claim @best == old @best and @puzzle == old @puzzle
+  claim @bests == old @bests and @puzzle == old @puzzle
 
   // No row is turned down that could have been wired.
   claim every tubes: Sign {
@@ -119,7 +126,7 @@ pub spec fn Round.is_solved_by(self, wiring: Draft) -> Bool {
 }
 
 // Takes the wiring as the draft, and returns whether it's a whole sign that works. The shortest one
-// that has worked is kept.
+// that has worked is kept, for each size of box that it fits.
 pub fn Round.wire(edit self, wiring: [Fuse?]) -> Bool {
   claim @row == old @row and @puzzle == old @puzzle
   claim succeeds == @can_take(wiring)
@@ -127,9 +134,12 @@ pub fn Round.wire(edit self, wiring: [Fuse?]) -> Bool {
   claim if succeeds { @draft == wiring and result == @is_solved_by(wiring) }
 
   // A sign that works is scored, and nothing makes the score worse.
-  claim if succeeds and result { @best is some(best) and best.size <= @row.size }
+  claim if succeeds and result { @best() is some(best) and best.size <= @row.size }
   claim keeps_best(old self, self)
-  claim @best == old @best or (succeeds and result and @best == drafts.to_sign(@row, wiring))
+  claim every fuses in 1..=max_fuses {
+    @best_with(fuses) == (old self).best_with(fuses)
+      or (succeeds and result and @best_with(fuses) == drafts.to_sign(@row, wiring))
+  }
 
   if @row.is_empty() { fail WiringError.no_row }
   if wiring.size != @row.size { fail WiringError.wrong_count(@row.size, wiring.size) }
@@ -142,8 +152,11 @@ pub fn Round.wire(edit self, wiring: [Fuse?]) -> Bool {
   @draft = wiring
   tubes = drafts.to_sign(@row, wiring) else return false
   if not sign.solves(tubes, @puzzle.messages, @puzzle.fuses) { return false }
-  if @best is some(best) and best.size <= tubes.size { return true }
-  @best = tubes
+  for fuses in 1..=max_fuses {
+    if @bests[fuses - 1] is some(best) and best.size <= tubes.size { continue }
+    if tubes.all(tube => tube.fuse <= fuses) { @bests[fuses - 1] = tubes }
+  }
+
   true
 }
 
@@ -158,7 +171,7 @@ pub fn Round.check(self, patience: Patience) -> Outlook {
 
 // Takes one step for the player.
 pub fn Round.nudge(edit self, patience: Patience) -> Nudge {
-  claim @row == old @row and @puzzle == old @puzzle and @best == old @best
+  claim @row == old @row and @puzzle == old @puzzle and @bests == old @bests
   claim if fails { self == old self }
   claim if @row.size > 0 and patience.is_enough_for(@row) { succeeds }
   claim if succeeds {

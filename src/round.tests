@@ -1,3 +1,5 @@
+import ./helpers
+
 fn hotel_round() -> Round { Round.new(Puzzle.parse(["hotel", "motel"])) }
 
 fn Round.try_sign(edit self, row: Str, wiring: [Fuse?]) -> Bool {
@@ -7,10 +9,20 @@ fn Round.try_sign(edit self, row: Str, wiring: [Fuse?]) -> Bool {
 
 test "the shortest sign that has worked is kept" {
   var round = hotel_round()
-  expect round.try_sign("HOTELMOTEL", [1, 1, 1, 1, 1, 2, 2, 2, 2, 2]) and round.best?.size == 10
-  expect not round.try_sign("HMOTEL", [1, 1, 2, 2, 2, 2]) and round.best?.size == 10
-  expect round.wire([1, 2, 3, 3, 3, 3]) and round.best?.size == 6
-  expect round.try_sign("HOMOTEL", [1, 1, 2, 2, 3, 3, 3]) and round.best?.size == 6
+  expect round.try_sign("HOTELMOTEL", [1, 1, 1, 1, 1, 2, 2, 2, 2, 2]) and round.best()?.size == 10
+  expect not round.try_sign("HMOTEL", [1, 1, 2, 2, 2, 2]) and round.best()?.size == 10
+  expect round.wire([1, 2, 3, 3, 3, 3]) and round.best()?.size == 6
+  expect round.try_sign("HOMOTEL", [1, 1, 2, 2, 3, 3, 3]) and round.best()?.size == 6
+}
+
+test "a sign is also the best for any other box that it fits" {
+  var round = hotel_round()
+  expect round.try_sign("HMOTEL", [1, 2, 3, 3, 3, 3]) and round.best_with(2) is none
+  expect round.try_sign("HOTELMOTEL", [1, 1, 1, 1, 1, 2, 2, 2, 2, 2])
+  expect round.try_sign("MOTELHOTEL", [1, 1, 1, 1, 1, 2, 2, 2, 2, 2])
+  expect round.best_with(1) is none
+  expect round.best_with(2) == helpers.sign_of("HOTELMOTEL", "1111122222")
+  expect round.best_with(each(3, 9)) == helpers.sign_of("HMOTEL", "123333")
 }
 
 test "a row that lacks a message doesn't replace the one being wired" {
@@ -25,5 +37,5 @@ test "a wiring has one of the box's fuses for each letter" {
   expect round.wire([1]) fails :no_row
   expect round.try_sign("HMOTEL", [1, 2, 3]) fails :wrong_count(6, 3)
   expect round.wire([1, 2, 4, 4, 4, 4]) fails :no_such_fuse(4, 3)
-  expect round.best is none
+  expect round.best() is none
 }
