@@ -14,6 +14,11 @@ pub fn start_of(draft: Draft, count: Int) -> Draft {
   List.filled_by(draft.size, at => if at < count { draft[at] } else { none })
 }
 
+// Blanks the places that are on a fuse which this box lacks.
+pub fn within(draft: Draft, fuses: Int) -> Draft {
+  draft.map(entry => if entry is some(fuse) and fuse > fuses { none } else { entry })
+}
+
 // A fuse or a blank for the places from `first` to `last`, which count from 1. These are the
 // numbers as they were typed, so they may be outside the row or the fuse box.
 pub data Patch { first: Int, last: Int, fuse: Int? } where first <= last

@@ -147,7 +147,7 @@ pub fn Game.respond(edit self, line: [u8]) -> List<Text> {
   }
 
   // A wiring that fits becomes the draft, whether or not it works.
-  claim if typed is some(wiring) and was.can_take(wiring) { @round_here().draft == wiring }
+  claim if typed is some(wiring) and was.can_take(wiring) { @round_here().draft() == wiring }
 
   // A check changes nothing, and a nudge does no harm.
   claim if command is some(:check) { identical(self, old self) }
@@ -157,7 +157,7 @@ pub fn Game.respond(edit self, line: [u8]) -> List<Text> {
   claim if command is some(:check)
       and not (old @motels)[old @current].is_from_friend
       and 1 <= was.row.size <= 30 {
-    result == [advice.true_outlook(was.row, was.draft, was.puzzle).text(was.puzzle.fuses)]
+    result == [advice.true_outlook(was.row, was.draft(), was.puzzle).text(was.puzzle.fuses)]
   }
 
   // Nothing else earns a score here, not even a nudge or a look at the answer.
@@ -264,7 +264,7 @@ fn Game.look(self) -> List<Text> {
   if round.row.is_empty() {
     lines.push("Type one row of letters that holds every message in order.")
   } else {
-    lines.append(view.draft_wiring(round.row, round.draft, @style))
+    lines.append(view.draft_wiring(round.row, round.draft(), @style))
     lines.push("Type a wiring for {letters.row_text(round.row)}, or a new row.")
   }
 
@@ -319,7 +319,7 @@ fn nudge(edit round: Round, patience: Patience, style: Style) -> List<Text> {
     :put_on(at, fuse) => "Put letter {at + 1}, {round.row[at]}, on fuse {fuse}."
   }
 
-  [step] + view.draft_wiring(round.row, round.draft, style)
+  [step] + view.draft_wiring(round.row, round.draft(), style)
 }
 
 table owners_verdict(letters_over_par: Int) -> Str {

@@ -10,12 +10,13 @@ pub type Round {
   pub readonly puzzle: Puzzle,
   // This is empty until a row has been accepted.
   pub readonly row: List<Char> = [],
-  pub readonly draft: Draft = [],
+  // The draft as it was last changed, which may have been in a bigger box.
+  wiring: Draft = [],
   // The best sign for each size of fuse box, from one fuse up.
   bests: [Sign?; max_fuses] = [none; max_fuses],
 }
   claim @row.is_empty() or letters.holds_all(@row, @puzzle.messages)
-  claim drafts.fits(@draft, @row, @puzzle.fuses)
+  claim @wiring.size == @row.size
   // Only a sign that works, and fits the box, is ever scored.
   claim every fuses in 1..=max_fuses {
     if @bests[fuses - 1] is some(best) { sign.is_solution(best, @puzzle.messages, fuses) }
@@ -23,10 +24,26 @@ pub type Round {
 
 pub fn Round.new(take puzzle: Puzzle) -> Round { Round { puzzle } }
 
+pub fn Round.draft(self) -> Draft {
+  claim drafts.fits(result, @row, @puzzle.fuses)
+
+  drafts.within(@wiring, @puzzle.fuses)
+}
+
 // The shortest sign that has worked, of those that fit a box of this size.
 pub fn Round.best_with(self, fuses: FuseCount) -> Sign? { @bests[fuses - 1] }
 
 pub fn Round.best(self) -> Sign? { @best_with(@puzzle.fuses) }
+
+// A bigger box would bring back a best sign, or some of the draft.
+pub fn Round.has_work_set_aside(self) -> Bool {
+  @best() != @best_with(max_fuses) or @draft() != @wiring
+}
+
+// Sets the same messages with a box of this size. The player's work stays.
+pub fn Round.resize(edit self, fuses: FuseCount) {
+  @puzzle = Puzzle.new(copy @puzzle.messages, fuses)
+}
 
 // The puzzle is the same, and each best sign is still there, unless a shorter one has replaced it.
 pub spec fn keeps_best(before: Round, after: Round) -> Bool {
@@ -41,7 +58,7 @@ pub spec fn keeps_best(before: Round, after: Round) -> Bool {
 pub fn Round.write(edit self, row: [Char]) -> Bool {
   claim result == letters.holds_all(row, @puzzle.messages)
   claim @row == if result { row } else { old @row }
-  claim @draft == if @row == old @row { old @draft } else { drafts.blank(row.size) }
+  claim @draft() == if @row == old @row { (old self).draft() } else { drafts.blank(row.size) }
   claim @bests == old @bests and @puzzle == old @puzzle
 
   // No row is turned down that could have been wired.
@@ -62,7 +79,7 @@ pub fn Round.write(edit self, row: [Char]) -> Bool {
     return false
   }
 
-  if row != @row { @draft = drafts.blank(row.size) }
+  if row != @row { @wiring = drafts.blank(row.size) }
   @row = row
   true
 }
@@ -94,7 +111,7 @@ pub fn Round.patched(self, patch: Patch) -> Draft {
       or (patch.fuse is some(fuse) and (fuse < 1 or fuse > @puzzle.fuses)))
   claim if succeeds {
     @can_take(result) and every at, entry in result {
-      if patch.first <= at + 1 <= patch.last { entry == patch.fuse } else { entry == @draft[at] }
+      if patch.first <= at + 1 <= patch.last { entry == patch.fuse } else { entry == @draft()[at] }
     }
   }
 
@@ -109,10 +126,11 @@ pub fn Round.patched(self, patch: Patch) -> Draft {
     entry = fuse
   }
 
+  draft = @draft()
   List.filled_by(@row.size, at => if patch.first <= at + 1 <= patch.last {
     entry
   } else {
-    @draft[at]
+    draft[at]
   })
 }
 
@@ -131,7 +149,7 @@ pub fn Round.wire(edit self, wiring: [Fuse?]) -> Bool {
   claim @row == old @row and @puzzle == old @puzzle
   claim succeeds == @can_take(wiring)
   claim if fails { self == old self }
-  claim if succeeds { @draft == wiring and result == @is_solved_by(wiring) }
+  claim if succeeds { @draft() == wiring and result == @is_solved_by(wiring) }
 
   // A sign that works is scored, and nothing makes the score worse.
   claim if succeeds and result { @best() is some(best) and best.size <= @row.size }
@@ -149,7 +167,7 @@ pub fn Round.wire(edit self, wiring: [Fuse?]) -> Bool {
     }
   }
 
-  @draft = wiring
+  @wiring = wiring
   tubes = drafts.to_sign(@row, wiring) else return false
   if not sign.solves(tubes, @puzzle.messages, @puzzle.fuses) { return false }
   for fuses in 1..=max_fuses {
@@ -161,12 +179,12 @@ pub fn Round.wire(edit self, wiring: [Fuse?]) -> Bool {
 }
 
 pub fn Round.check(self, patience: Patience) -> Outlook {
-  claim if succeeds { result == advice.true_outlook(@row, @draft, @puzzle) }
+  claim if succeeds { result == advice.true_outlook(@row, @draft(), @puzzle) }
   claim if @row.size > 0 and patience.is_enough_for(@row) { succeeds }
 
   if @row.is_empty() { fail WiringError.no_row }
   var left = patience
-  advice.outlook(@row, @draft, @puzzle, edit left)
+  advice.outlook(@row, @draft(), @puzzle, edit left)
 }
 
 // Takes one step for the player.
@@ -175,10 +193,10 @@ pub fn Round.nudge(edit self, patience: Patience) -> Nudge {
   claim if fails { self == old self }
   claim if @row.size > 0 and patience.is_enough_for(@row) { succeeds }
   claim if succeeds {
-    advice.is_right_nudge(result, @row, old @draft, @puzzle) and match result {
-      :take_off(at, _) => @draft == (old @draft).with_item_at(at, none)
-      :put_on(at, fuse) => @draft == (old @draft).with_item_at(at, fuse)
-      :no_step(_) | :last_letter => @draft == old @draft
+    advice.is_right_nudge(result, @row, (old self).draft(), @puzzle) and match result {
+      :take_off(at, _) => @draft() == (old self).draft().with_item_at(at, none)
+      :put_on(at, fuse) => @draft() == (old self).draft().with_item_at(at, fuse)
+      :no_step(_) | :last_letter => @draft() == (old self).draft()
     }
   }
 
@@ -186,19 +204,21 @@ pub fn Round.nudge(edit self, patience: Patience) -> Nudge {
 
   if @row.is_empty() { fail WiringError.no_row }
   var left = patience
-  step = advice.nudge(@row, @draft, @puzzle, edit left)
+  var draft = @draft()
+  step = advice.nudge(@row, draft, @puzzle, edit left)
   match step {
-    :take_off(at, _) => @draft[at] = none
-    :put_on(at, fuse) => @draft[at] = fuse
-    :no_step(_) | :last_letter => {}
+    :take_off(at, _) => draft[at] = none
+    :put_on(at, fuse) => draft[at] = fuse
+    :no_step(_) | :last_letter => return step
   }
 
+  @wiring = draft
   step
 }
 
 // A draft that could be finished still can, and it hasn't been completed for the player.
 pub spec fn is_harmless(before: Round, after: Round) -> Bool {
-  (after.draft == before.draft or after.draft.has(none))
-    and (drafts.can_be_finished(after.row, after.draft, after.puzzle)
-      or not drafts.can_be_finished(before.row, before.draft, before.puzzle))
+  (after.draft() == before.draft() or after.draft().has(none))
+    and (drafts.can_be_finished(after.row, after.draft(), after.puzzle)
+      or not drafts.can_be_finished(before.row, before.draft(), before.puzzle))
 }

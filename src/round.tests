@@ -39,3 +39,20 @@ test "a wiring has one of the box's fuses for each letter" {
   expect round.wire([1, 2, 4, 4, 4, 4]) fails :no_such_fuse(4, 3)
   expect round.best() is none
 }
+
+test "a smaller box sets aside what doesn't fit, and a bigger one brings it back" {
+  var round = hotel_round()
+  expect round.try_sign("HMOTEL", [1, 2, 3, 3, 3, 3]) and not round.has_work_set_aside()
+  before = copy round
+  round.resize(2)
+  expect round.puzzle.par() == 10 and round.has_work_set_aside()
+  expect round.best() is none and round.draft() == helpers.draft_of("12____")
+  round.resize(3)
+  expect round == before
+}
+
+test "a box that's refused changes nothing" {
+  var round = hotel_round()
+  expect round.resize(1) fails :too_few_fuses(2)
+  expect round == hotel_round()
+}
