@@ -17,6 +17,7 @@ pub type Command =
   | go(Int)
   | map
   | deal
+  | resize(FuseCount)
   | friend(List<Message>, FuseCount?)
   | help
   | quit
@@ -26,6 +27,7 @@ pub type CommandError =
   | bad_set
   | falling_range
   | bad_motel
+  | bad_resize
   | bad_fuse_count
   | no_commas
 
@@ -37,6 +39,7 @@ CommandError is Shown {
       :bad_set => "Type set, a place or a range in your row, and a fuse or _, as in: set 4-7 2"
       :falling_range => "A range starts at its lower place, as in: set 4-7 2"
       :bad_motel => "Type go and a motel's number, as in: go 3. Type map to see them all."
+      :bad_resize => "Type fuses and the size of the box, as in: fuses 5"
       :bad_fuse_count => "A fuse box holds 1 to {max_fuses} fuses."
       :no_commas => "Put commas between the messages, as in: friend hot tub, bathtub"
     }
@@ -77,6 +80,18 @@ fn parse_patch(text: Str) -> Patch {
   Patch { first, last, fuse: if entry == "_" { none } else { patch_number(entry) } }
 }
 
+fn looks_like_size(text: Str) -> Bool {
+  text.chars.any(c => unicode.is_digit(c)) and not text.chars.any(c => unicode.is_letter(c))
+}
+
+// Reads what follows `fuses`. A number that's too long for an Int is out of range like any other.
+fn parse_size(text: Str) -> FuseCount {
+  digits = text.strip_prefix("-") else text.trim_prefix("+")
+  if not digits.chars.all(c => c.is_digit()) { fail CommandError.bad_resize }
+  count = text.to_int() else fail CommandError.bad_fuse_count
+  FuseCount.of(count) else fail CommandError.bad_fuse_count
+}
+
 // Reads messages with commas between them. The last item may be a size, such as "4" or "4 fuses".
 fn parse_friend(text: Str) -> Command {
   if not text.has(',') { fail CommandError.no_commas }
@@ -109,6 +124,7 @@ pub fn Command.parse(line: Str) -> Command {
       :go(rest.to_int() else fail CommandError.bad_motel)
     ("map", "") => :map
     ("random", "") => :deal
+    ("fuses", _) if looks_like_size(rest) => :resize(parse_size(rest))
     ("friend", _) => parse_friend(rest)
     ("help" | "?", "") => :help
     ("quit" | "exit", "") => :quit

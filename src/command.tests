@@ -53,6 +53,28 @@ test "go takes a number" {
   expect Command.parse("go west") == :write("GOWEST".char_list())
 }
 
+test "fuses takes a size from 1 to 9" {
+  size = each(1..=9)
+  expect Command.parse(each("fuses {size}", " FUSES\u{a0}{size}\t", "fuses +0{size}"))
+    == :resize(size)
+}
+
+test "any other number is out of range, and anything else with a digit needs an example" {
+  for size in ["0", "10", "-1", "99999999999999999999", "-99999999999999999999"] {
+    expect Command.parse("fuses {size}") fails CommandError.bad_fuse_count
+  }
+
+  for rest in ["3 4", "3.", "2.5", "3-4", "- 3", "-+3", "#3", "_3", "٣"] {
+    expect Command.parse("fuses {rest}") fails CommandError.bad_resize
+  }
+}
+
+test "fuses alone, or followed by letters, is a row" {
+  expect Command.parse(each("fuses", "fuses !", "fuses -")) == :write("FUSES".char_list())
+  expect Command.parse("fuses sale") == :write("FUSESSALE".char_list())
+  expect Command.parse(each("fuses 3 fuses", "fuses é3")) fails letters.TextError.not_a_letter('3')
+}
+
 test "a friend gives messages, and perhaps the size of the fuse box" {
   messages = helpers.messages_of(["hot tub", "bath"])
   expect Command.parse("friend hot tub, bath,") == :friend(messages, none)

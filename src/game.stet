@@ -20,7 +20,7 @@ pub type Game {
   style: Style,
   pub readonly is_over: Bool = false,
 } where current < motels.size
-  // Nothing takes a motel off the road, changes its puzzle or loses its best sign.
+  // Nothing takes a motel off the road, changes its messages or loses its best sign.
   claim every method { keeps_scores(old @motels, @motels) }
 
 spec fn keeps_scores(before: [Motel], after: [Motel]) -> Bool {
@@ -84,6 +84,7 @@ const commands = """
              To blank it, type: set 4 _
   check      ask whether your row can be wired, and your draft finished
   nudge      have me take one step with your draft. It costs nothing
+  fuses N    give this motel a box of N fuses, with a new par and new hints
   look       show the puzzle again, and your draft wiring
   hint       get a hint. There are three, and each says more
   answer     see the sign that set par
@@ -153,9 +154,11 @@ pub fn Game.respond(edit self, line: [u8]) -> List<Text> {
   claim if command is some(:check) { identical(self, old self) }
   claim if command is some(:nudge) { round.is_harmless(was, @round_here()) }
 
-  // At the program's own motels, a check of up to 30 letters is answered with the truth.
+  // At the program's own motels, with the box that they began with, a check of up to 30 letters is
+  // answered with the truth.
   claim if command is some(:check)
       and not (old @motels)[old @current].is_from_friend
+      and was.puzzle.fuses == (old @motels)[old @current].first_fuses
       and 1 <= was.row.size <= 30 {
     result == [advice.true_outlook(was.row, was.draft(), was.puzzle).text(was.puzzle.fuses)]
   }
@@ -167,6 +170,9 @@ pub fn Game.respond(edit self, line: [u8]) -> List<Text> {
         and was.is_solved_by(wiring)
         and @motels[old @current].round.best_with(fuses) == drafts.to_sign(was.row, wiring))
   }
+
+  // Only `fuses` changes a puzzle.
+  claim command is some(:resize(_)) or @motels[old @current].round.puzzle == was.puzzle
 
   // Each motel keeps its own row, score and hints.
   claim every at, motel in old @motels { at == old @current or @motels.get(at) == motel }
@@ -196,6 +202,10 @@ fn Game.obey(edit self, command: Command) -> List<Text> {
     :nudge => {
       patience = @motels[@current].patience_for(@motels[@current].round.row)
       nudge(edit @motels[@current].round, patience, @style)
+    }
+    :resize(fuses) => {
+      @motels[@current].resize(fuses)
+      @look()
     }
     :look => @look()
     :hint => {
@@ -259,6 +269,10 @@ fn Game.look(self) -> List<Text> {
     lines.push("Your best: {view.score(best.size, puzzle.par())}.")
     proof sign.solution_holds_all(best, puzzle.messages, puzzle.fuses)
     lines.append(view.wired_sign(best, puzzle.messages, @style))
+  }
+
+  if round.has_work_set_aside() {
+    lines.push("Your wiring on missing fuses is set aside. A bigger box brings it back.")
   }
 
   if round.row.is_empty() {

@@ -8,25 +8,38 @@ import ./sign { FuseCount }
 pub data Motel {
   name: Text,
   round: Round,
+  // The size that its fuse box began with.
+  first_fuses: FuseCount,
   next_hint: Hint = :circuits,
   is_from_friend: Bool = false,
 }
 
 pub fn Motel.new(name: Str, take puzzle: Puzzle) -> Motel {
-  Motel { name, round: Round.new(puzzle) }
+  Motel { name, first_fuses: puzzle.fuses, round: Round.new(puzzle) }
 }
 
 pub fn Motel.of_friend(take puzzle: Puzzle) -> Motel {
   Motel { ..Motel.new("A Friend's Place", puzzle), is_from_friend: true }
 }
 
-// At the program's own motels, a row of up to this many letters always gets a definite answer.
+// A box of another size has another answer, so the hints start again.
+pub fn Motel.resize(edit self, fuses: FuseCount) {
+  if fuses == @round.puzzle.fuses { return }
+  @round.resize(fuses)
+  @next_hint = :circuits
+}
+
+// At the program's own motels, with the box that they began with, a row of up to this many letters
+// always gets a definite answer.
 const longest_sure_row = 30
 
 pub fn Motel.patience_for(self, row: [Char]) -> Patience {
-  claim if not @is_from_friend and row.size <= 30 { result.is_enough_for(row) }
+  claim if not @is_from_friend and @round.puzzle.fuses == @first_fuses and row.size <= 30 {
+    result.is_enough_for(row)
+  }
 
-  if @is_from_friend or row.size > longest_sure_row { electrician.usual_patience } else { :endless }
+  is_own_puzzle = not @is_from_friend and @round.puzzle.fuses == @first_fuses
+  if is_own_puzzle and row.size <= longest_sure_row { :endless } else { electrician.usual_patience }
 }
 
 // From the fourth on, most of these have a shorter row that the fuse box is too small to wire.

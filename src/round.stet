@@ -45,9 +45,10 @@ pub fn Round.resize(edit self, fuses: FuseCount) {
   @puzzle = Puzzle.new(copy @puzzle.messages, fuses)
 }
 
-// The puzzle is the same, and each best sign is still there, unless a shorter one has replaced it.
+// The messages are the same, and each best sign is still there, unless a shorter one has replaced
+// it.
 pub spec fn keeps_best(before: Round, after: Round) -> Bool {
-  after.puzzle == before.puzzle and every fuses in 1..=max_fuses {
+  after.puzzle.messages == before.puzzle.messages and every fuses in 1..=max_fuses {
     if before.best_with(fuses) is some(was) {
       after.best_with(fuses) is some(now) and (now == was or now.size < was.size)
     }
