@@ -591,13 +591,17 @@ test "patience is only endless with the box that a motel began with" {
 const typed_lines: List<Text> = [
   "hmotel", "hotelmotel", "motel", "123333", "112222", "1111122222", "129999", "0", "look", "hint",
   "answer", "map", "help", "go 1", "go 2", "go 99", "friend a, b", "friend a, b, 1", "sign", "wire",
-  "_2333_", "set", "set 1 1", "set 2-6 3", "set 1-2 _", "check", "nudge",
+  "_2333_", "set", "set 1 1", "set 2-6 3", "set 1-2 _", "check", "nudge", "fuses", "fuses 1",
+  "fuses 2", "fuses 3", "fuses 9",
 ]
 
 type TypedLine = Int where 0 <= it < typed_lines.size
 type Input = listed(TypedLine) | noise(List<u8>) | after_command(TypedLine, Text)
 
-fn Game.best_at_first_motel(self) -> Int? { @motels[0].round.best()?.size }
+// The length of the best sign for each size of box.
+fn Game.bests_at_first_motel(self) -> List<Int?> {
+  List.filled_by(max_fuses, at => @motels[0].round.best_with(at + 1)?.size)
+}
 
 test "only quitting ends the game, and no line loses the best sign" (inputs: List<Input>) {
   set_time_limit(5m)  // A long search finds the line "random", and deals dozens of motels.
@@ -609,13 +613,13 @@ test "only quitting ends the game, and no line loses the best sign" (inputs: Lis
       :after_command(at, text) => concat([typed_lines[at], " ", text])
     }
 
-    before = game.best_at_first_motel()
+    before = game.bests_at_first_motel()
     reply = game.respond(line)
     expect not reply.is_empty()
     expect reply.all(text => not text.chars.any(c => c.is_unsafe_to_print()))
     expect game.is_over == (line.trim().lower_ascii().utf8() is some("quit" | "exit"))
-    if before is some(length) {
-      expect game.best_at_first_motel() is some(now) and now <= length
+    for at, best in game.bests_at_first_motel() {
+      if before[at] is some(length) { expect best is some(now) and now <= length }
     }
 
     if game.is_over { return }  // main reads no more.
@@ -628,8 +632,20 @@ data Card {
   fuses: Int,
   answer: Sign,
   row: List<Char> = [],
-  draft: Text = "",
-  best: Sign? = none,
+  written_draft: Text = "",
+  working_signs: List<Sign> = [],
+}
+
+fn Card.draft(self) -> Text {
+  @written_draft.chars
+    .map(c => if c.to_digit(10) is some(fuse) and fuse > @fuses { "_" } else { "{c}" })
+    .join("")
+}
+
+// The first of the shortest signs that fit a box of this size.
+fn Card.best_with(self, fuses: Int) -> Sign? {
+  fitting = @working_signs.filter(tubes => tubes.all(tube => tube.fuse <= fuses))
+  fitting.first_where(tubes => fitting.all(other => tubes.size <= other.size))
 }
 
 // Fills in a card from what the game prints, and checks that par is a sign that works.
@@ -684,7 +700,7 @@ fn Card.type_row(edit self, edit game: Game, tubes: [Tube]) {
   expect reply.contains("Every message fits") == fits and reply.contains("doesn't hold") != fits
   if fits and row != @row {
     @row = row
-    @draft = "_".repeat(row.size)
+    @written_draft = "_".repeat(row.size)
   }
 }
 
@@ -702,7 +718,7 @@ fn Card.type_set(edit self, edit game: Game, first: Int, last: Int, fuse: Int?) 
   entry = fuse.map(number => "{number}") else "_"
   reply = game.respond("set {first}-{last} {entry}")
   if 1 <= first <= last <= @row.size {
-    @take_wiring("{@draft[..first - 1]}{entry.repeat(last - first + 1)}{@draft[last..]}", reply)
+    @take_wiring("{@draft()[..first - 1]}{entry.repeat(last - first + 1)}{@draft()[last..]}", reply)
   } else {
     expect reply.size == 1
   }
@@ -716,7 +732,7 @@ fn Card.take_wiring(edit self, wiring: Str, reply: [Text]) {
     return
   }
 
-  @draft = wiring
+  @written_draft = wiring
   if wiring.has('_') {
     expect verdicts.is_empty() and player.draft_in(reply) == wiring
     return
@@ -727,17 +743,38 @@ fn Card.take_wiring(edit self, wiring: Str, reply: [Text]) {
   if player.spells_all(tubes, @messages) {
     expect verdicts == ["It works! {@score(tubes.size)}."]
     expect reply.has(owners_verdict(tubes.size - @answer.size))
-    if not (@best is some(best) and best.size <= tubes.size) { @best = tubes }
+    @working_signs.push(tubes)
   } else {
     expect verdicts.size == 1 and verdicts[0].starts_with("Not yet.")
   }
+}
+
+// Compares the change of box with setting the same puzzle as a friend, in another game.
+fn Card.type_fuses(edit self, edit game: Game, fuses: Int) {
+  var friends = hotel_game(), before = copy game
+  offer = friends.say("friend {@messages.map(message => message.text).join(", ")}, {fuses}")
+  reply = game.say("fuses {fuses}")
+  is_refused = not offer.starts_with("Motel 2: ")
+  expect reply == if is_refused { offer } else { game.say("look") }
+  expect game.motels.map(motel => motel.name) == before.motels.map(motel => motel.name)
+  if is_refused or fuses == @fuses {
+    expect game.motels == before.motels
+    return
+  }
+
+  var hinted = copy game
+  for line in ["hint", "hint", "hint", "answer"] { expect hinted.say(line) == friends.say(line) }
+  card = game.read_card()
+  expect card.messages == @messages and card.fuses == fuses
+  @fuses = fuses
+  @answer = card.answer
 }
 
 fn Game.check_scores(edit self, cards: [Card], here: Int) {
   map = @respond("map")
   expect map.size == cards.size
   for at, card in cards {
-    score = card.best.map(best => " {card.score(best.size)}") else ""
+    score = card.best_with(card.fuses).map(best => " {card.score(best.size)}") else ""
     expect map[at].words().list().join(" ").ends_with(" par {card.answer.size}{score}")
     expect map[at].starts_with("→") == (at == here)
   }
@@ -752,10 +789,14 @@ fn Game.check_scores(edit self, cards: [Card], here: Int) {
     expect draft.is_empty()
   } else {
     expect player.strip_of(draft, "Sign").symbols == card.row
-    expect player.draft_in(draft) == card.draft
+    expect player.draft_in(draft) == card.draft()
   }
 
-  if card.best is some(best) {
+  expect look.has("Par {card.answer.size}, with {card.fuses.with_noun("fuse", "fuses")}.")
+  expect look.has(set_aside)
+    == (card.draft() != card.written_draft or card.best_with(card.fuses) != card.best_with(9))
+
+  if card.best_with(card.fuses) is some(best) {
     expect look.has("Your best: {card.score(best.size)}.")
     player.check_picture(scores, best, card.messages)
   } else {
@@ -768,6 +809,7 @@ type Word = List<Letter> where 1 <= it.size <= 3
 type Words = List<Word> where 2 <= it.size <= 4
 type Attempts = List<Attempt> where 1 <= it.size <= 3
 type MotelNumber = Int where 0 <= it <= 3
+type BoxSize = Int where 0 <= it <= 10
 type Aside = hint | answer | help | wire | go | friend
 
 type Turn =
@@ -780,6 +822,8 @@ type Turn =
   | go(MotelNumber)
   | next
   | friend(Words, LowFuse)
+  | fuses(BoxSize)
+  | few_fuses(LowFuse)
 
 type Turns = List<Turn> where it.size <= 16
 
@@ -802,6 +846,8 @@ test "every verdict, picture and score agrees with a scorecard" (turns: Turns) {
         cards[here].type_wiring(edit game, tubes, blanks)
       }
       :set(first, last, fuse) => cards[here].type_set(edit game, first, last, fuse)
+      :fuses(size) => cards[here].type_fuses(edit game, size)
+      :few_fuses(size) => cards[here].type_fuses(edit game, size)
       :aside(aside) => _ = game.say(aside.name)
       :go(number) => {
         _ = game.say("go {number}")
