@@ -27,9 +27,9 @@ phrases() {
   }'
 }
 
-# Sets the puzzle $1, and then types the program's own answer back to it.
+# Sets the puzzle $1, types any other lines, and then types the program's own answer back to it.
 make_par() {
-  echo "friend $1" > puzzle
+  printf '%s\n' "friend $@" > puzzle
   { cat puzzle; echo answer; } | "$PROGRAM" > answer
   { cat puzzle; awk -F '│' '/^  (Sign|Fuse) / { print $2 }' answer; } | "$PROGRAM" > played
   grep -q 'It works! .*right on par' played
@@ -43,3 +43,6 @@ make_par "$(messages 500 A)"
 
 make_par "$(phrases 500) 8"
 test "$(sed -n 's/.*why par is \([0-9]*\).*/\1/p' answer)" -le 2000
+
+make_par "$(phrases 500)" 'fuses 8'
+grep -q 'with 8 fuses' played
