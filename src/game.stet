@@ -171,8 +171,18 @@ pub fn Game.respond(edit self, line: [u8]) -> List<Text> {
         and @motels[old @current].round.best_with(fuses) == drafts.to_sign(was.row, wiring))
   }
 
-  // Only `fuses` changes a puzzle.
+  // Only `fuses` changes a puzzle. It gives what a friend would get, or else changes nothing.
   claim command is some(:resize(_)) or @motels[old @current].round.puzzle == was.puzzle
+  claim if command is some(:resize(fuses)) {
+    if fuses != was.puzzle.fuses and round.friends_puzzle(was.puzzle, fuses) is some(resized) {
+      @current == old @current
+        and @round_here().puzzle == resized
+        and resized.fuses == fuses
+        and round.keeps_work(was, @round_here())
+    } else {
+      identical(self, old self)
+    }
+  }
 
   // Each motel keeps its own row, score and hints.
   claim every at, motel in old @motels { at == old @current or @motels.get(at) == motel }

@@ -24,6 +24,12 @@ pub fn Motel.of_friend(take puzzle: Puzzle) -> Motel {
 
 // A box of another size has another answer, so the hints start again.
 pub fn Motel.resize(edit self, fuses: FuseCount) {
+  claim if fails or fuses == old @round.puzzle.fuses { self == old self }
+  claim if succeeds and fuses != old @round.puzzle.fuses {
+    @round.puzzle.fuses == fuses
+      and self == Motel { ..old self, round: @round, next_hint: :circuits }
+  }
+
   if fuses == @round.puzzle.fuses { return }
   @round.resize(fuses)
   @next_hint = :circuits

@@ -22,6 +22,16 @@ pub type Round {
     if @bests[fuses - 1] is some(best) { sign.is_solution(best, @puzzle.messages, fuses) }
   }
 
+  // A best sign counts in every box that it fits, unless one that's no longer has its place.
+  claim every fuses in 1..=max_fuses {
+    every other in 1..=max_fuses {
+      if @bests[fuses - 1] is some(best) and best.all(tube => tube.fuse <= other) {
+        @bests[other - 1] is some(rival)
+          and (rival == best or (other > fuses and rival.size <= best.size))
+      }
+    }
+  }
+
 pub fn Round.new(take puzzle: Puzzle) -> Round { Round { puzzle } }
 
 pub fn Round.draft(self) -> Draft {
@@ -42,7 +52,36 @@ pub fn Round.has_work_set_aside(self) -> Bool {
 
 // Sets the same messages with a box of this size. The player's work stays.
 pub fn Round.resize(edit self, fuses: FuseCount) {
+  claim if fails { self == old self }
+  claim friends_puzzle(old @puzzle, fuses) == if succeeds { some(@puzzle) } else { none }
+  claim if succeeds { @puzzle.fuses == fuses }
+  claim @puzzle.messages == old @puzzle.messages
+  claim keeps_work(old self, self)
+
+  // Nothing is lost, so a box of the old size would bring it all back.
+  claim @wiring == old @wiring and @bests == old @bests
+
   @puzzle = Puzzle.new(copy @puzzle.messages, fuses)
+}
+
+// What a friend gets by setting the same messages with this many fuses, or none if it's refused.
+pub spec fn friends_puzzle(puzzle: Puzzle, fuses: FuseCount) -> Puzzle? {
+  if Puzzle.new(puzzle.messages, fuses) returns accepted { accepted } else { none }
+}
+
+// The row stays. So do each fuse of the draft and the best sign, if the new box has their fuses. A
+// bigger box may bring back a sign that's no longer.
+pub spec fn keeps_work(before: Round, after: Round) -> Bool {
+  after.row == before.row
+    and (every at, entry in before.draft() {
+      if entry is some(fuse) and fuse <= after.puzzle.fuses { after.draft().get(at) == some(entry) }
+    })
+    and if before.best() is some(was) and was.all(tube => tube.fuse <= after.puzzle.fuses) {
+      after.best() is some(now)
+        and (now == was or (after.puzzle.fuses > before.puzzle.fuses and now.size <= was.size))
+    } else {
+      true
+    }
 }
 
 // The messages are the same, and each best sign is still there, unless a shorter one has replaced
