@@ -23,9 +23,9 @@ sign that the program has built.
     out/motel-sign "hot tub" bathtub           # a friend's puzzle
     out/motel-sign rest eat stay --fuses 5
 
-In the game, `help` lists the commands: `set 4 2`, `check`, `nudge`, `look`, `hint`, `answer`,
-`next`, `map`, `go 3`, `random`, `friend hot tub, bathtub` and `quit`. Scores and drafts last until
-you leave.
+In the game, `help` lists the commands: `set 4 2`, `check`, `nudge`, `fuses 7`, `look`, `hint`,
+`answer`, `next`, `map`, `go 3`, `random`, `friend hot tub, bathtub` and `quit`. Scores, drafts and
+fuse boxes last until you leave.
 
 Messages and rows can be in any alphabet and either case, with two limits:
 
@@ -45,9 +45,23 @@ judged.
   leaves the last blank to you.
 
 At the twelve motels and random ones, a row of up to 30 letters always gets a definite answer, in
-about a second at most. With a longer row or a friend's puzzle, the program may give up after a
-second or two, and past 1,000 letters it does so at once, unless your draft works. `check` and
-`nudge` then say "I can't tell.", and change nothing.
+about a second at most. With a longer row, a friend's puzzle or a box that isn't the size it began
+with, the program may give up after a second or two, and past 1,000 letters it does so at once,
+unless your draft works. `check` and `nudge` then say "I can't tell.", and change nothing.
+
+## Changing the fuse box
+
+`fuses 7` gives the motel that you're at a box of 7 fuses, and any size from 1 to 9 may be asked
+for. Par, the hints and the answer become those of a friend's puzzle with that box, and the hints
+start again. If such a puzzle would be refused, nothing changes.
+
+Your row, your draft and your best sign stay, and are scored against the new par. But no sign may
+use a fuse that the box lacks, so a smaller box sets aside what doesn't fit:
+
+- Your best is the shortest sign you've completed there that uses no missing fuse. A bigger box
+  brings the others back.
+- Letters of your draft on missing fuses are blank. A bigger box brings their fuses back, unless
+  you've changed the draft since.
 
 ## How good par is
 
@@ -81,18 +95,25 @@ than messages may be refused though it has an answer.
 - **Scores.** A wiring that works is scored, and is answered with "It works!" and the score for that
   row's length and that puzzle's par. One with no blank that fits the row and the fuse box but
   doesn't work is answered with "Not yet." Only a wiring that works, typed whole or completed by
-  `set`, changes your best sign. No line loses that sign at any motel, replaces it with one that
-  isn't shorter, or changes a motel that you weren't at. Putting a score into words is only tested.
+  `set`, changes your best sign for any size of box. No line loses such a sign at any motel,
+  replaces it with one that isn't shorter, or changes a motel that you weren't at. Putting a score
+  into words is only tested.
 - **Drafts.** A wiring or a `set` changes the draft just when it fits the row and the fuse box, and
   `set` changes only the places that it names. A different row starts all blank.
+- **Changing the box.** Only `fuses` changes a puzzle. It gives the puzzle that a friend would get
+  with that box, so all that's proved of par still holds, and it starts the hints again. If that
+  puzzle is refused, or the box is already that size, nothing changes. Your row stays. So do each
+  fuse of your draft and your best sign, if the box has their fuses, though a bigger box may bring
+  back a sign that's as short or shorter. Neither ever uses a fuse that the box lacks, and changing
+  straight back restores both. The words of a refusal are only tested.
 - **Check.** Unless it gives up, its verdict is the true one: the search finds that a draft can be
   finished exactly when the judge would accept some way of filling it. The same goes for the answer
   about lighting a new row another way. `check` changes nothing.
 - **Nudge.** It blanks the leftmost letter whose fuse can't stay, or gives the leftmost blank the
   lowest fuse that will do. It never spoils a draft that could be finished, completes one or scores.
-- **Giving up.** Up to 30 letters, `check` only gives up at a motel that's marked as a friend's.
-  Which motels are marked is only tested. `nudge` and a new row are given the same limit, which is
-  outside the proof.
+- **Giving up.** Up to 30 letters, `check` only gives up at a motel that's marked as a friend's, or
+  whose box isn't the size that's noted as its first. Marking and noting those are only tested.
+  `nudge` and a new row are given the same limit, which is outside the proof.
 - **Each night of a wired sign.** It gets a ✓ exactly when its message can be spelled. Its lit
   letters are those of one set of pulled fuses, which spells the message and has no idle fuse, or
   else leaves the fewest letters over. Laying that out in the frame, and naming the fuses beside it,
@@ -110,8 +131,8 @@ the right sign or draft, and has the right words, is only tested.
 - Reading what you type, including that a `quit` with one wrong key doesn't quit, and that main
   prints every reply.
 - The pictures, in color and without, which the tests read back with a fuse box of their own.
-- The verdicts, scores and map over whole games, against a scorecard, and the hints against the
-  picture of the answer.
+- The verdicts, scores and map over whole games, with changes of box, against a scorecard, and the
+  hints against the picture of the answer.
 - The replies to `check`, `nudge` and a new row, against trying every wiring of a small row.
 - That the row in the last hint or the answer can be typed back, including every run of letters that
   Unicode would join into one.

@@ -22,7 +22,7 @@ pub type Round {
     if @bests[fuses - 1] is some(best) { sign.is_solution(best, @puzzle.messages, fuses) }
   }
 
-  // A best sign counts in every box that it fits, unless one that's no longer has its place.
+  // A best sign counts in every box that it fits, unless one as short or shorter has its place.
   claim every fuses in 1..=max_fuses {
     every other in 1..=max_fuses {
       if @bests[fuses - 1] is some(best) and best.all(tube => tube.fuse <= other) {
@@ -70,7 +70,7 @@ pub spec fn friends_puzzle(puzzle: Puzzle, fuses: FuseCount) -> Puzzle? {
 }
 
 // The row stays. So do each fuse of the draft and the best sign, if the new box has their fuses. A
-// bigger box may bring back a sign that's no longer.
+// bigger box may bring back a sign that's as short or shorter.
 pub spec fn keeps_work(before: Round, after: Round) -> Bool {
   after.row == before.row
     and (every at, entry in before.draft() {
