@@ -55,7 +55,7 @@ unless your draft works. `check` and `nudge` then say "I can't tell.", and chang
 for. Par, the hints and the answer become those of a friend's puzzle with that box, and the hints
 start again. If such a puzzle would be refused, nothing changes.
 
-Your row, your draft and your best sign stay, and are scored against the new par. But no sign may
+Your row, your draft and your best sign stay, and your score is against the new par. But no sign may
 use a fuse that the box lacks, so a smaller box sets aside what doesn't fit:
 
 - Your best is the shortest sign you've completed there that uses no missing fuse. A bigger box

@@ -178,6 +178,7 @@ pub fn Game.respond(edit self, line: [u8]) -> List<Text> {
       @current == old @current
         and @round_here().puzzle == resized
         and resized.fuses == fuses
+        and @motels[@current].next_hint is :circuits
         and round.keeps_work(was, @round_here())
     } else {
       identical(self, old self)
@@ -194,6 +195,10 @@ pub fn Game.respond(edit self, line: [u8]) -> List<Text> {
 fn Game.obey(edit self, command: Command) -> List<Text> {
   claim if fails { identical(self, old self) }
   claim @is_over == (old @is_over or command is :quit)
+  claim if command is :write(row)
+      and letters.holds_all(row, (old self).round_here().puzzle.messages) {
+    @round_here().row == row
+  }
 
   match command {
     :write(row) => {

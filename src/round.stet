@@ -58,9 +58,6 @@ pub fn Round.resize(edit self, fuses: FuseCount) {
   claim @puzzle.messages == old @puzzle.messages
   claim keeps_work(old self, self)
 
-  // Nothing is lost, so a box of the old size would bring it all back.
-  claim @wiring == old @wiring and @bests == old @bests
-
   @puzzle = Puzzle.new(copy @puzzle.messages, fuses)
 }
 
@@ -69,10 +66,13 @@ pub spec fn friends_puzzle(puzzle: Puzzle, fuses: FuseCount) -> Puzzle? {
   if Puzzle.new(puzzle.messages, fuses) returns accepted { accepted } else { none }
 }
 
-// The row stays. So do each fuse of the draft and the best sign, if the new box has their fuses. A
-// bigger box may bring back a sign that's as short or shorter.
+// Nothing is lost, so a box of the old size would bring it all back. Each fuse of the draft and the
+// best sign stay in play if they fit, though a bigger box may bring back a sign as short or
+// shorter.
 pub spec fn keeps_work(before: Round, after: Round) -> Bool {
   after.row == before.row
+    and after.wiring == before.wiring
+    and after.bests == before.bests
     and (every at, entry in before.draft() {
       if entry is some(fuse) and fuse <= after.puzzle.fuses { after.draft().get(at) == some(entry) }
     })
