@@ -651,7 +651,9 @@ fn Card.best_with(self, fuses: Int) -> Sign? {
 // Fills in a card from what the game prints, and checks that par is a sign that works.
 fn Game.read_card(edit self) -> Card {
   look = @respond("look")
-  messages = look.filter(line => line.starts_with("  Night ")).map(line => Message.parse(line[9..]))
+  heading = look[..look.find_where(line => line.starts_with("Par ")) else panic("no par")]
+  messages =
+    heading.filter(line => line.starts_with("  Night ")).map(line => Message.parse(line[9..]))
   pictured = @respond("answer")
   answer = player.sign_in(pictured)
   terms = look[messages.size + 1].strip_prefix("Par {answer.size}, with ") else panic("wrong par")
