@@ -84,47 +84,53 @@ than messages may be refused though it has an answer.
   letters on one fuse go dark together, and par has no say.
 - **Rows.** A row is accepted exactly when it holds every message in order, so none is turned down
   that some wiring would make work.
-- **Messages.** The letters that are judged are those of the message's text, without its spaces and
-  punctuation. Which characters are left out is only tested, on every Unicode character.
+- **Messages.** The letters that are judged are those of the message as it's shown, without its
+  spaces and punctuation. Which characters are left out is only tested, on every Unicode character.
 - **Par.** Par is the length of a sign that works and fits the fuse box, and has no letter that can
   stay dark on every night. If a word sign fits the fuse box, a puzzle of 2 to 9 messages is
-  accepted, and par is no longer than that sign. Where a message's words begin and end is only
-  tested. For other puzzles, so are that the search finds a sign, and how short it is.
-- **Par's fuses.** They're numbered from 1 with none skipped, and with the pulls that the first hint
-  is made from, no two are lit on the same nights. That the answer shows the same is only tested.
-- **Scores.** A wiring that works is scored, and is answered with "It works!" and the score for that
-  row's length and that puzzle's par. One with no blank that fits the row and the fuse box but
-  doesn't work is answered with "Not yet." Only a wiring that works, typed whole or completed by
-  `set`, changes your best sign for any size of box. No line loses such a sign at any motel,
-  replaces it with one that isn't shorter, or changes a motel that you weren't at. Putting a score
-  into words is only tested.
-- **Drafts.** A wiring or a `set` changes the draft just when it fits the row and the fuse box, and
-  `set` changes only the places that it names. A different row starts all blank.
+  accepted, and par is no longer than that sign. Splitting a message into words is only tested, and
+  so is how well the search does where no word sign fits.
+- **Par's fuses.** They're numbered from 1 with none skipped, and no two are lit on the same nights.
+  That the hints and the answer show those nights is only tested.
+- **Scores.** A wiring that works is scored, and is answered with "It works!" and your row's length
+  against par. A whole wiring that fits the row and the fuse box but doesn't work gets "Not yet."
+- **Your best sign.** Each motel keeps one for every size of box. It's never lost, and it's only
+  replaced by a shorter sign that works, which you typed whole or completed with `set`. Nothing that
+  you type at one motel changes another.
+- **Drafts.** A wiring or a `set` is taken exactly when it fits the row and the fuse box. Of the draft
+  that you see, `set` changes only the places that it names. A different row starts all blank.
 - **Changing the box.** Only `fuses` changes a puzzle. It gives the puzzle that a friend would get
   with that box, so all that's proved of par still holds, and it starts the hints again. If that
-  puzzle is refused, or the box is already that size, nothing changes. Your row stays. So do each
-  fuse of your draft and your best sign, if the box has their fuses, though a bigger box may bring
-  back a sign that's as short or shorter. Neither ever uses a fuse that the box lacks, and changing
-  straight back restores both. The words of a refusal are only tested.
-- **Check.** Unless it gives up, its verdict is the true one: the search finds that a draft can be
-  finished exactly when the judge would accept some way of filling it. The same goes for the answer
-  about lighting a new row another way. `check` changes nothing.
-- **Nudge.** It blanks the leftmost letter whose fuse can't stay, or gives the leftmost blank the
-  lowest fuse that will do. It never spoils a draft that could be finished, completes one or scores.
-- **Giving up.** Up to 30 letters, `check` only gives up at a motel that's marked as a friend's, or
-  whose box isn't the size that's noted as its first. Marking and noting those are only tested.
-  `nudge` and a new row are given the same limit, which is outside the proof.
+  puzzle is refused, or the box is already that size, nothing changes.
+- **Your work in a new box.** Your row stays. Your draft and your best sign never use a fuse that the
+  box lacks. Whatever fits stays in play, though a bigger box may bring back a best sign that's as
+  short or shorter. The rest is set aside, and changing straight back restores it. But a wiring, any
+  `set`, a nudge's step or a different row drops what was set aside of the draft.
+- **Check.** Unless it gives up, its verdict is the true one: it finds that a draft can be finished
+  exactly when the judge would accept some way of filling it. The same goes for the answer about
+  lighting a new row another way. `check` changes nothing.
+- **Nudge.** Unless it gives up, it blanks the leftmost letter whose fuse can't stay, or gives the
+  leftmost blank the lowest fuse that will do. It takes no step if the row can't be wired, the draft
+  works or the last blank is all that's left to do. It never spoils a draft that could be finished,
+  completes one or scores.
+- **Giving up.** `check` never gives up on a row of up to 30 letters, unless the motel is a friend's
+  or its box isn't the size that it began with. Keeping track of those two things is only tested, as
+  is the same promise for `nudge` and a new row.
 - **Each night of a wired sign.** It gets a ✓ exactly when its message can be spelled. Its lit
-  letters are those of one set of pulled fuses, which spells the message and has no idle fuse, or
-  else leaves the fewest letters over. Laying that out in the frame, and naming the fuses beside it,
-  are only tested.
-- **Slips.** Only a line that's read as `quit` marks the game as over, and never one whose letters
-  hold every message. A line that can't be read changes nothing. No index or precondition in the
-  game's own code can fail. Other ways to crash are only tested.
+  letters come from one set of pulled fuses. That set spells the message, with no unused fuse
+  pulled, or else leaves the fewest letters over.
+- **Slips.** Only a line that's read as `quit` ends the game, and never one whose letters hold every
+  message. A line that can't be read changes nothing. No index or precondition in the game's own
+  code can fail. Other ways to crash are only tested.
 
-These proofs start once a line has been read as a command. Of the replies, they only cover the
-verdict on a wiring, and which verdict `check` gives where it can't give up. That each reply draws
-the right sign or draft, and has the right words, is only tested.
+The proofs leave three gaps, which are only tested:
+
+- **Reading a line.** They start once it has been read as a command.
+- **Passing a command on.** They don't cover that `friend` sets the puzzle that you typed, that
+  `nudge` takes the step that was found, or that commands such as `look` leave your draft alone.
+- **Writing the reply.** They cover "It works!", "Not yet." and the verdict of a `check` that can't
+  give up. They don't cover any other words, the wording of a score, which sign or draft is drawn,
+  its frame, or the fuses that are named beside it.
 
 ## What's only tested
 
