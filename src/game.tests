@@ -122,6 +122,33 @@ test "words are compared by their letters, and share a fuse if they share their 
   expect game.say("11 22222 1111 33333 444444").contains("It works!")
 }
 
+test "par is no longer than a sign that repeats a word, in any box that it fits" {
+  var game = hotel_game()
+  card = game.visit(
+    "free wifi no pets, no smoking, free wifi free breakfast no smoking, "
+      + "free breakfast no smoking, free breakfast no pets no smoking"
+  )
+  expect card.answer.size <= 36
+  for fuses in [5, 4] {
+    expect game.say("fuses {fuses}").contains("with {fuses} fuses.")
+    expect game.read_card().answer.size <= 36
+  }
+
+  _ = game.say("free wifi free breakfast no pets no smoking")
+  expect game.say("11111111 2222222222222 333333 444444444").contains("It works!")
+}
+
+test "a box that my best sign of whole words fits is accepted" {
+  var game = hotel_game()
+  _ = game.visit("hot tub hot meals, hot showers, hot meals, hot meals hot showers, hot tub")
+  game.say_all(["hot tub hot meals hot showers", "111111222222223333333333"])
+  for fuses in [4, 3] {
+    reply = game.say("fuses {fuses}")
+    expect reply.contains("with {fuses} fuses.") and reply.contains("Your best: 24 letters")
+    expect game.read_card().answer.size <= 24
+  }
+}
+
 test "the search sets par where a word sign is missing, longer or too big for the fuse box" {
   var game = hotel_game()
   expect game.visit(each("hot tub, tub hot", "hot tub, bathtub")).answer.size == 9
