@@ -66,3 +66,51 @@ test "a puzzle made by leaving words out of a sign is accepted, and its par is n
   puzzle = Puzzle.parse(texts.map(text => text[..]), fuses)
   expect puzzle.par() <= nights_of.keys().sum(word => word.size)
 }
+
+// Reads messages off a sign, each with some of its fuses pulled, and sets them with the smallest
+// box that the sign fits, or one more fuse.
+fn check_read_off(hidden: [(Str, Int)], edit rng: random.Rng) {
+  nights = rng.between(2, max_messages)
+  var texts = List<Text>(), nights_of = Map<Int, List<Int>>()
+  while texts.size < nights {
+    is_lit = List.filled_by(max_fuses, _ => rng.below(2) == 0)
+    lit = hidden.filter(((_, fuse)) => is_lit[fuse])
+    if lit.is_empty() { continue }
+    for (_, fuse) in lit { nights_of.get_or_insert(fuse, []).push_unique(texts.size) }
+
+    // Spaces are free, so the sign's words can run together once some message has had them.
+    is_known = lit.all(((part, _)) => texts.any(text => " {text} ".contains(" {part} ")))
+    texts.push(
+      lit.map(((part, _)) => part).join(if is_known and rng.below(3) == 0 { "" } else { " " })
+    )
+  }
+
+  fuses = min(Set.of(nights_of.values()).size + rng.below(2), max_fuses)
+  length =
+    hidden.sum(((part, fuse)) => if nights_of.has(fuse) { part.replace(" ", "").size } else { 0 })
+  expect Puzzle.parse(texts.map(text => text[..]), fuses).par() <= length
+}
+
+const notices = """
+  free wifi, free breakfast, free ice, free coffee, free parking, no pets, no smoking, no parking,
+  no vacancy, vacancy, hot tub, hot meals, hot showers, hot coffee
+  """
+
+test "a puzzle that's read off three to five notices is accepted, and its par is no longer" (
+  seed: Int,
+) {
+  set_time_limit(120s)
+  var rng = random.new(seed), deck = notices.split(',').map(notice => notice.trim())
+  rng.shuffle(edit deck)
+  check_read_off(List.filled_by(rng.between(3, 5), at => (deck[at], at)), edit rng)
+}
+
+test "so is one that's read off any ten words or fewer, repeats and all" (seed: Int) {
+  set_time_limit(120s)
+  var rng = random.new(seed), deck = motel_words.words().list()
+  rng.shuffle(edit deck)
+  different = rng.between(4, 8)
+  fuses = rng.between(2, 6)
+  hidden = List.filled_by(rng.between(2, 10), _ => (deck[rng.below(different)], rng.below(fuses)))
+  check_read_off(hidden, edit rng)
+}
