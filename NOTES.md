@@ -17,7 +17,8 @@
    is my sign's length against par.
 6. A slip of the keyboard never ends the game or loses my best sign.
 7. If a word sign fits the fuse box, my puzzle is accepted, and par is no longer than that sign.
-   README.md says what a word sign is.
+   So it is with any working sign of up to ten whole words, unless the search for one reaches its
+   limit, which three to five notices never do. README.md gives the limit, and defines a word sign.
 8. The hints and the answer describe one and the same sign, and I can type it back.
 9. What I'm told about whether my row can be wired, or my draft finished, is never wrong, either way.
 10. A nudge never spoils a draft that could be finished.

@@ -74,6 +74,13 @@ lone `-` is none. There's no word sign if the messages allow no such order, or o
 If a word sign fits the fuse box, the puzzle is accepted, and par is at most that sign's length,
 whatever the order of the messages. If the program finds a shorter sign, that one sets par.
 
+Notices repeat words, as in FREE ICE FREE PARKING. So the same goes for any working sign of up to
+ten whole words of the messages, repeats allowed, with each word on one fuse. The search for those
+has a limit of three million steps for each size of box, which is under half a second. A step is
+trying one word in one place on the sign, or one of its letters against a message. At the limit, it
+keeps the shortest sign that it has found. The hardest five notices that we found take under a tenth
+of that. It takes something like many messages made of A, AA and AAA to reach it.
+
 Beyond that, the search isn't exhaustive. Par needn't be the shortest, and a puzzle with fewer fuses
 than messages may be refused though it has an answer.
 
@@ -89,7 +96,8 @@ than messages may be refused though it has an answer.
 - **Par.** Par is the length of a sign that works and fits the fuse box, and has no letter that can
   stay dark on every night. If a word sign fits the fuse box, a puzzle of 2 to 9 messages is
   accepted, and par is no longer than that sign. Splitting a message into words is only tested, and
-  so is how well the search does where no word sign fits.
+  so is how well the search does where no word sign fits. That a sign with repeated words works is
+  checked each time that one is found, and a failure would stop the program.
 - **Par's fuses.** They're numbered from 1 with none skipped, and no two are lit on the same nights.
   That the hints and the answer show those nights is only tested.
 - **Scores.** A wiring that works is scored, and is answered with "It works!" and your row's length
@@ -144,6 +152,8 @@ The proofs leave three gaps, which are only tested:
   Unicode would join into one.
 - That the search finds a sign whenever there's a fuse for each message, and that on tiny puzzles
   it finds the shortest.
+- That par is no longer than a sign of up to ten whole words, on puzzles that are read off such
+  signs, and against trying every sign of four words.
 - That the twelve motels and the random ones can always be made. That's also checked at run time,
   where a failure would stop the program.
 - That nothing else stops it: a panic in a library, a counter that overflows or an endless loop.

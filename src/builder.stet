@@ -8,6 +8,7 @@ import ./night_sets {
   Night, Nights, includes, is_inside, max_messages, nights_where, only, with_night,
 }
 import ./sign { FuseCount, Pull, Sign, Tube, max_fuses }
+import ./whole_words
 import ./words { WiredWord }
 
 part proofs/builder
@@ -369,6 +370,15 @@ pub spec fn matches_word_signs(found: Sign?, messages: [Message], fuses: Int) ->
   }
 }
 
+// Of two signs of one length, this keeps the first.
+fn shorter(take first: Sign?, take second: Sign?) -> Sign? {
+  if first is some(one) and (second is not some(other) or one.size <= other.size) {
+    first
+  } else {
+    second
+  }
+}
+
 // Returns none if no sign was found, which takes fewer fuses than messages.
 pub fn build(messages: [Message], fuses: FuseCount) -> Sign? {
   require 1 <= messages.size <= max_messages
@@ -377,7 +387,8 @@ pub fn build(messages: [Message], fuses: FuseCount) -> Sign? {
 
   width = effort.ceil_div(messages.sum(message => message.letters.size))
   searched = search(messages, fuses, width).map(built => tidied(built, messages, fuses))
-  of_words = word_sign(messages, fuses) else return searched
-  if searched is some(built) and built.size <= of_words.size { return searched }
-  tidied(of_words, messages, fuses)
+  of_words = word_sign(messages, fuses).map(built => tidied(built, messages, fuses))
+  with_repeats =
+    whole_words.shortest_sign(messages, fuses).map(built => tidied(built, messages, fuses))
+  shorter(shorter(searched, of_words), with_repeats)
 }
