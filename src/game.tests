@@ -555,6 +555,39 @@ test "a size that's turned down changes nothing" {
   expect game.say("hint").starts_with("My row goes")
 }
 
+test "a spare fuse isn't refused, and doesn't lengthen par" {
+  (puzzle, par, most_fuses) = each(
+    (
+      "free coffee, free ice free parking, free parking, free ice free coffee, "
+        + "free ice free coffee free parking, 3",
+      28,
+      4,
+    ),
+    (
+      "free ice free parking, free ice free coffee, free parking, free coffee free parking, 3",
+      28,
+      4,
+    ),
+    ("heated stars, air con stars, stars, air con, hot meals heated, 5", 24, 7),
+  )
+  var game = hotel_game()
+  card = game.visit(puzzle)
+  expect card.answer.size <= par
+  for fuses in card.fuses + 1..=most_fuses {
+    expect game.say("fuses {fuses}").contains("with {fuses} fuses.")
+    expect game.read_card().answer.size <= par
+  }
+}
+
+test "a refusal names the smallest box that would be accepted" {
+  puzzle = "a b c d, a, b, c, d, a b, c d"
+  var game = hotel_game()
+  _ = game.visit(puzzle)
+  expect game.say(each("fuses 3", "fuses 1", "friend {puzzle}, 3"))
+    == "I found no sign with so few fuses. 4 would be enough."
+  expect game.say("fuses 4").contains("with 4 fuses.")
+}
+
 test "fuses is a row unless a size follows it" {
   var game = road_game()
   _ = game.say("friend fuses, uses")

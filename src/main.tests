@@ -19,6 +19,14 @@ test "on the command line, par is no longer than the word sign" with scenarios {
   })
 }
 
+test "on the command line, a refusal names the smallest box that would do" with scenarios {
+  on_machine(() => {
+    result = run_command("'a b c d' a b c d 'a b' 'c d' --fuses 2")
+    expect result.exit_code == 2
+    expect result.stderr == "motel-sign: I found no sign with so few fuses. 4 would be enough.\n"
+  })
+}
+
 test "a bad command line exits with 2" with scenarios {
   on_machine(() => {
     result = run_command(each("pool 66", "pool", "a b --fuses 1", "a b --fuses 10", "--fuses 3"))
