@@ -63,3 +63,22 @@ pub fn Puzzle.par(self) -> Int {
 
   @par_sign.size
 }
+
+// A spare fuse does no harm: the puzzle is still accepted, and par is no longer.
+pub proof fn a_bigger_box_is_never_worse(messages: List<Message>, few: FuseCount, more: FuseCount) {
+  require few <= more
+  claim if Puzzle.new(messages, few) returns tight {
+    Puzzle.new(messages, more) returns roomy and roomy.par_sign.size <= tight.par_sign.size
+  }
+}
+
+// The box that a refusal names is accepted, as is any bigger one, and no smaller one is.
+pub proof fn a_refusal_names_the_smallest_box(
+  messages: List<Message>,
+  refused: FuseCount?,
+  other: FuseCount,
+) {
+  claim if Puzzle.new(messages, refused) fails PuzzleError.too_few_fuses(enough) {
+    enough <= max_fuses and (Puzzle.new(messages, other) returns _) == (other >= enough)
+  }
+}
