@@ -24,6 +24,8 @@
 10. A nudge never spoils a draft that could be finished.
 11. Only a working sign that I complete myself is scored. No draft loses my best sign.
 12. A `fuses` line that's turned down changes nothing.
+13. For the same messages in the same order, a bigger box is never refused where a smaller one is
+    accepted, and never has a longer par. A refusal names the smallest box that would be accepted.
 
 ## Other rules
 - A fuse box holds at most 9 fuses, so that a wiring is one digit under each letter. A puzzle has 2

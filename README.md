@@ -81,6 +81,10 @@ trying one word in one place on the sign, or one of its letters against a messag
 keeps the shortest sign that it has found. The hardest five notices that we found take under a tenth
 of that. It takes something like many messages made of A, AA and AAA to reach it.
 
+A spare fuse never hurts. For the same messages in the same order, a box that's bigger than an
+accepted one is accepted too, and its par is no longer. A refusal names the smallest box that would
+be accepted.
+
 Beyond that, the search isn't exhaustive. Par needn't be the shortest, and a puzzle with fewer fuses
 than messages may be refused though it has an answer.
 
@@ -98,6 +102,9 @@ than messages may be refused though it has an answer.
   accepted, and par is no longer than that sign. Splitting a message into words is only tested, and
   so is how well the search does where no word sign fits. That a sign with repeated words works is
   checked each time that one is found, and a failure would stop the program.
+- **Spare fuses.** For the same messages in the same order, a box that's bigger than an accepted one
+  is never refused, and never has a longer par. The number that a refusal gives is the smallest box
+  that isn't refused. That some box is always accepted is only tested.
 - **Par's fuses.** They're numbered from 1 with none skipped, and no two are lit on the same nights.
   That the hints and the answer show those nights is only tested.
 - **Scores.** A wiring that works is scored, and is answered with "It works!" and your row's length

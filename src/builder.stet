@@ -379,8 +379,8 @@ fn shorter(take first: Sign?, take second: Sign?) -> Sign? {
   }
 }
 
-// Returns none if no sign was found, which takes fewer fuses than messages.
-pub fn build(messages: [Message], fuses: FuseCount) -> Sign? {
+// What the searches find with this many fuses to spend. They may do worse with more.
+fn found_with(messages: [Message], fuses: FuseCount) -> Sign? {
   require 1 <= messages.size <= max_messages
   claim if result is some(built) { is_tidy_solution(built, messages, fuses) }
   claim matches_word_signs(result, messages, fuses)
@@ -391,4 +391,40 @@ pub fn build(messages: [Message], fuses: FuseCount) -> Sign? {
   with_repeats =
     whole_words.shortest_sign(messages, fuses).map(built => tidied(built, messages, fuses))
   shorter(shorter(searched, of_words), with_repeats)
+}
+
+// Returns none if no sign was found, which takes fewer fuses than messages. A sign for a smaller
+// box fits this one too, so each of those is tried.
+pub fn build(messages: [Message], fuses: FuseCount) -> Sign? {
+  require 1 <= messages.size <= max_messages
+  claim if result is some(built) { is_tidy_solution(built, messages, fuses) }
+  claim matches_word_signs(result, messages, fuses)
+  claim is_best_found(result, messages, 1, fuses)
+
+  var best = found_with(messages, fuses)
+  for fewer in reverse 1..fuses {
+    invariant is_best_found(best, messages, fewer, fuses)
+    invariant if best is some(built) { is_tidy_solution(built, messages, fuses) }
+
+    best = shorter(best, found_with(messages, fewer))
+  }
+
+  best
+}
+
+// The smallest box that `build` finds a sign for, given one that it finds none for.
+pub fn fewest_fuses(messages: [Message], too_few: FuseCount) -> FuseCount {
+  require 1 <= messages.size <= max_messages
+  proved require is_best_found(none, messages, 1, too_few)
+  claim every fuses in 1..=max_fuses {
+    if build(messages, fuses) returns found { (found is not none) == (fuses >= result) }
+  }
+
+  for fuses in too_few + 1..max_fuses + 1 {
+    invariant is_best_found(none, messages, 1, fuses - 1)
+
+    if found_with(messages, fuses) is not none { return fuses }
+  }
+
+  panic("a fuse for each message is enough")
 }

@@ -20,13 +20,13 @@ pub type Puzzle {
   claim sign.skips_no_fuse(@par_sign)
   claim sign.has_no_twin_fuses(@par_sign, sign.pulls_for(@par_sign, @messages))
 
-pub type PuzzleError = message_count(Int) | too_few_fuses(messages: Int)
+pub type PuzzleError = message_count(Int) | too_few_fuses(enough: FuseCount)
 
 PuzzleError is Shown {
   fn text(self) -> Text {
     match self {
       :message_count(count) => "A puzzle has 2 to {max_messages} messages, not {count}."
-      :too_few_fuses(messages) => "I found no sign with so few fuses. {messages} would be enough."
+      :too_few_fuses(enough) => "I found no sign with so few fuses. {enough} would be enough."
     }
   }
 }
@@ -50,7 +50,8 @@ pub fn Puzzle.new(take messages: List<Message>, chosen_fuses: FuseCount? = none)
   count = messages.size
   if count < 2 or count > max_messages { fail PuzzleError.message_count(count) }
   fuses = chosen_fuses else usual_fuses(count)
-  par_sign = builder.build(messages, fuses) else fail PuzzleError.too_few_fuses(count)
+  par_sign = builder.build(messages, fuses)
+    else fail PuzzleError.too_few_fuses(builder.fewest_fuses(messages, fuses))
   Puzzle { messages, fuses, par_sign }
 }
 
@@ -67,8 +68,10 @@ pub fn Puzzle.par(self) -> Int {
 // A spare fuse does no harm: the puzzle is still accepted, and par is no longer.
 pub proof fn a_bigger_box_is_never_worse(messages: List<Message>, few: FuseCount, more: FuseCount) {
   require few <= more
-  claim if Puzzle.new(messages, few) returns tight {
-    Puzzle.new(messages, more) returns roomy and roomy.par_sign.size <= tight.par_sign.size
+  claim if Puzzle.new(messages, few) returns _ { not (Puzzle.new(messages, more) fails) }
+
+  claim if Puzzle.new(messages, few) returns tight and Puzzle.new(messages, more) returns roomy {
+    roomy.par_sign.size <= tight.par_sign.size
   }
 }
 
@@ -79,6 +82,10 @@ pub proof fn a_refusal_names_the_smallest_box(
   other: FuseCount,
 ) {
   claim if Puzzle.new(messages, refused) fails PuzzleError.too_few_fuses(enough) {
-    enough <= max_fuses and (Puzzle.new(messages, other) returns _) == (other >= enough)
+    if Puzzle.new(messages, other) fails { other < enough }
+  }
+
+  claim if Puzzle.new(messages, refused) fails PuzzleError.too_few_fuses(enough) {
+    if Puzzle.new(messages, other) returns _ { other >= enough }
   }
 }

@@ -232,3 +232,18 @@ proof fn each_circuit_takes_a_fuse(
 
   pigeonhole_in_range(circuits, nights => fuse_for(nights, wired, messages), 1, fuses + 1)
 }
+
+// This is the shortest of what's found with each number of fuses from `fewest` to `most`.
+spec fn is_best_found(best: Sign?, messages: [Message], fewest: Int, most: Int) -> Bool {
+  1 <= messages.size <= max_messages
+    and 1 <= fewest
+    and most <= max_fuses
+    and (any fuses in fewest..=most { best == found_with(messages, fuses) })
+    and every fuses in fewest..=most {
+      found_with(messages, fuses) returns _ and is_no_worse(best, found_with(messages, fuses))
+    }
+}
+
+spec fn is_no_worse(one: Sign?, other: Sign?) -> Bool {
+  if other is some(theirs) { one is some(ours) and ours.size <= theirs.size } else { true }
+}
