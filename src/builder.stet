@@ -3,6 +3,7 @@
 // Letters can share a fuse just when they're lit on the same nights. So a sign is built from left
 // to right, by giving each new letter a set of nights, and it may use as many different sets as
 // there are fuses. This is a beam search: it keeps only the most promising drafts of each length.
+import arrays
 import ./letters { Message }
 import ./night_sets {
   Night, Nights, includes, is_inside, max_messages, nights_where, only, with_night,
@@ -29,8 +30,10 @@ data Move { letter: Char, nights: Nights }
 // A letter of a draft, and where the one before it is in the search's list of steps.
 data Step { move: Move, previous: Size? }
 
+const risk_levels = max_fuses + max_messages + 1
+
 data Draft { progress: Progress, last: Step?, letters_left: Int, fuses_to_be_safe: Int }
-  where 0 <= fuses_to_be_safe <= max_fuses + max_messages
+  where 0 <= fuses_to_be_safe < risk_levels
 
 fn Progress.has_circuit(self, nights: Nights) -> Bool { @circuits[..@fuses_used].has(nights) }
 
@@ -132,7 +135,7 @@ fn most_promising(take drafts: List<Draft>, width: Int) -> List<Draft> {
   claim every draft in result { (old drafts).has(draft) }
 
   drafts.sort_by(draft => (draft.letters_left, draft.progress.fuses_used))
-  var kept = List<Draft>(), kept_by_risk = [0; max_fuses + max_messages + 1]
+  var kept = List<Draft>(), kept_by_risk = [0; risk_levels]
   for draft in drafts {
     if kept_by_risk[draft.fuses_to_be_safe] < width {
       kept_by_risk[draft.fuses_to_be_safe] += 1
@@ -141,6 +144,23 @@ fn most_promising(take drafts: List<Draft>, width: Int) -> List<Draft> {
   }
 
   kept
+}
+
+// The letters left in the `width` best drafts so far, at each level of risk. Most drafts are behind
+// all of those, and dropping them at once saves storing and sorting them.
+type Leaders { width: Int, by_risk: [Heap<Int>; risk_levels] }
+
+fn Leaders.new(width: Int) -> Leaders { Leaders { width, by_risk: arrays.filled_by(_ => Heap()) } }
+
+fn Leaders.crowd_out(self, draft: Draft) -> Bool {
+  leaders = @by_risk[draft.fuses_to_be_safe]
+  leaders.size >= @width and leaders.peek() is some(last) and last < draft.letters_left
+}
+
+fn Leaders.add(edit self, draft: Draft) {
+  edit leaders = @by_risk[draft.fuses_to_be_safe]
+  leaders.push(draft.letters_left, (one, other) => one > other)
+  if leaders.size > @width { leaders.pop((one, other) => one > other) }
 }
 
 fn path_ending_at(last: Step?, steps: [Step]) -> List<Move> {
@@ -187,18 +207,20 @@ fn wire_path(path: [Move], allowed: ProofOnly<List<Nights>>) -> Sign {
   built
 }
 
-// Returns the drafts that are one letter longer, and records the steps that they point back to.
+// Returns the drafts that are one letter longer, apart from some that a beam of this width won't
+// keep, and records the steps that they point back to.
 fn lengthen(
   beam: [Draft],
   edit steps: List<Step>,
   messages: [Message],
   fuses: FuseCount,
+  width: Int,
 ) -> List<Draft> {
   require messages.size <= max_messages
   proved require is_linked(steps) and are_sound(beam, steps, messages, fuses)
   claim is_linked(steps) and are_sound(result, steps, messages, fuses)
 
-  var longer = List<Draft>(), seen = Set<Progress>()
+  var longer = List<Draft>(), seen = Set<Progress>(), leaders = Leaders.new(width)
   for draft in beam {
     invariant is_linked(steps) and are_sound(beam, steps, messages, fuses)
     invariant are_sound(longer, steps, messages, fuses)
@@ -218,7 +240,10 @@ fn lengthen(
       progress = draft.progress.after(move.nights)
       prove path_to(step, steps) == path + [move]
       proof move_is_described(draft.progress, progress, path, move, messages, fuses)
-      if seen.add(progress) { longer.push(draft_of(progress, step, messages)) }
+      next = draft_of(progress, step, messages)
+      if leaders.crowd_out(next) or not seen.add(progress) { continue }
+      leaders.add(next)
+      longer.push(next)
     }
   }
 
@@ -238,7 +263,7 @@ fn search(messages: [Message], fuses: FuseCount, width: Int) -> Sign? {
       return wire_path(path_ending_at(leader.last, steps), proof_only(circuits))
     }
 
-    beam = most_promising(lengthen(beam, edit steps, messages, fuses), width)
+    beam = most_promising(lengthen(beam, edit steps, messages, fuses, width), width)
   }
 
   none

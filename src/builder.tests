@@ -59,6 +59,21 @@ test "with fewer fuses than messages, a sign that's found works" (
   expect player.spells_all(built, messages) and built.all(tube => tube.fuse <= fuses)
 }
 
+test "dropping drafts early leaves the beam as it would have been" (
+  words: [Word; 4],
+  fuses: FuseCount,
+  width: BeamWidth,
+) {
+  messages = words.map(word => message_of(word))
+  var steps = List<Step>(), beam: List<Draft> = [draft_of(Progress {}, none, messages)]
+  while not beam.is_empty() {
+    var same_steps = copy steps
+    every_draft = lengthen(beam, edit same_steps, messages, fuses, Int.max_value())
+    beam = most_promising(lengthen(beam, edit steps, messages, fuses, width), width)
+    expect beam == most_promising(every_draft, width)
+  }
+}
+
 // Tries every sign of up to `room` more tubes, and every way to pull the fuses.
 fn can_finish(edit tubes: List<(Char, Int)>, room: Int, messages: [Message], fuses: Int) -> Bool {
   readings = List.filled_by(1 << fuses, pull => {
