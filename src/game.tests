@@ -639,6 +639,31 @@ test "a draft gets its missing fuses back, unless it has been replaced" {
   expect not game.respond("fuses 3").has(set_aside) and game.draft() == draft
 }
 
+test "a set in a smaller box leaves the other letters' fuses set aside" {
+  var game = hotel_game()
+  game.say_all(["hmotel", "12333_", "fuses 2", "set 1 1"])
+  expect game.respond("look").has(set_aside)
+  expect player.draft_in(game.respond("fuses 3")) == "12333_"
+  game.say_all(["fuses 2", "set 4 _", "set 5 2"])
+  expect player.draft_in(game.respond("fuses 3")) == "123_2_"
+  game.say_all(["fuses 2", "21____"])
+  expect player.draft_in(game.respond("fuses 3")) == "21____"
+}
+
+test "so does a nudge" {
+  var game = hotel_game()
+  game.say_all(["hotelmotel", "_____33333", "fuses 2", "nudge"])
+  expect player.draft_in(game.respond("fuses 3")) == "1____33333"
+}
+
+test "a draft that a bigger box makes whole is only scored by a set or a wiring" {
+  var game = hotel_game()
+  game.say_all(["hmotel", "1_3333", "fuses 2", "set 2 2"])
+  expect player.draft_in(game.respond("fuses 3")) == "123333"
+  expect game.say("map").ends_with("par 6")
+  expect game.respond(each("set 2 2", "123333")).has("It works! 6 letters, right on par.")
+}
+
 test "patience is only endless with the box that a motel began with" {
   var game = road_game()
   game.say_all(["go 7", each("fuses 4", "fuses 6")])
