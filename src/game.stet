@@ -42,6 +42,19 @@ spec fn wiring_in(command: Command?, round: Round) -> Draft? {
   }
 }
 
+// Only a wiring or a different row replaces the whole draft.
+spec fn keeps_other_fuses(command: Command?, before: Round, after: Round) -> Bool {
+  match command {
+    some(:wire(_)) => true
+    some(:write(_)) if after.row != before.row => true
+    some(:set(patch)) => round.changes_only(before, after, patch.first, patch.last)
+    some(:nudge) => any place in 0..=before.row.size {
+      round.changes_only(before, after, place, place)
+    }
+    else => round.keeps_wiring(before, after)
+  }
+}
+
 // The line's own letters hold every message, whatever else it looks like.
 spec fn is_fitting_row(line: [u8], messages: [Message]) -> Bool {
   line.utf8() is some(text)
@@ -149,6 +162,9 @@ pub fn Game.respond(edit self, line: [u8]) -> List<Text> {
 
   // A wiring that fits becomes the draft, whether or not it works.
   claim if typed is some(wiring) and was.can_take(wiring) { @round_here().draft() == wiring }
+
+  // No line changes a letter's fuse, in any size of box, unless it's about that letter.
+  claim keeps_other_fuses(command, was, @motels[old @current].round)
 
   // A check changes nothing, and a nudge does no harm.
   claim if command is some(:check) { identical(self, old self) }

@@ -71,7 +71,7 @@ pub spec fn friends_puzzle(puzzle: Puzzle, fuses: FuseCount) -> Puzzle? {
 // shorter.
 pub spec fn keeps_work(before: Round, after: Round) -> Bool {
   after.row == before.row
-    and after.wiring == before.wiring
+    and keeps_wiring(before, after)
     and after.bests == before.bests
     and (every at, entry in before.draft() {
       if entry is some(fuse) and fuse <= after.puzzle.fuses { after.draft().get(at) == some(entry) }
@@ -83,6 +83,15 @@ pub spec fn keeps_work(before: Round, after: Round) -> Bool {
       true
     }
 }
+
+// Outside these places, which count from 1, each letter has the fuse that it had, even one that's
+// set aside. So its fuse is the same in a box of any size.
+pub spec fn changes_only(before: Round, after: Round, first: Int, last: Int) -> Bool {
+  after.wiring.size == before.wiring.size
+    and every at, entry in before.wiring { first <= at + 1 <= last or after.wiring[at] == entry }
+}
+
+pub spec fn keeps_wiring(before: Round, after: Round) -> Bool { after.wiring == before.wiring }
 
 // The messages are the same, and each best sign is still there, unless a shorter one has replaced
 // it.
@@ -241,6 +250,12 @@ pub fn Round.nudge(edit self, patience: Patience) -> Nudge {
   }
 
   claim is_harmless(old self, self)
+  claim if succeeds {
+    match result {
+      :take_off(at, _) | :put_on(at, _) => changes_only(old self, self, at + 1, at + 1)
+      :no_step(_) | :last_letter => self == old self
+    }
+  }
 
   if @row.is_empty() { fail WiringError.no_row }
   var left = patience
