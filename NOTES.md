@@ -1,11 +1,5 @@
 # Notes
 
-## Open questions
-- What should `fuses N` do if my best sign or my draft uses a fuse above N? The ticket says that
-  they stay, but rule 2 forbids a fuse that the box lacks, and rule 6 forbids losing the sign. For
-  now the box changes, and what doesn't fit is set aside, as below. Turning the line down would keep
-  both rules too, but then a motel that I've solved could seldom be made harder.
-
 ## Rules that must always hold
 1. A sign only counts if, for every message, some fuses can be pulled so that the lit letters spell
    it exactly, with none left over.
@@ -21,11 +15,12 @@
    limit, which three to five notices never do. README.md gives the limit, and defines a word sign.
 8. The hints and the answer describe one and the same sign, and I can type it back.
 9. What I'm told about whether my row can be wired, or my draft finished, is never wrong, either way.
-10. A nudge never spoils a draft that could be finished.
+10. A nudge never spoils a draft that could be finished, with the box that I have.
 11. Only a working sign that I complete myself is scored. No draft loses my best sign.
 12. A `fuses` line that's turned down changes nothing.
 13. For the same messages in the same order, a bigger box is never refused where a smaller one is
     accepted, and never has a longer par. A refusal names the smallest box that would be accepted.
+14. A `set` or a nudge changes no place but its own, in any size of box.
 
 ## Other rules
 - A fuse box holds at most 9 fuses, so that a wiring is one digit under each letter. A puzzle has 2
@@ -50,7 +45,10 @@
 - What uses a fuse that the box lacks is set aside, and `look` says so. My best sign is the shortest
   that I've completed at this motel, in any box, whose fuses this box has. Fuses aren't renumbered.
   A draft's letters on missing fuses are blank. They get their fuses back with a bigger box, unless
-  a wiring, a `set`, a nudge's step or a different row has replaced the draft since.
+  a `set` or a nudge has changed that place since, or a wiring or a different row the whole draft.
+- `fuses` never scores, even if it brings back a draft that works. A wiring or any `set` then does.
+- `check` and `nudge` go by the draft that's on show, so a nudge may fill a place whose fuse is set
+  aside, and its step may not suit the fuses that a bigger box brings back.
 - A random puzzle has 3 or 4 messages, and its par saves about 30% of their letters or more.
 - Friends' and random puzzles join the end of the road. `next` at the end deals a random one.
 - A line that isn't a command is a wiring if it starts with a digit or `_`, and otherwise a row.

@@ -60,8 +60,10 @@ use a fuse that the box lacks, so a smaller box sets aside what doesn't fit:
 
 - Your best is the shortest sign you've completed there that uses no missing fuse. A bigger box
   brings the others back.
-- Letters of your draft on missing fuses are blank. A bigger box brings their fuses back, unless
-  you've changed the draft since.
+- Letters of your draft on missing fuses are blank. A bigger box brings their fuses back. A `set`
+  or a nudge changes only its own places, but a wiring or a different row replaces the whole draft.
+
+`fuses` never scores. If it brings back a draft that works, type the wiring or any `set` to score it.
 
 ## How good par is
 
@@ -112,15 +114,15 @@ than messages may be refused though it has an answer.
 - **Your best sign.** Each motel keeps one for every size of box. It's never lost, and it's only
   replaced by a shorter sign that works, which you typed whole or completed with `set`. Nothing that
   you type at one motel changes another.
-- **Drafts.** A wiring or a `set` is taken exactly when it fits the row and the fuse box. Of the draft
-  that you see, `set` changes only the places that it names. A different row starts all blank.
+- **Drafts.** A wiring or a `set` is taken exactly when it fits the row and the fuse box. A different
+  row starts all blank. In every size of box, `set` changes only the places that it names, a nudge
+  changes at most one, and no other line but a wiring changes any.
 - **Changing the box.** Only `fuses` changes a puzzle. It gives the puzzle that a friend would get
   with that box, so all that's proved of par still holds, and it starts the hints again. If that
   puzzle is refused, or the box is already that size, nothing changes.
 - **Your work in a new box.** Your row stays. Your draft and your best sign never use a fuse that the
   box lacks. Whatever fits stays in play, though a bigger box may bring back a best sign that's as
-  short or shorter. The rest is set aside, and changing straight back restores it. But a wiring, any
-  `set`, a nudge's step or a different row drops what was set aside of the draft.
+  short or shorter. The rest is set aside, and changing straight back restores it.
 - **Check.** Unless it gives up, its verdict is the true one: it finds that a draft can be finished
   exactly when the judge would accept some way of filling it. The same goes for the answer about
   lighting a new row another way. `check` changes nothing.
@@ -141,8 +143,8 @@ than messages may be refused though it has an answer.
 The proofs leave three gaps, which are only tested:
 
 - **Reading a line.** They start once it has been read as a command.
-- **Passing a command on.** They don't cover that `friend` sets the puzzle that you typed, that
-  `nudge` takes the step that was found, or that commands such as `look` leave your draft alone.
+- **Passing a command on.** They don't cover that `friend` sets the puzzle that you typed, or that
+  `nudge` takes the step that was found.
 - **Writing the reply.** They cover "It works!", "Not yet." and the verdict of a `check` that can't
   give up. They don't cover any other words, the wording of a score, which sign or draft is drawn,
   its frame, or the fuses that are named beside it.

@@ -221,10 +221,13 @@ fn Game.obey(edit self, command: Command) -> List<Text> {
       patience = @motels[@current].patience_for(row)
       write(edit @motels[@current].round, row, patience, @style)
     }
-    :wire(wiring) => wire(edit @motels[@current].round, wiring, @style)
+    :wire(wiring) => {
+      works = @motels[@current].round.wire(wiring)
+      verdict(@motels[@current].round, works, @style)
+    }
     :set(patch) => {
-      wiring = @motels[@current].round.patched(patch)
-      wire(edit @motels[@current].round, wiring, @style)
+      works = @motels[@current].round.set(patch)
+      verdict(@motels[@current].round, works, @style)
     }
     :check => {
       motel = @motels[@current]
@@ -338,8 +341,9 @@ fn write(edit round: Round, row: List<Char>, patience: Patience, style: Style) -
   lines
 }
 
-fn wire(edit round: Round, wiring: [Fuse?], style: Style) -> List<Text> {
-  works = round.wire(wiring)
+// Shows the draft that the player has just changed, and how it was judged if it has no blank.
+fn verdict(round: Round, works: Bool, style: Style) -> List<Text> {
+  wiring = round.draft()
   tubes = drafts.to_sign(round.row, wiring) else return view.draft_wiring(round.row, wiring, style)
   var lines = view.wired_sign(tubes, round.puzzle.messages, style)
   length = round.row.size

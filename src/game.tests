@@ -628,8 +628,9 @@ test "a draft gets its missing fuses back, unless it has been replaced" {
     ("check", "11111_2223"),
     ("hotelmotel", "11111_2223"),
     ("set 1 3", "11111_2223"),
-    ("set 6 2", "111112222_"),
-    ("nudge", "111112222_"),
+    ("set 6 2", "1111122223"),
+    ("nudge", "1111122223"),
+    ("11111_222_", "11111_222_"),
     ("hmotel", "______"),
   )
   var game = hotel_game()
@@ -791,6 +792,10 @@ fn Card.type_row(edit self, edit game: Game, tubes: [Tube]) {
   }
 }
 
+fn is_verdict(line: Str) -> Bool {
+  line.starts_with("It works!") or line.starts_with("Not yet.")
+}
+
 fn Card.type_wiring(edit self, edit game: Game, tubes: [Tube], blanks: [Place] = []) {
   typed = List.filled_by(tubes.size, at => if blanks.any(blank => blank == at) {
     "_"
@@ -798,28 +803,35 @@ fn Card.type_wiring(edit self, edit game: Game, tubes: [Tube], blanks: [Place] =
     "{tubes[at].fuse}"
   })
 
-  @take_wiring(typed.join(""), game.respond(typed.join("")))
+  reply = game.respond(typed.join(""))
+  if typed.size == @row.size {
+    @take_wiring(typed.join(""), 0, reply)
+  } else {
+    expect reply.size == 1 and not reply.any(line => is_verdict(line))
+  }
 }
 
 fn Card.type_set(edit self, edit game: Game, first: Int, last: Int, fuse: Int?) {
   entry = fuse.map(number => "{number}") else "_"
   reply = game.respond("set {first}-{last} {entry}")
   if 1 <= first <= last <= @row.size {
-    @take_wiring("{@draft()[..first - 1]}{entry.repeat(last - first + 1)}{@draft()[last..]}", reply)
+    @take_wiring(entry.repeat(last - first + 1), first - 1, reply)
   } else {
     expect reply.size == 1
   }
 }
 
-fn Card.take_wiring(edit self, wiring: Str, reply: [Text]) {
-  fuses = wiring.chars.filter_map(c => c.to_digit(10))
-  verdicts = reply.filter(line => line.starts_with("It works!") or line.starts_with("Not yet."))
-  if wiring.size != @row.size or fuses.any(fuse => fuse > @fuses) {
+// Writes these entries over the draft, from this place on.
+fn Card.take_wiring(edit self, entries: Str, from: Int, reply: [Text]) {
+  verdicts = reply.filter(line => is_verdict(line))
+  if entries.chars.any(c => c.to_digit(10) is some(fuse) and fuse > @fuses) {
     expect reply.size == 1 and verdicts.is_empty()
     return
   }
 
-  @written_draft = wiring
+  @written_draft = "{@written_draft[..from]}{entries}{@written_draft[from + entries.size..]}"
+  wiring = @draft()
+  fuses = wiring.chars.filter_map(c => c.to_digit(10))
   if wiring.has('_') {
     expect verdicts.is_empty() and player.draft_in(reply) == wiring
     return

@@ -10,7 +10,7 @@ pub type Round {
   pub readonly puzzle: Puzzle,
   // This is empty until a row has been accepted.
   pub readonly row: List<Char> = [],
-  // The draft as it was last changed, which may have been in a bigger box.
+  // The draft, with any fuses that this box lacks.
   wiring: Draft = [],
   // The best sign for each size of fuse box, from one fuse up.
   bests: [Sign?; max_fuses] = [none; max_fuses],
@@ -152,7 +152,7 @@ WiringError is Shown {
   }
 }
 
-// The wiring that the patch makes of the draft.
+// The draft that's on show once the patch is made.
 pub fn Round.patched(self, patch: Patch) -> Draft {
   claim fails
     == (patch.first < 1
@@ -192,21 +192,12 @@ pub spec fn Round.is_solved_by(self, wiring: Draft) -> Bool {
   0 < wiring.size and drafts.works(@row, wiring, @puzzle)
 }
 
-// Takes the wiring as the draft, and returns whether it's a whole sign that works. The shortest one
-// that has worked is kept, for each size of box that it fits.
+// Takes the wiring as the draft, and returns whether it's a whole sign that works.
 pub fn Round.wire(edit self, wiring: [Fuse?]) -> Bool {
   claim @row == old @row and @puzzle == old @puzzle
   claim succeeds == @can_take(wiring)
   claim if fails { self == old self }
-  claim if succeeds { @draft() == wiring and result == @is_solved_by(wiring) }
-
-  // A sign that works is scored, and nothing makes the score worse.
-  claim if succeeds and result { @best() is some(best) and best.size <= @row.size }
-  claim keeps_best(old self, self)
-  claim every fuses in 1..=max_fuses {
-    @best_with(fuses) == (old self).best_with(fuses)
-      or (succeeds and result and @best_with(fuses) == drafts.to_sign(@row, wiring))
-  }
+  claim if succeeds { @draft() == wiring and is_judged(old self, self, result) }
 
   if @row.is_empty() { fail WiringError.no_row }
   if wiring.size != @row.size { fail WiringError.wrong_count(@row.size, wiring.size) }
@@ -217,7 +208,43 @@ pub fn Round.wire(edit self, wiring: [Fuse?]) -> Bool {
   }
 
   @wiring = wiring
-  tubes = drafts.to_sign(@row, wiring) else return false
+  @judge()
+}
+
+// Changes the patch's places, and returns whether the draft is then a whole sign that works.
+pub fn Round.set(edit self, patch: Patch) -> Bool {
+  claim @row == old @row and @puzzle == old @puzzle
+  claim fails == ((old self).patched(patch) fails)
+  claim if fails { self == old self }
+  claim if succeeds {
+    @draft() == (old self).patched(patch) and is_judged(old self, self, result)
+  }
+
+  claim changes_only(old self, self, patch.first, patch.last)
+
+  draft = @patched(patch)
+  for at in patch.first - 1..patch.last { @wiring[at] = draft[at] }
+  @judge()
+}
+
+// A draft that works is scored, and nothing else is. No score gets worse.
+pub spec fn is_judged(before: Round, after: Round, works: Bool) -> Bool {
+  works == after.is_solved_by(after.draft())
+    and (not works or (after.best() is some(best) and best.size <= after.row.size))
+    and keeps_best(before, after)
+    and every fuses in 1..=max_fuses {
+      after.best_with(fuses) == before.best_with(fuses)
+        or (works and after.best_with(fuses) == drafts.to_sign(after.row, after.draft()))
+    }
+}
+
+// The shortest sign that has worked is kept, for each size of box that it fits.
+fn Round.judge(edit self) -> Bool {
+  proved require @row.size > 0
+  claim @row == old @row and @puzzle == old @puzzle and @wiring == old @wiring
+  claim is_judged(old self, self, result)
+
+  tubes = drafts.to_sign(@row, @draft()) else return false
   if not sign.solves(tubes, @puzzle.messages, @puzzle.fuses) { return false }
   for fuses in 1..=max_fuses {
     if @bests[fuses - 1] is some(best) and best.size <= tubes.size { continue }
@@ -259,15 +286,13 @@ pub fn Round.nudge(edit self, patience: Patience) -> Nudge {
 
   if @row.is_empty() { fail WiringError.no_row }
   var left = patience
-  var draft = @draft()
-  step = advice.nudge(@row, draft, @puzzle, edit left)
+  step = advice.nudge(@row, @draft(), @puzzle, edit left)
   match step {
-    :take_off(at, _) => draft[at] = none
-    :put_on(at, fuse) => draft[at] = fuse
-    :no_step(_) | :last_letter => return step
+    :take_off(at, _) => @wiring[at] = none
+    :put_on(at, fuse) => @wiring[at] = fuse
+    :no_step(_) | :last_letter => {}
   }
 
-  @wiring = draft
   step
 }
 
