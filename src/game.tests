@@ -213,6 +213,18 @@ test "a row that starts with a command's word isn't turned down" {
   expect game.say("look").contains("Type a wiring for {row.replace(" ", "").upper_ascii()},")
 }
 
+test "a friend's puzzle without its comma doesn't replace the row" {
+  var game = hotel_game()
+  game.say_all(["hmotel", "12333_"])
+  expect game.say("friend hotel motel")
+    == "Put commas between the messages, as in: friend hot tub, bathtub"
+  expect game.say("look").contains("Type a wiring for HMOTEL,") and game.draft() == "12333_"
+  _ = game.say("sign friend hotel motel")
+  expect game.say("look").contains("Type a wiring for FRIENDHOTELMOTEL,")
+  game.say_all(["friend friendship, ship", "friend ship"])
+  expect game.say("look").contains("Type a wiring for FRIENDSHIP,")
+}
+
 fn inside_frame(line: Str) -> Text { line.split_text("│").get(1) else panic("no frame") }
 
 test "copying the answer makes par at every motel, and at random ones" {
