@@ -1,4 +1,5 @@
 import ./helpers
+import ./player
 
 test "letters are a row, and digits are a wiring" {
   expect Command.parse(each("hmotel", " H M otel ", "sign hmotel")) == :write("HMOTEL".char_list())
@@ -19,6 +20,39 @@ test "a command that loses nothing is still obeyed where its letters hold every 
 test "quit is only a row where it holds every message" {
   expect Command.read("quit", helpers.messages_of(["it", "qt"])) == :write("QUIT".char_list())
   expect Command.read("quit", helpers.messages_of(["it", "exit"])) == :quit
+}
+
+// What a line is read as, or the words that it's turned down with.
+type Reading = obeyed(Command) | turned_down(Text)
+
+fn reading_at(messages: [Str], line: Str) -> Reading {
+  :obeyed(Command.read(line, helpers.messages_of(messages)) catch e { return :turned_down("{e}") })
+}
+
+const line_pieces: List<Text> = ["a", "b", "end", "A-b", " ", "\u{a0}", ",", ", ,", "!"]
+
+type LinePiece = Int where 0 <= it < line_pieces.size
+
+test "friend is the command, unless that's turned down and the row needs the word" (
+  pieces: List<LinePiece>,
+) {
+  rest = pieces.map(at => line_pieces[at]).join("")
+  line = each("friend ", " FRIEND\u{3000}") + rest
+  wanted = each("A", "AB", "END", "NAB")
+  rest_letters = rest.upper_ascii().chars.filter(c => c is 'A'..='Z')
+  row = "FRIEND".char_list() + rest_letters
+
+  // No line here holds Z, so there it's always the command.
+  as_command = reading_at(["z"], line)
+  needs_word = player.has_in_order(row, wanted.char_list())
+    and not player.has_in_order(rest_letters, wanted.char_list())
+  expect reading_at([wanted], line)
+    == if needs_word and as_command is :turned_down(_) { :obeyed(:write(row)) } else { as_command }
+}
+
+test "a line that only starts like friend, or with another command's word, may still be a row" {
+  line = each("friends a b", "friend, a b", "friend- a b", "a friend a b", "wire a b")
+  expect reading_at(["a", "b"], line) == :obeyed(:write(Message.parse(line).letters))
 }
 
 test "an empty line looks again" { expect Command.parse(each("", " \t")) == :look }
