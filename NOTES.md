@@ -58,6 +58,8 @@
 - A line that spells a command and holds every message is taken as a row if the command would end
   the game or be turned down, as with `exit` or `sign in`. To leave from there, press Ctrl-D or quit
   at another motel. Other commands lose nothing, so they win, and the row HELP is typed `sign help`.
+- But if a line's first word is `friend`, and the rest holds every message by itself, it's the command
+  even if that's turned down. As a row, it's typed with `sign` before it.
 - A row that lacks a message leaves the previous row in place, to be wired.
 - Each motel keeps a draft wiring of its row, with a fuse or a blank for each letter. A different row
   starts all blank. A wiring or a `set` that fits the row and the box changes the draft, working or

@@ -151,8 +151,9 @@ The proofs leave three gaps, which are only tested:
 
 ## What's only tested
 
-- Reading what you type, including that a `quit` with one wrong key doesn't quit, and that main
-  prints every reply.
+- Reading what you type, including that a `quit` with one wrong key doesn't quit, that a `friend`
+  line without its commas isn't taken as a row unless the row needs that word, and that main prints
+  every reply.
 - The pictures, in color and without, which the tests read back with a fuse box of their own.
 - The verdicts, scores and map over whole games, with changes of box, against a scorecard, and the
   hints against the picture of the answer.

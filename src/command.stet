@@ -108,12 +108,17 @@ fn parse_friend(text: Str) -> Command {
   :friend(items.map(item => Message.parse(item)), fuses)
 }
 
+// The line's first word, in small letters, and the rest of it.
+fn split_line(line: Str) -> (Text, Str) {
+  (first_word, after) = unicode.split_prefix_where(unicode.trim(line), c => not c.is_space())
+  (first_word.lower_ascii(), unicode.trim(after))
+}
+
 // A line that isn't a command is a wiring if it starts with a digit or a blank, and otherwise a row
 // of letters.
 pub fn Command.parse(line: Str) -> Command {
-  (first_word, after) = unicode.split_prefix_where(unicode.trim(line), c => not c.is_space())
-  rest = unicode.trim(after)
-  match (first_word.lower_ascii()[..], rest) {
+  (first_word, rest) = split_line(line)
+  match (first_word[..], rest) {
     ("" | "look", "") => :look
     ("check", "") => :check
     ("nudge", "") => :nudge
@@ -136,11 +141,21 @@ pub fn Command.parse(line: Str) -> Command {
   }
 }
 
+// The line starts with `friend`, and holds every message without that word's letters, so they
+// weren't meant for the sign.
+pub fn is_surely_friend(line: Str, messages: [Message]) -> Bool {
+  (first_word, rest) = split_line(line)
+  if first_word != "friend" { return false }
+  typed = Message.parse(rest) catch _ { return false }
+  letters.holds_every_message(typed.letters, messages)
+}
+
 // Reads a line at a motel with these messages. If the line's own letters hold them all, it's taken
-// as that row rather than end the game or be turned down.
+// as that row rather than end the game or be turned down, unless it's surely `friend`.
 pub fn Command.read(line: Str, messages: [Message]) -> Command {
   typed = Message.parse(line) catch _ { return Command.parse(line) }
   if not letters.holds_every_message(typed.letters, messages) { return Command.parse(line) }
+  if is_surely_friend(line, messages) { return Command.parse(line) }
 
   command = Command.parse(line) catch _ { return :write(typed.letters) }
   match command {

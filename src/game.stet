@@ -62,6 +62,10 @@ spec fn is_fitting_row(line: [u8], messages: [Message]) -> Bool {
     and letters.holds_all(typed.letters, messages)
 }
 
+spec fn is_friend_line(line: [u8], messages: [Message]) -> Bool {
+  line.utf8() is some(text) and command.is_surely_friend(text, messages)
+}
+
 spec fn Game.round_here(self) -> Round { @motels[@current].round }
 
 pub fn Game.new(take motels: List<Motel>, seed: Int, style: Style = :plain) -> Game {
@@ -134,10 +138,11 @@ pub fn Game.respond(edit self, line: [u8]) -> List<Text> {
     @round_here().row == row
   }
 
-  // A line that holds every message never ends the game, and isn't misread as a mistake.
+  // A line that holds every message never ends the game, and isn't misread as a mistake, though a
+  // `friend` line that holds them without that word may be one.
   claim if is_fitting_row(line, was.puzzle.messages) {
     @is_over == old @is_over
-      and command is not none
+      and (command is not none or is_friend_line(line, was.puzzle.messages))
       and if command is some(:write(row)) {
         letters.holds_all(row, was.puzzle.messages)
       } else {
