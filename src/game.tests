@@ -412,6 +412,26 @@ test "a row that looks too hard to wire is told whether it is" {
   expect verdict == answer and prompt.starts_with("Now wire it")
 }
 
+const need_row_or_box =
+  "No other way of lighting it fits, so you'll need another row or a bigger box."
+
+test "I'm not told to wire a row that can't be wired, though I may draft it" {
+  var game = road_game()
+  _ = game.say("go 7")
+  reply = game.say("cabsinoes")
+  expect reply.ends_with(need_row_or_box) and not reply.contains("Now wire it")
+  expect player.draft_in(game.respond("11_______")) == "11_______"
+  _ = game.say("fuses 7")
+  expect game.say("cabsinoes")
+    .ends_with("Now wire it: type 9 digits from 1 to 7, one for each letter.")
+}
+
+test "with nine fuses, there's no bigger box to offer" {
+  var game = game_of("a b c d e f g h i".words().list())
+  expect game.say("abcdefghix")
+    .ends_with("No other way of lighting it fits, so you'll need another row.")
+}
+
 test "a row that's too long to tell about keeps the question" {
   var game = hotel_game()
   expect game.respond("hmotel" + "x".repeat(1000))
