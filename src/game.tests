@@ -495,6 +495,17 @@ test "check and nudge agree with trying every wiring, until the nudges stop" (se
   }
 }
 
+test "a new row's reply ends with what I can do next" (seed: Int) {
+  set_time_limit(120s)
+  (row, _, puzzle) = helpers.small_case(seed) else return
+  var game = Game.new([Motel.of_friend(puzzle)], seed: 1)
+  reply = game.respond(row)
+  can_wire = player.can_finish(row, "_".repeat(row.size), puzzle.messages, puzzle.fuses)
+  prompt = "Now wire it: type {row.size} digits from 1 to {puzzle.fuses}, one for each letter."
+  expect reply.last() == if can_wire { prompt } else { need_row_or_box }
+  expect reply.has(prompt) == can_wire
+}
+
 test "check is a command even where it's the answer" {
   var game = hotel_game()
   _ = game.say("friend check, heck")
