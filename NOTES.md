@@ -74,7 +74,9 @@
   Otherwise it gives the leftmost blank the lowest fuse with which the draft can still be finished,
   unless that's the only blank. It costs nothing, and doesn't advance the hints.
 - If a row takes too many fuses as it's first drawn, it's accepted, and the reply says whether it can
-  be wired another way, whatever the draft holds.
+  be wired another way, whatever the draft holds. If it's known that it can't, the reply doesn't ask
+  for a wiring. It ends by saying that I need another row, or with under nine fuses a bigger box,
+  whether or not any box would do.
 - At the twelve motels and random ones, a row of up to 30 letters always gets a definite answer,
   while the box is the size that it began with. Otherwise the program may give up, which changes
   nothing.

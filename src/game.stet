@@ -336,13 +336,12 @@ fn write(edit round: Round, row: List<Char>, patience: Patience, style: Style) -
     lines.push(
       "Every message fits, but lit this way it takes {needed} fuses, and you have {fuses}."
     )
-    lines.push(advice.other_lighting(row, round.puzzle, patience))
+    lines.append(advice.other_lighting(row, round.puzzle, patience))
   } else {
     lines.push("Every message fits. Letters that are lit on the same nights can share a fuse.")
+    lines.push(advice.wiring_prompt(row.size, fuses))
   }
 
-  digits = row.size.with_noun("digit", "digits")
-  lines.push("Now wire it: type {digits} from 1 to {fuses}, one for each letter.")
   lines
 }
 

@@ -398,22 +398,27 @@ test "check and nudge know a hopeless row" {
   expect game.say(each("check", "nudge")) == "This row can't be wired with {fuses} fuses."
 }
 
+const need_row_or_box =
+  "No other way of lighting it fits, so you'll need another row or a bigger box."
+
 test "a row that looks too hard to wire is told whether it is" {
   (motel, row, answer) = each(
-    (5, "hotbathtub", "It can be wired, if you light other copies of the letters."),
-    (7, "cabsinoes", "No other way of lighting it fits, so you'll need another row."),
+    (
+      5,
+      "hotbathtub",
+      "It can be wired, if you light other copies of the letters.\n"
+        + "Now wire it: type 10 digits from 1 to 3, one for each letter.",
+    ),
+    (7, "cabsinoes", need_row_or_box),
   )
   var game = Game.new(highway.motels(), seed: 1)
 
   // The answer is about the row, whatever its draft.
   game.say_all(["go {motel}", row, each("look", "set 1-8 1")])
-  [.., warning, verdict, prompt] = game.respond(row) else panic("no reply")
-  expect warning.contains("lit this way it takes {if motel == 5 { 5 } else { 7 }} fuses")
-  expect verdict == answer and prompt.starts_with("Now wire it")
+  (needed, fuses) = if motel == 5 { (5, 3) } else { (7, 5) }
+  expect game.say(row)
+    .ends_with("lit this way it takes {needed} fuses, and you have {fuses}.\n{answer}")
 }
-
-const need_row_or_box =
-  "No other way of lighting it fits, so you'll need another row or a bigger box."
 
 test "I'm not told to wire a row that can't be wired, though I may draft it" {
   var game = road_game()
@@ -434,8 +439,9 @@ test "with nine fuses, there's no bigger box to offer" {
 
 test "a row that's too long to tell about keeps the question" {
   var game = hotel_game()
-  expect game.respond("hmotel" + "x".repeat(1000))
-    .has("Can you light other copies of the letters? If not, you'll need another row.")
+  [.., question, prompt] = game.respond("hmotel" + "x".repeat(1000)) else panic("no reply")
+  expect question == "Can you light other copies of the letters? If not, you'll need another row."
+  expect prompt.starts_with("Now wire it")
   expect game.draft() == "_".repeat(1006)
 }
 
