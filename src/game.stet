@@ -8,7 +8,7 @@ import ./drafts { Draft }
 import ./electrician { Patience }
 import ./highway { Motel }
 import ./puzzle { Puzzle }
-import ./round { Round }
+import ./round { Round, changes_one_at_most, is_harmless }
 import ./sign { Fuse, max_fuses }
 import ./view { Style }
 import ./letters { Message }
@@ -48,9 +48,7 @@ spec fn keeps_other_fuses(command: Command?, before: Round, after: Round) -> Boo
     some(:wire(_)) => true
     some(:write(_)) if after.row != before.row => true
     some(:set(patch)) => round.changes_only(before, after, patch.first, patch.last)
-    some(:nudge) => any place in 0..=before.row.size {
-      round.changes_only(before, after, place, place)
-    }
+    some(:nudge) => changes_one_at_most(before, after)
     else => round.keeps_wiring(before, after)
   }
 }
@@ -173,7 +171,7 @@ pub fn Game.respond(edit self, line: [u8]) -> List<Text> {
 
   // A check changes nothing, and a nudge does no harm.
   claim if command is some(:check) { identical(self, old self) }
-  claim if command is some(:nudge) { round.is_harmless(was, @round_here()) }
+  claim if command is some(:nudge) { is_harmless(was, @round_here()) }
 
   // At the program's own motels, with the box that they began with, a check of up to 30 letters is
   // answered with the truth.
@@ -347,6 +345,13 @@ fn write(edit round: Round, row: List<Char>, patience: Patience, style: Style) -
 
 // Shows the draft that the player has just changed, and how it was judged if it has no blank.
 fn verdict(round: Round, works: Bool, style: Style) -> List<Text> {
+  proved require round.row.size > 0
+  claim if works and not round.draft().has(none) {
+    result.has("It works! {view.score(round.row.size, round.puzzle.par_sign.size)}.")
+  }
+
+  claim if not works and not round.draft().has(none) { result.has(not_yet) }
+
   wiring = round.draft()
   tubes = drafts.to_sign(round.row, wiring) else return view.draft_wiring(round.row, wiring, style)
   var lines = view.wired_sign(tubes, round.puzzle.messages, style)
@@ -365,6 +370,9 @@ fn verdict(round: Round, works: Bool, style: Style) -> List<Text> {
 }
 
 fn nudge(edit round: Round, patience: Patience, style: Style) -> List<Text> {
+  claim if fails { identical(round, old round) }
+  claim is_harmless(old round, round) and changes_one_at_most(old round, round)
+
   step = match round.nudge(patience) {
     :no_step(outlook) => return [outlook.text(round.puzzle.fuses)]
     :last_letter => return ["One letter to go, and that one's yours."]

@@ -91,6 +91,12 @@ pub spec fn changes_only(before: Round, after: Round, first: Int, last: Int) -> 
     and every at, entry in before.wiring { first <= at + 1 <= last or after.wiring[at] == entry }
 }
 
+pub spec fn changes_one_at_most(before: Round, after: Round) -> Bool {
+  after.wiring.size == before.wiring.size and every at, entry in before.wiring {
+    after.wiring[at] == entry or changes_only(before, after, at + 1, at + 1)
+  }
+}
+
 pub spec fn keeps_wiring(before: Round, after: Round) -> Bool { after.wiring == before.wiring }
 
 // The messages are the same, and each best sign is still there, unless a shorter one has replaced
@@ -108,6 +114,7 @@ pub fn Round.write(edit self, row: [Char]) -> Bool {
   claim result == letters.holds_all(row, @puzzle.messages)
   claim @row == if result { row } else { old @row }
   claim @draft() == if @row == old @row { (old self).draft() } else { drafts.blank(row.size) }
+  claim @row != old @row or keeps_wiring(old self, self)
   claim @bests == old @bests and @puzzle == old @puzzle
 
   // No row is turned down that could have been wired.
@@ -196,6 +203,7 @@ pub spec fn Round.is_solved_by(self, wiring: Draft) -> Bool {
 pub fn Round.wire(edit self, wiring: [Fuse?]) -> Bool {
   claim @row == old @row and @puzzle == old @puzzle
   claim succeeds == @can_take(wiring)
+  claim if (old self).is_solved_by(wiring) { succeeds and result }
   claim if fails { self == old self }
   claim if succeeds { @draft() == wiring and is_judged(old self, self, result) }
 
