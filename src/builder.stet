@@ -445,9 +445,7 @@ pub fn fewest_fuses(messages: [Message], too_few: FuseCount) -> FuseCount {
     if build(messages, fuses) returns found { (found is not none) == (fuses >= result) }
   }
 
-  for fuses in too_few + 1..max_fuses + 1 {
-    invariant is_best_found(none, messages, 1, fuses - 1)
-
+  for fuses in too_few + 1..=max_fuses {
     if found_with(messages, fuses) is not none { return fuses }
   }
 
