@@ -395,13 +395,17 @@ pub spec fn matches_word_signs(found: Sign?, messages: [Message], fuses: Int) ->
   }
 }
 
-// Of two signs of one length, this keeps the first.
-fn shorter(take first: Sign?, take second: Sign?) -> Sign? {
-  if first is some(one) and (second is not some(other) or one.size <= other.size) {
-    first
-  } else {
-    second
-  }
+// Of two signs of one length, the one that was found first stays.
+fn beats(found: Sign?, best: Sign?) -> Bool {
+  found is some(new) and (best is not some(kept) or new.size < kept.size)
+}
+
+// Tidying a long sign is slow, so it's only done for one that's kept.
+fn improved(take best: Sign?, take found: Sign?, messages: [Message], fuses: FuseCount) -> Sign? {
+  require messages.size <= max_messages
+  proved require if found is some(built) { sign.is_solution(built, messages, fuses) }
+
+  if beats(found, best) { found.map(built => tidied(built, messages, fuses)) } else { best }
 }
 
 // What the searches find with this many fuses to spend. They may do worse with more.
@@ -411,11 +415,9 @@ fn found_with(messages: [Message], fuses: FuseCount) -> Sign? {
   claim matches_word_signs(result, messages, fuses)
 
   width = effort.ceil_div(messages.sum(message => message.letters.size))
-  searched = search(messages, fuses, width).map(built => tidied(built, messages, fuses))
-  of_words = word_sign(messages, fuses).map(built => tidied(built, messages, fuses))
-  with_repeats =
-    whole_words.shortest_sign(messages, fuses).map(built => tidied(built, messages, fuses))
-  shorter(shorter(searched, of_words), with_repeats)
+  var best = improved(none, search(messages, fuses, width), messages, fuses)
+  best = improved(best, word_sign(messages, fuses), messages, fuses)
+  improved(best, whole_words.shortest_sign(messages, fuses), messages, fuses)
 }
 
 // Returns none if no sign was found, which takes fewer fuses than messages. A sign for a smaller
@@ -431,7 +433,8 @@ pub fn build(messages: [Message], fuses: FuseCount) -> Sign? {
     invariant is_best_found(best, messages, fewer, fuses)
     invariant if best is some(built) { is_tidy_solution(built, messages, fuses) }
 
-    best = shorter(best, found_with(messages, fewer))
+    found = found_with(messages, fewer)
+    if beats(found, best) { best = found }
   }
 
   best
