@@ -3,7 +3,6 @@
 // Letters can share a fuse just when they're lit on the same nights. So a sign is built from left
 // to right, by giving each new letter a set of nights, and it may use as many different sets as
 // there are fuses. This is a beam search: it keeps only the most promising drafts of each length.
-import arrays
 import ./letters { Message }
 import ./night_sets {
   Night, Nights, includes, is_inside, max_messages, nights_where, only, with_night,
@@ -150,7 +149,7 @@ fn most_promising(take drafts: List<Draft>, width: Int) -> List<Draft> {
 // all of those, and dropping them at once saves storing and sorting them.
 type Leaders { width: Int, by_risk: [Heap<Int>; risk_levels] }
 
-fn Leaders.new(width: Int) -> Leaders { Leaders { width, by_risk: arrays.filled_by(_ => Heap()) } }
+fn Leaders.new(width: Int) -> Leaders { Leaders { width, by_risk: [Heap(); risk_levels] } }
 
 fn Leaders.crowd_out(self, draft: Draft) -> Bool {
   leaders = @by_risk[draft.fuses_to_be_safe]
