@@ -1,5 +1,10 @@
 # Notes
 
+## Open questions
+- Should a nudge heed fuses that are set aside? For now it goes by the draft that's on show, and rule
+  10 is about that draft. So its step may not suit what a bigger box brings back: `friend a, aaa`,
+  `aaaa`, `1_33`, `fuses 2`, `nudge`, `fuses 3` gives `1133`, which doesn't work, though `1233` does.
+
 ## Rules that must always hold
 1. A sign only counts if, for every message, some fuses can be pulled so that the lit letters spell
    it exactly, with none left over.
@@ -48,7 +53,7 @@
   a `set` or a nudge has changed that place since, or a wiring or a different row the whole draft.
 - `fuses` never scores, even if it brings back a draft that works. A wiring or any `set` then does.
 - `check` and `nudge` go by the draft that's on show, so a nudge may fill a place whose fuse is set
-  aside, and its step may not suit the fuses that a bigger box brings back.
+  aside.
 - A random puzzle has 3 or 4 messages, and its par saves about 30% of their letters or more.
 - Friends' and random puzzles join the end of the road. `next` at the end deals a random one.
 - A line that isn't a command is a wiring if it starts with a digit or `_`, and otherwise a row.
@@ -58,8 +63,8 @@
 - A line that spells a command and holds every message is taken as a row if the command would end
   the game or be turned down, as with `exit` or `sign in`. To leave from there, press Ctrl-D or quit
   at another motel. Other commands lose nothing, so they win, and the row HELP is typed `sign help`.
-- But if a line's first word is `friend`, and the rest holds every message by itself, it's the command
-  even if that's turned down. As a row, it's typed with `sign` before it.
+- But if a line's first word is `friend`, and the rest holds every message by itself, it's the
+  command even if that's turned down. As a row, it's typed with `sign` before it.
 - A row that lacks a message leaves the previous row in place, to be wired.
 - Each motel keeps a draft wiring of its row, with a fuse or a blank for each letter. A different row
   starts all blank. A wiring or a `set` that fits the row and the box changes the draft, working or

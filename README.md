@@ -63,7 +63,7 @@ use a fuse that the box lacks, so a smaller box sets aside what doesn't fit:
 - Letters of your draft on missing fuses are blank. A bigger box brings their fuses back. A `set`
   or a nudge changes only its own places, but a wiring or a different row replaces the whole draft.
 
-`fuses` never scores. If it brings back a draft that works, type the wiring or any `set` to score it.
+`fuses` never scores. If it brings back a draft that works, a wiring or a `set` scores it.
 
 ## How good par is
 
@@ -167,6 +167,7 @@ The proofs leave three gaps, which are only tested:
 - That the twelve motels and the random ones can always be made. That's also checked at run time,
   where a failure would stop the program.
 - That nothing else stops it: a panic in a library, a counter that overflows or an endless loop.
-- Speed. Ordinary puzzles take about a second at most. Nine messages of one repeated letter, the
-  worst case that we found, take a few seconds and about 400 MB, and more time if they're very long.
+- Speed. An ordinary puzzle, or its refusal, takes about a second at most. Nine messages of one
+  repeated letter, the worst case that we found, take a few seconds and about 100 MB, and more time
+  if they're very long.
   The slowest nudge that we found within 30 letters at the twelve motels takes about a second.
