@@ -722,6 +722,68 @@ test "patience is only endless with the box that a motel began with" {
   expect game.motels[6].patience_for(['A']) is :endless
 }
 
+test "a nudge goes by the draft on show, though a bigger box brings back more" {
+  var game = road_game()
+  game.say_all(["friend a, aaa", "aaaa", "1_33", "fuses 2"])
+  expect game.nudge() == "Put letter 2, A, on fuse 1."
+  expect player.draft_in(game.respond("fuses 3")) == "1133"
+  expect game.say("check") == "This row can be wired, but not from your draft."
+}
+
+test "a sign's fuses aren't renumbered to fit a smaller box" {
+  var game = road_game()
+  game.say_all(["hotelmotel", "1111133333"])
+  expect not game.say("fuses 2").contains("Your best")
+  expect game.respond("map")[0].ends_with("par 10")
+  expect game.respond("fuses 3").has("Your best: 10 letters, 4 over par.")
+}
+
+test "check and nudge don't score a draft that a bigger box has made whole" {
+  var game = road_game()
+  game.say_all(["hmotel", "1_3333", "fuses 2", "set 2 2", "fuses 3"])
+  for line in ["check", "nudge"] { expect game.say(line) == "Your draft works." }
+  expect game.respond("map")[0].ends_with("par 6")
+}
+
+test "a box of one fuse can be played, with nothing pulled" {
+  var game = road_game()
+  expect game.respond("friend no where, now here, 1 fuse").has("Par 7, with 1 fuse.")
+  _ = game.say("nowherex")
+  expect game.say("check") == "This row can't be wired with 1 fuse."
+  _ = game.say("nowhere")
+  reply = game.respond("1111111")
+  expect player.strip_of(reply, "Night 1").caption == "✓ NO WHERE pull none"
+  expect player.strip_of(reply, "Night 2").caption == "✓ NOW HERE pull none"
+  expect reply.has("It works! 7 letters, right on par.")
+}
+
+test "a friend's puzzle that's turned down leaves my row and my draft" {
+  var game = road_game()
+  game.say_all(["hmotel", "12333_"])
+  expect game.say("friend hotel motel 3")
+    == "Put commas between the messages, as in: friend hot tub, bathtub"
+  expect game.say("friend hotel motel,") == "A puzzle has 2 to 9 messages, not 1."
+  expect game.say("friend hotel, motel, 1")
+    == "I found no sign with so few fuses. 2 would be enough."
+  look = game.respond("look")
+  expect look[0] == "Motel 1: The Identity Crisis" and player.draft_in(look) == "12333_"
+  expect look.has("Type a wiring for HMOTEL, or a new row.")
+}
+
+test "go, fuses and set each have their own idea of a mistyped number" {
+  var game = road_game()
+  expect game.say("go !") == "Type go and a motel's number, as in: go 3. Type map to see them all."
+  expect player.strip_of(game.respond("fuses !"), "Sign").symbols == "FUSES".char_list()
+  expect game.say("set 2.5 1")
+    == "Type set, a place or a range in your row, and a fuse or _, as in: set 4-7 2"
+}
+
+test "a question mark asks for help, and quit says goodbye" {
+  var game = road_game()
+  expect game.say("?") == game.say("help")
+  expect game.say("quit") == "We'll leave some of the lights on for you." and game.is_over
+}
+
 // Between them, these reach every command, and signs that work, fail and make no sense.
 const typed_lines: List<Text> = [
   "hmotel", "hotelmotel", "motel", "123333", "112222", "1111122222", "129999", "0", "look", "hint",

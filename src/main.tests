@@ -27,6 +27,12 @@ test "on the command line, a refusal names the smallest box that would do" with 
   })
 }
 
+test "-f gives the size of a friend's fuse box" with scenarios {
+  on_machine(() => {
+    expect run_command("rest eat stay -f 5").stdout.contains("Par 7, with 5 fuses.")
+  })
+}
+
 test "a bad command line exits with 2" with scenarios {
   on_machine(() => {
     result = run_command(each("pool 66", "pool", "a b --fuses 1", "a b --fuses 10", "--fuses 3"))

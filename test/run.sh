@@ -12,3 +12,10 @@ grep -q 'It works! 6 letters, right on par' out
   echo look
 } | "$PROGRAM" > out
 grep -q 'Your best: 6 letters, right on par' out
+
+# Input that can't be read, such as a folder, gets a line on standard error and exit code 1.
+status=0
+"$PROGRAM" < . > out 2> errors || status=$?
+test "$status" -eq 1
+test "$(wc -l < errors)" -eq 1
+grep -q '^motel-sign: ' errors
