@@ -8,8 +8,8 @@ import ./night_sets {
   Night, Nights, includes, is_inside, max_messages, nights_where, only, with_night,
 }
 import ./sign { FuseCount, Pull, Sign, Tube, max_fuses }
-import ./whole_words
-import ./words { WiredWord }
+import ./repeated_words
+import ./word_signs { WiredWord }
 
 part proofs/builder
 
@@ -275,14 +275,14 @@ fn word_sign(messages: [Message], fuses: FuseCount) -> Sign? {
   claim if result is some(built) { sign.is_solution(built, messages, fuses) }
   claim matches_word_signs(result, messages, fuses)
 
-  order = try words.find_order(messages)
-  used = words.vocabularies(messages)
+  order = try word_signs.find_order(messages)
+  used = word_signs.vocabularies(messages)
   nights = order.map(word => nights_where(used.map(vocabulary => vocabulary.has(word))))
   circuits = Set.of(nights).keys()
   prove are_nights_of(nights, order, messages)
   prove every wired: List<WiredWord> {
-    if words.is_word_sign(wired, messages) and words.fits(wired, fuses) {
-      circuits.size <= fuses and order.sum(word => word.size) <= words.length(wired)
+    if word_signs.is_word_sign(wired, messages) and word_signs.fits(wired, fuses) {
+      circuits.size <= fuses and order.sum(word => word.size) <= word_signs.length(wired)
     }
   } by {
     word_signs_are_alike(wired, order, nights, circuits, messages, fuses)
@@ -297,7 +297,8 @@ fn path_of_words(
   nights: [Nights],
   messages: ProofOnly<List<Message>>,
 ) -> List<Move> {
-  proved require words.is_word_order(order, messages) and are_nights_of(nights, order, messages)
+  proved require word_signs.is_word_order(order, messages)
+    and are_nights_of(nights, order, messages)
   claim result.size == order.sum(word => word.size)
     and every move in result { nights.has(move.nights) }
   claim every night, message in messages { lit_on(result, night) == message.letters }
@@ -388,8 +389,8 @@ const effort = 20_000
 // If a word sign fits the fuse box, then a sign was found, and it's no longer.
 pub spec fn matches_word_signs(found: Sign?, messages: [Message], fuses: Int) -> Bool {
   every wired: List<WiredWord> {
-    if words.is_word_sign(wired, messages) and words.fits(wired, fuses) {
-      found is some(built) and built.size <= words.length(wired)
+    if word_signs.is_word_sign(wired, messages) and word_signs.fits(wired, fuses) {
+      found is some(built) and built.size <= word_signs.length(wired)
     }
   }
 }
@@ -416,7 +417,7 @@ fn found_with(messages: [Message], fuses: FuseCount) -> Sign? {
   width = effort.ceil_div(messages.sum(message => message.letters.size))
   var best = improved(none, search(messages, fuses, width), messages, fuses)
   best = improved(best, word_sign(messages, fuses), messages, fuses)
-  improved(best, whole_words.shortest_sign(messages, fuses), messages, fuses)
+  improved(best, repeated_words.shortest_sign(messages, fuses), messages, fuses)
 }
 
 // Returns none if no sign was found, which takes fewer fuses than messages. A sign for a smaller

@@ -3,7 +3,7 @@ import ./builder
 import ./letters { Message }
 import ./night_sets { max_messages }
 import ./sign { FuseCount, Sign, max_fuses }
-import ./words { WiredWord }
+import ./word_signs { WiredWord }
 
 pub type Puzzle {
   pub readonly messages: List<Message>,
@@ -41,9 +41,9 @@ pub fn Puzzle.new(take messages: List<Message>, chosen_fuses: FuseCount? = none)
   // If a word sign fits the fuse box, the puzzle is accepted, and par is no longer than that sign.
   claim every wired: List<WiredWord> {
     if 2 <= (old messages).size <= max_messages
-        and words.is_word_sign(wired, old messages)
-        and words.fits(wired, chosen_fuses else usual_fuses((old messages).size)) {
-      succeeds and result.par_sign.size <= words.length(wired)
+        and word_signs.is_word_sign(wired, old messages)
+        and word_signs.fits(wired, chosen_fuses else usual_fuses((old messages).size)) {
+      succeeds and result.par_sign.size <= word_signs.length(wired)
     }
   }
 

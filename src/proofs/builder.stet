@@ -196,13 +196,13 @@ proof fn word_signs_are_alike(
   messages: [Message],
   fuses: FuseCount,
 ) {
-  require words.is_word_sign(wired, messages), words.fits(wired, fuses)
-  require words.is_word_order(order, messages), are_nights_of(nights, order, messages)
+  require word_signs.is_word_sign(wired, messages), word_signs.fits(wired, fuses)
+  require word_signs.is_word_order(order, messages), are_nights_of(nights, order, messages)
   require circuits.all_distinct(each => each), every each in circuits { nights.has(each) }
-  claim circuits.size <= fuses and order.sum(word => word.size) <= words.length(wired)
+  claim circuits.size <= fuses and order.sum(word => word.size) <= word_signs.length(wired)
 
   theirs = wired.map(each => each.word)
-  words.no_more_letters(order, theirs)
+  word_signs.no_more_letters(order, theirs)
   each_circuit_takes_a_fuse(wired, circuits, messages, fuses)
 }
 
@@ -217,7 +217,7 @@ proof fn each_circuit_takes_a_fuse(
   messages: [Message],
   fuses: FuseCount,
 ) {
-  require words.is_word_sign(wired, messages), words.fits(wired, fuses)
+  require word_signs.is_word_sign(wired, messages), word_signs.fits(wired, fuses)
   require circuits.all_distinct(each => each)
   require every circuit in circuits { wired.any(each => lights_word(circuit, each.word, messages)) }
   claim circuits.size <= fuses

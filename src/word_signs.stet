@@ -1,8 +1,9 @@
-// The answer that anyone sees when phrases share whole words: a sign with each word on it once.
+// The answer that anyone sees when phrases share whole words: a word sign, which has each word on
+// it just once. For signs that may repeat a word, see repeated_words.stet.
 import ./letters { Message, Word }
 import ./sign { Fuse }
 
-part proofs/words
+part proofs/word_signs
 
 pub data WiredWord { word: Word, fuse: Fuse }
 

@@ -1,5 +1,5 @@
 // Why taking any word that can come next never loses an order that was there to be found.
-part of words
+part of word_signs
 
 spec fn have_no_repeats(messages: [Message]) -> Bool {
   every message in messages { message.words.all_distinct(word => word) }
