@@ -4,11 +4,13 @@
 // to right, by giving each new letter a set of nights, and it may use as many different sets as
 // there are fuses. This is a beam search: it keeps only the most promising drafts of each length.
 import ./letters { Message }
+import ./lighting { LitLetter, lit_on }
 import ./night_sets {
   Night, Nights, includes, is_inside, max_messages, nights_where, only, with_night,
 }
-import ./sign { FuseCount, Pull, Sign, Tube, max_fuses }
 import ./repeated_words
+import ./sign { FuseCount, Sign, max_fuses }
+import ./tidying { is_tidy_solution, tidied }
 import ./word_signs { WiredWord }
 
 part proofs/builder
@@ -23,11 +25,8 @@ data Progress {
   fuses_used: FusesUsed = 0,
 }
 
-// A letter, and the nights on which it's to be lit.
-data Move { letter: Char, nights: Nights }
-
 // A letter of a draft, and where the one before it is in the search's list of steps.
-data Step { move: Move, previous: Size? }
+data Step { move: LitLetter, previous: Size? }
 
 const risk_levels = max_fuses + max_messages + 1
 
@@ -74,12 +73,12 @@ fn Progress.waiting_for(self, letter: Char, messages: [Message]) -> Nights {
   waiting
 }
 
-fn Progress.moves(self, messages: [Message], fuses: FuseCount) -> List<Move> {
+fn Progress.moves(self, messages: [Message], fuses: FuseCount) -> List<LitLetter> {
   require messages.size <= max_messages
   proved require @fuses_used <= fuses
   claim every move in result { @allows(move, messages, fuses) }
 
-  var moves = List<Move>(), seen: Nights = 0
+  var moves = List<LitLetter>(), seen: Nights = 0
   for night, message in messages {
     invariant every move in moves { @allows(move, messages, fuses) }
 
@@ -90,14 +89,14 @@ fn Progress.moves(self, messages: [Message], fuses: FuseCount) -> List<Move> {
     if @fuses_used == fuses {
       for nights in @circuits[..@fuses_used] {
         proof night_sets.overlap_is_inside(nights, waiting)
-        if (nights & waiting) == nights { moves.push(Move { letter, nights }) }
+        if (nights & waiting) == nights { moves.push(LitLetter { letter, nights }) }
       }
     } else {
       var nights = waiting
       while nights != 0 {
         invariant is_inside(nights, waiting)
 
-        moves.push(Move { letter, nights })
+        moves.push(LitLetter { letter, nights })
         nights = (nights - 1) & waiting  // This is the next smaller subset.
       }
     }
@@ -162,11 +161,11 @@ fn Leaders.add(edit self, draft: Draft) {
   if leaders.size > @width { leaders.pop((one, other) => one > other) }
 }
 
-fn path_ending_at(last: Step?, steps: [Step]) -> List<Move> {
+fn path_ending_at(last: Step?, steps: [Step]) -> List<LitLetter> {
   proved require is_linked(steps) and points_before(last, steps.size)
   claim result == path_to(last, steps)
 
-  var path = List<Move>(), next = last
+  var path = List<LitLetter>(), next = last
   while next is some(step) {
     invariant path_to(next, steps) + path.reversed() == path_to(last, steps)
 
@@ -175,35 +174,6 @@ fn path_ending_at(last: Step?, steps: [Step]) -> List<Move> {
   }
 
   path.reversed()
-}
-
-// Gives each set of nights a fuse, and numbers them in the order that their first letters appear.
-fn wire_path(path: [Move], allowed: ProofOnly<List<Nights>>) -> Sign {
-  proved require allowed.size <= max_fuses and every move in path { allowed.has(move.nights) }
-  claim result.size == path.size and every tube in result { tube.fuse <= allowed.size }
-  claim every night in 0..max_messages { sign.can_spell(result, lit_on(path, night)) }
-  claim sign.skips_no_fuse(result) and shares_fuses(result, path)
-
-  var built = Sign(), circuits = List<Nights>()
-  for at, move in path {
-    invariant is_wiring_of(built, path[..at], circuits)
-    invariant every fuse in 1..=circuits.size { built.any(tube => tube.fuse == fuse) }
-
-    // These are all different, and all allowed, so there's a fuse for each.
-    invariant circuits.all_distinct(nights => nights)
-      and every nights in circuits { allowed.has(nights) }
-
-    place = circuits.find(move.nights) else circuits.size
-    if place == circuits.size { circuits.push(move.nights) }
-    proof pigeonhole(circuits, nights => nights, allowed)
-    built.push(Tube { letter: move.letter, fuse: place + 1 })
-  }
-
-  prove every night in 0..max_messages { sign.can_spell(built, lit_on(path, night)) } by {
-    night_can_be_spelled(built, path, circuits, night)
-  }
-
-  built
 }
 
 // Returns the drafts that are one letter longer, apart from some that a beam of this width won't
@@ -259,7 +229,7 @@ fn search(messages: [Message], fuses: FuseCount, width: Int) -> Sign? {
 
     if leader.letters_left == 0 {
       spec circuits = leader.progress.circuits[..leader.progress.fuses_used]
-      return wire_path(path_ending_at(leader.last, steps), proof_only(circuits))
+      return lighting.wire(path_ending_at(leader.last, steps), proof_only(circuits))
     }
 
     beam = most_promising(lengthen(beam, edit steps, messages, fuses, width), width)
@@ -289,97 +259,31 @@ fn word_sign(messages: [Message], fuses: FuseCount) -> Sign? {
   }
 
   if circuits.size > fuses { return none }
-  wire_path(path_of_words(order, nights, proof_only(messages)), proof_only(circuits))
+  lighting.wire(path_of_words(order, nights, proof_only(messages)), proof_only(circuits))
 }
 
 fn path_of_words(
   order: [letters.Word],
   nights: [Nights],
   messages: ProofOnly<List<Message>>,
-) -> List<Move> {
+) -> List<LitLetter> {
   proved require word_signs.is_word_order(order, messages)
     and are_nights_of(nights, order, messages)
   claim result.size == order.sum(word => word.size)
     and every move in result { nights.has(move.nights) }
   claim every night, message in messages { lit_on(result, night) == message.letters }
 
-  var path = List<Move>()
+  var path = List<LitLetter>()
   for at, word in order {
     // Each night shows its own words so far, and so in the end its whole message.
     invariant spells_words(path, order[..at], messages)
 
-    moves = word.map(letter => Move { letter, nights: nights[at] })
+    moves = word.map(letter => LitLetter { letter, nights: nights[at] })
     proof word_is_spelled(path, moves, order[..at], word, nights[at], messages)
     path += moves
   }
 
   path
-}
-
-// The search gives each letter its nights for good, but the finished sign may spell a message in
-// another way, which leaves some fuse's letters with nothing to do.
-fn without_spare_fuses(take built: Sign, messages: [Message], fuses: FuseCount) -> Sign {
-  proved require sign.is_solution(built, messages, fuses)
-  claim sign.is_solution(result, messages, fuses) and sign.needs_every_fuse(result, messages, fuses)
-  claim result.size <= (old built).size
-
-  for fuse in 1..=fuses {
-    rest = sign.without_fuse(built, fuse)
-    if rest.size < built.size and sign.solves(rest, messages, fuses) {
-      return without_spare_fuses(rest, messages, fuses)
-    }
-  }
-
-  built
-}
-
-// Wires the same row afresh, by the nights on which these pulls leave each letter lit.
-fn rewire(built: [Tube], pulls: [Pull], fuses: FuseCount) -> Sign {
-  require pulls.size <= max_messages
-  proved require every tube in built { tube.fuse <= fuses }
-  claim result.size == built.size and every tube in result { tube.fuse <= fuses }
-  claim every pull in pulls { sign.can_spell(result, sign.reading(built, pull)) }
-  claim if result == built {
-    sign.skips_no_fuse(built) and sign.has_no_twin_fuses(built, pulls)
-  }
-
-  circuits =
-    List.filled_by(fuses, at => nights_where(pulls.map(pull => not sign.is_pulled(pull, at + 1))))
-  path = built.map(tube => Move { letter: tube.letter, nights: circuits[tube.fuse - 1] })
-  prove every night, pull in pulls { sign.reading(built, pull) == lit_on(path, night) } by {
-    same_letters_are_lit(built, path, pull, night)
-  }
-
-  // Fuses that are always pulled together have one set of nights, so they become one fuse.
-  prove every one in 0..fuses {
-    every other in 0..fuses {
-      if every pull in pulls {
-        sign.is_pulled(pull, one + 1) == sign.is_pulled(pull, other + 1)
-      } {
-        circuits[one] == circuits[other]
-      }
-    }
-  }
-
-  wire_path(path, proof_only(circuits))
-}
-
-// Rewiring can change which pulls the player is shown, so this goes on until nothing changes.
-fn tidied(take built: Sign, messages: [Message], fuses: FuseCount) -> Sign {
-  require messages.size <= max_messages
-  proved require sign.is_solution(built, messages, fuses)
-  claim is_tidy_solution(result, messages, fuses) and result.size <= (old built).size
-
-  needed = without_spare_fuses(built, messages, fuses)
-  rewired = rewire(needed, sign.pulls_for(needed, messages), fuses)
-  if rewired == needed { needed } else { tidied(rewired, messages, fuses) }
-}
-
-pub spec fn is_tidy_solution(built: Sign, messages: [Message], fuses: Int) -> Bool {
-  sign.is_solution(built, messages, fuses)
-    and sign.needs_every_fuse(built, messages, fuses)
-    and sign.skips_no_fuse(built)
-    and sign.has_no_twin_fuses(built, sign.pulls_for(built, messages))
 }
 
 // The beam's width times the letters in all the messages. Longer messages get a narrower beam, so

@@ -10,7 +10,7 @@ spec fn is_linked(steps: [Step]) -> Bool {
 }
 
 // The letters of the draft that ends with `last`, from left to right.
-spec fn path_to(last: Step?, steps: [Step]) -> [Move] {
+spec fn path_to(last: Step?, steps: [Step]) -> [LitLetter] {
   decreases steps.size
 
   step = last else return []
@@ -21,11 +21,7 @@ spec fn path_to(last: Step?, steps: [Step]) -> [Move] {
   }
 }
 
-spec fn lit_on(path: [Move], night: Night) -> [Char] {
-  path.filter(move => includes(move.nights, night)).map(move => move.letter)
-}
-
-spec fn Progress.describes(self, path: [Move], messages: [Message]) -> Bool {
+spec fn Progress.describes(self, path: [LitLetter], messages: [Message]) -> Bool {
   messages.size <= max_messages
     and (every move in path { @has_circuit(move.nights) })
     and every night, message in messages {
@@ -35,7 +31,7 @@ spec fn Progress.describes(self, path: [Move], messages: [Message]) -> Bool {
 }
 
 // There's a fuse for the letter, and it comes next on every night that it would be lit.
-spec fn Progress.allows(self, move: Move, messages: [Message], fuses: Int) -> Bool {
+spec fn Progress.allows(self, move: LitLetter, messages: [Message], fuses: Int) -> Bool {
   messages.size <= max_messages
     and (@has_circuit(move.nights) or @fuses_used < fuses)
     and every night, message in messages {
@@ -84,8 +80,8 @@ proof fn drafts_stay_sound(
 proof fn move_is_described(
   progress: Progress,
   next: Progress,
-  path: [Move],
-  move: Move,
+  path: [LitLetter],
+  move: LitLetter,
   messages: [Message],
   fuses: FuseCount,
 ) {
@@ -93,49 +89,6 @@ proof fn move_is_described(
   require progress.allows(move, messages, fuses)
   require next.follows(progress, move.nights)
   claim next.describes(path + [move], messages)
-}
-
-// `circuits` has the nights of fuse 1, then those of fuse 2, and so on.
-spec fn is_wiring_of(tubes: [Tube], path: [Move], circuits: [Nights]) -> Bool {
-  tubes.size == path.size and every at, tube in tubes {
-    tube.letter == path[at].letter and circuits.get(tube.fuse - 1) == path[at].nights
-  }
-}
-
-spec fn shares_fuses(tubes: [Tube], path: [Move]) -> Bool {
-  tubes.size == path.size and every one in 0..path.size {
-    every other in 0..path.size {
-      if path[one].nights == path[other].nights { tubes[one].fuse == tubes[other].fuse }
-    }
-  }
-}
-
-proof fn same_letters_are_lit(tubes: [Tube], path: [Move], pull: sign.Pull, night: Night) {
-  require tubes.size == path.size
-  require every at, tube in tubes {
-    tube.letter == path[at].letter
-      and sign.is_pulled(pull, tube.fuse) != includes(path[at].nights, night)
-  }
-
-  claim sign.reading(tubes, pull) == lit_on(path, night)
-
-  if tubes.size > 0 {
-    same_letters_are_lit(tubes[..tubes.size - 1], path[..path.size - 1], pull, night)
-  }
-}
-
-// To show a night, pull each fuse whose nights leave it out.
-proof fn night_can_be_spelled(tubes: [Tube], path: [Move], circuits: [Nights], night: Night) {
-  require is_wiring_of(tubes, path, circuits)
-  claim sign.can_spell(tubes, lit_on(path, night))
-
-  dark = sign.pulled_fuses(sign.pull_count - 1)
-    .filter(fuse => not includes(circuits.get(fuse - 1) else 0, night))
-  prove every fuse in 1..=max_fuses {
-    dark.has(fuse) == not includes(circuits.get(fuse - 1) else 0, night)
-  }
-
-  same_letters_are_lit(tubes, path, sign.pull_of(dark), night)
 }
 
 spec fn lights_word(nights: Nights, word: letters.Word, messages: [Message]) -> Bool {
@@ -151,27 +104,27 @@ spec fn are_nights_of(nights: [Nights], order: [letters.Word], messages: [Messag
 }
 
 // On each night, the path lights those of these words that the message uses.
-spec fn spells_words(path: [Move], order: [letters.Word], messages: [Message]) -> Bool {
+spec fn spells_words(path: [LitLetter], order: [letters.Word], messages: [Message]) -> Bool {
   messages.size <= max_messages and every night, message in messages {
     lit_on(path, night) == order.filter(word => message.words.has(word)).flat_map(word => word)
   }
 }
 
-proof fn word_is_lit_whole(moves: [Move], word: letters.Word, nights: Nights, night: Night) {
-  require moves == word.map(letter => Move { letter, nights })
+proof fn word_is_lit_whole(moves: [LitLetter], word: letters.Word, nights: Nights, night: Night) {
+  require moves == word.map(letter => LitLetter { letter, nights })
   claim lit_on(moves, night) == if includes(nights, night) { word } else { [] }
 }
 
 proof fn word_is_spelled(
-  path: [Move],
-  moves: [Move],
+  path: [LitLetter],
+  moves: [LitLetter],
   order: [letters.Word],
   word: letters.Word,
   nights: Nights,
   messages: [Message],
 ) {
   require spells_words(path, order, messages), lights_word(nights, word, messages)
-  require moves == word.map(letter => Move { letter, nights })
+  require moves == word.map(letter => LitLetter { letter, nights })
   claim spells_words(path + moves, order + [word], messages)
 
   prove every night, message in messages {
