@@ -5,13 +5,11 @@
 // there are fuses. This is a beam search: it keeps only the most promising drafts of each length.
 import ./letters { Message }
 import ./lighting { LitLetter, lit_on }
-import ./night_sets {
-  Night, Nights, includes, is_inside, max_messages, nights_where, only, with_night,
-}
+import ./night_sets { Night, Nights, includes, is_inside, max_messages, only, with_night }
 import ./repeated_words
 import ./sign { FuseCount, Sign, max_fuses }
 import ./tidying { is_tidy_solution, tidied }
-import ./word_signs { WiredWord }
+import ./word_signs
 
 part proofs/builder
 
@@ -238,66 +236,9 @@ fn search(messages: [Message], fuses: FuseCount, width: Int) -> Sign? {
   none
 }
 
-// Lights each word whole, on the nights that use it. The search easily misses this sign, because it
-// spends fuses on sharing single letters.
-fn word_sign(messages: [Message], fuses: FuseCount) -> Sign? {
-  require messages.size <= max_messages
-  claim if result is some(built) { sign.is_solution(built, messages, fuses) }
-  claim matches_word_signs(result, messages, fuses)
-
-  order = try word_signs.find_order(messages)
-  used = word_signs.vocabularies(messages)
-  nights = order.map(word => nights_where(used.map(vocabulary => vocabulary.has(word))))
-  circuits = Set.of(nights).keys()
-  prove are_nights_of(nights, order, messages)
-  prove every wired: List<WiredWord> {
-    if word_signs.is_word_sign(wired, messages) and word_signs.fits(wired, fuses) {
-      circuits.size <= fuses and order.sum(word => word.size) <= word_signs.length(wired)
-    }
-  } by {
-    word_signs_are_alike(wired, order, nights, circuits, messages, fuses)
-  }
-
-  if circuits.size > fuses { return none }
-  lighting.wire(path_of_words(order, nights, proof_only(messages)), proof_only(circuits))
-}
-
-fn path_of_words(
-  order: [letters.Word],
-  nights: [Nights],
-  messages: ProofOnly<List<Message>>,
-) -> List<LitLetter> {
-  proved require word_signs.is_word_order(order, messages)
-    and are_nights_of(nights, order, messages)
-  claim result.size == order.sum(word => word.size)
-    and every move in result { nights.has(move.nights) }
-  claim every night, message in messages { lit_on(result, night) == message.letters }
-
-  var path = List<LitLetter>()
-  for at, word in order {
-    // Each night shows its own words so far, and so in the end its whole message.
-    invariant spells_words(path, order[..at], messages)
-
-    moves = word.map(letter => LitLetter { letter, nights: nights[at] })
-    proof word_is_spelled(path, moves, order[..at], word, nights[at], messages)
-    path += moves
-  }
-
-  path
-}
-
 // The beam's width times the letters in all the messages. Longer messages get a narrower beam, so
 // that they take about as long.
 const effort = 20_000
-
-// If a word sign fits the fuse box, then a sign was found, and it's no longer.
-pub spec fn matches_word_signs(found: Sign?, messages: [Message], fuses: Int) -> Bool {
-  every wired: List<WiredWord> {
-    if word_signs.is_word_sign(wired, messages) and word_signs.fits(wired, fuses) {
-      found is some(built) and built.size <= word_signs.length(wired)
-    }
-  }
-}
 
 // Of two signs of one length, the one that was found first stays.
 fn beats(found: Sign?, best: Sign?) -> Bool {
@@ -316,11 +257,11 @@ fn improved(take best: Sign?, take found: Sign?, messages: [Message], fuses: Fus
 fn found_with(messages: [Message], fuses: FuseCount) -> Sign? {
   require 1 <= messages.size <= max_messages
   claim if result is some(built) { is_tidy_solution(built, messages, fuses) }
-  claim matches_word_signs(result, messages, fuses)
+  claim word_signs.is_no_worse_than_any(result, messages, fuses)
 
   width = effort.ceil_div(messages.sum(message => message.letters.size))
   var best = improved(none, search(messages, fuses, width), messages, fuses)
-  best = improved(best, word_sign(messages, fuses), messages, fuses)
+  best = improved(best, word_signs.find_sign(messages, fuses), messages, fuses)
   improved(best, repeated_words.shortest_sign(messages, fuses), messages, fuses)
 }
 
@@ -329,7 +270,7 @@ fn found_with(messages: [Message], fuses: FuseCount) -> Sign? {
 pub fn build(messages: [Message], fuses: FuseCount) -> Sign? {
   require 1 <= messages.size <= max_messages
   claim if result is some(built) { is_tidy_solution(built, messages, fuses) }
-  claim matches_word_signs(result, messages, fuses)
+  claim word_signs.is_no_worse_than_any(result, messages, fuses)
   claim is_best_found(result, messages, 1, fuses)
 
   var best = found_with(messages, fuses)

@@ -1,7 +1,9 @@
 // The answer that anyone sees when phrases share whole words: a word sign, which has each word on
 // it just once. For signs that may repeat a word, see repeated_words.stet.
 import ./letters { Message, Word }
-import ./sign { Fuse }
+import ./lighting { LitLetter, lit_on }
+import ./night_sets { Night, Nights, includes, max_messages, nights_where }
+import ./sign { Fuse, FuseCount, Sign }
 
 part proofs/word_signs
 
@@ -24,7 +26,7 @@ pub spec fn is_word_order(order: [Word], messages: [Message]) -> Bool {
     }
 }
 
-pub spec fn have_no_order(messages: [Message]) -> Bool {
+spec fn have_no_order(messages: [Message]) -> Bool {
   every order: List<Word> { not is_word_order(order, messages) }
 }
 
@@ -38,14 +40,23 @@ pub spec fn fits(wired: [WiredWord], fuses: Int) -> Bool {
 
 pub spec fn length(wired: [WiredWord]) -> Int { wired.sum(each => each.word.size) }
 
+// If a word sign fits the fuse box, then a sign was found, and it's no longer.
+pub spec fn is_no_worse_than_any(found: Sign?, messages: [Message], fuses: Int) -> Bool {
+  every wired: List<WiredWord> {
+    if is_word_sign(wired, messages) and fits(wired, fuses) {
+      found is some(built) and built.size <= length(wired)
+    }
+  }
+}
+
 // Each message's words, for looking up. A message may have thousands.
-pub fn vocabularies(messages: [Message]) -> List<Set<Word>> {
+fn vocabularies(messages: [Message]) -> List<Set<Word>> {
   claim are_vocabularies(result, messages)
 
   messages.map(message => Set.of(message.words))
 }
 
-pub spec fn are_vocabularies(used: [Set<Word>], messages: [Message]) -> Bool {
+spec fn are_vocabularies(used: [Set<Word>], messages: [Message]) -> Bool {
   used.size == messages.size and every night, message in messages {
     every word: Word { used[night].has(word) == message.words.has(word) }
   }
@@ -73,7 +84,7 @@ fn next_word(messages: [Message], used: [Set<Word>], placed: [Size]) -> Word? {
 }
 
 // Puts the words in order for a word sign, if there's any such order.
-pub fn find_order(messages: [Message]) -> List<Word>? {
+fn find_order(messages: [Message]) -> List<Word>? {
   claim if result is some(order) { is_word_order(order, messages) }
   claim if result is none { have_no_order(messages) }
 
@@ -105,4 +116,50 @@ pub fn find_order(messages: [Message]) -> List<Word>? {
   }
 
   order
+}
+
+// Lights each word whole, on the nights that use it.
+pub fn find_sign(messages: [Message], fuses: FuseCount) -> Sign? {
+  require messages.size <= max_messages
+  claim if result is some(built) { sign.is_solution(built, messages, fuses) }
+  claim is_no_worse_than_any(result, messages, fuses)
+
+  order = try find_order(messages)
+  used = vocabularies(messages)
+  nights = order.map(word => nights_where(used.map(vocabulary => vocabulary.has(word))))
+  circuits = Set.of(nights).keys()
+  prove are_nights_of(nights, order, messages)
+  prove every wired: List<WiredWord> {
+    if is_word_sign(wired, messages) and fits(wired, fuses) {
+      circuits.size <= fuses and order.sum(word => word.size) <= length(wired)
+    }
+  } by {
+    word_signs_are_alike(wired, order, nights, circuits, messages, fuses)
+  }
+
+  if circuits.size > fuses { return none }
+  lighting.wire(light_words(order, nights, proof_only(messages)), proof_only(circuits))
+}
+
+fn light_words(
+  order: [Word],
+  nights: [Nights],
+  messages: ProofOnly<List<Message>>,
+) -> List<LitLetter> {
+  proved require is_word_order(order, messages) and are_nights_of(nights, order, messages)
+  claim result.size == order.sum(word => word.size)
+    and every lit in result { nights.has(lit.nights) }
+  claim every night, message in messages { lit_on(result, night) == message.letters }
+
+  var lit_row = List<LitLetter>()
+  for at, word in order {
+    // Each night shows its own words so far, and so in the end its whole message.
+    invariant spells_words(lit_row, order[..at], messages)
+
+    lit_word = word.map(letter => LitLetter { letter, nights: nights[at] })
+    proof word_is_spelled(lit_row, lit_word, order[..at], word, nights[at], messages)
+    lit_row += lit_word
+  }
+
+  lit_row
 }

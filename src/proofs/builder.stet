@@ -91,101 +91,6 @@ proof fn move_is_described(
   claim next.describes(path + [move], messages)
 }
 
-spec fn lights_word(nights: Nights, word: letters.Word, messages: [Message]) -> Bool {
-  every night in 0..max_messages {
-    includes(nights, night) == (night < messages.size and messages[night].words.has(word))
-  }
-}
-
-spec fn are_nights_of(nights: [Nights], order: [letters.Word], messages: [Message]) -> Bool {
-  messages.size <= max_messages
-    and nights.size == order.size
-    and every at, word in order { lights_word(nights[at], word, messages) }
-}
-
-// On each night, the path lights those of these words that the message uses.
-spec fn spells_words(path: [LitLetter], order: [letters.Word], messages: [Message]) -> Bool {
-  messages.size <= max_messages and every night, message in messages {
-    lit_on(path, night) == order.filter(word => message.words.has(word)).flat_map(word => word)
-  }
-}
-
-proof fn word_is_lit_whole(moves: [LitLetter], word: letters.Word, nights: Nights, night: Night) {
-  require moves == word.map(letter => LitLetter { letter, nights })
-  claim lit_on(moves, night) == if includes(nights, night) { word } else { [] }
-}
-
-proof fn word_is_spelled(
-  path: [LitLetter],
-  moves: [LitLetter],
-  order: [letters.Word],
-  word: letters.Word,
-  nights: Nights,
-  messages: [Message],
-) {
-  require spells_words(path, order, messages), lights_word(nights, word, messages)
-  require moves == word.map(letter => LitLetter { letter, nights })
-  claim spells_words(path + moves, order + [word], messages)
-
-  prove every night, message in messages {
-    lit_on(path + moves, night)
-      == (order + [word]).filter(each => message.words.has(each)).flat_map(each => each)
-  } by {
-    word_is_lit_whole(moves, word, nights, night)
-  }
-}
-
-proof fn same_nights_are_equal(one: Nights, other: Nights) {
-  require every night in 0..max_messages { includes(one, night) == includes(other, night) }
-  claim one == other
-}
-
-// Whatever their order, word signs have the same words, and need the same fuses.
-proof fn word_signs_are_alike(
-  wired: [WiredWord],
-  order: [letters.Word],
-  nights: [Nights],
-  circuits: [Nights],
-  messages: [Message],
-  fuses: FuseCount,
-) {
-  require word_signs.is_word_sign(wired, messages), word_signs.fits(wired, fuses)
-  require word_signs.is_word_order(order, messages), are_nights_of(nights, order, messages)
-  require circuits.all_distinct(each => each), every each in circuits { nights.has(each) }
-  claim circuits.size <= fuses and order.sum(word => word.size) <= word_signs.length(wired)
-
-  theirs = wired.map(each => each.word)
-  word_signs.no_more_letters(order, theirs)
-  each_circuit_takes_a_fuse(wired, circuits, messages, fuses)
-}
-
-spec fn fuse_for(nights: Nights, wired: [WiredWord], messages: [Message]) -> Int {
-  at = wired.find_where(each => lights_word(nights, each.word, messages)) else return 0
-  wired[at].fuse
-}
-
-proof fn each_circuit_takes_a_fuse(
-  wired: [WiredWord],
-  circuits: [Nights],
-  messages: [Message],
-  fuses: FuseCount,
-) {
-  require word_signs.is_word_sign(wired, messages), word_signs.fits(wired, fuses)
-  require circuits.all_distinct(each => each)
-  require every circuit in circuits { wired.any(each => lights_word(circuit, each.word, messages)) }
-  claim circuits.size <= fuses
-
-  prove every one in circuits {
-    every other in circuits {
-      if fuse_for(one, wired, messages) == fuse_for(other, wired, messages) { one == other }
-    }
-  } by {
-    same_nights_are_equal(one, other)
-  }
-
-  pigeonhole_in_range(circuits, nights => fuse_for(nights, wired, messages), 1, fuses + 1)
-}
-
 // This is the shortest of what's found with each number of fuses from `fewest` to `most`.
 spec fn is_best_found(best: Sign?, messages: [Message], fewest: Int, most: Int) -> Bool {
   1 <= messages.size <= max_messages

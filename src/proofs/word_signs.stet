@@ -1,5 +1,7 @@
-// Why taking any word that can come next never loses an order that was there to be found.
+// Why a word sign is found whenever one fits the fuse box, and why it works.
 part of word_signs
+
+// Taking any word that can come next never loses an order that was there to be found.
 
 spec fn have_no_repeats(messages: [Message]) -> Bool {
   every message in messages { message.words.all_distinct(word => word) }
@@ -131,11 +133,110 @@ proof fn getting_stuck_rules_out_orders(
   }
 }
 
-pub proof fn no_more_letters(few: [Word], all: [Word]) {
+// Each night shows its own words.
+
+spec fn lights_word(nights: Nights, word: Word, messages: [Message]) -> Bool {
+  every night in 0..max_messages {
+    includes(nights, night) == (night < messages.size and messages[night].words.has(word))
+  }
+}
+
+spec fn are_nights_of(nights: [Nights], order: [Word], messages: [Message]) -> Bool {
+  messages.size <= max_messages
+    and nights.size == order.size
+    and every at, word in order { lights_word(nights[at], word, messages) }
+}
+
+// On each night, the lit_row lights those of these words that the message uses.
+spec fn spells_words(lit_row: [LitLetter], order: [Word], messages: [Message]) -> Bool {
+  messages.size <= max_messages and every night, message in messages {
+    lit_on(lit_row, night) == order.filter(word => message.words.has(word)).flat_map(word => word)
+  }
+}
+
+proof fn word_is_lit_whole(lit_word: [LitLetter], word: Word, nights: Nights, night: Night) {
+  require lit_word == word.map(letter => LitLetter { letter, nights })
+  claim lit_on(lit_word, night) == if includes(nights, night) { word } else { [] }
+}
+
+proof fn word_is_spelled(
+  lit_row: [LitLetter],
+  lit_word: [LitLetter],
+  order: [Word],
+  word: Word,
+  nights: Nights,
+  messages: [Message],
+) {
+  require spells_words(lit_row, order, messages), lights_word(nights, word, messages)
+  require lit_word == word.map(letter => LitLetter { letter, nights })
+  claim spells_words(lit_row + lit_word, order + [word], messages)
+
+  prove every night, message in messages {
+    lit_on(lit_row + lit_word, night)
+      == (order + [word]).filter(each => message.words.has(each)).flat_map(each => each)
+  } by {
+    word_is_lit_whole(lit_word, word, nights, night)
+  }
+}
+
+// No other word sign is shorter, or fits a smaller box.
+
+proof fn no_more_letters(few: [Word], all: [Word]) {
   require few.all_distinct(word => word), every word in few { all.has(word) }
   claim few.sum(word => word.size) <= all.sum(word => word.size)
 
   if few.last() is some(last) and all.find(last) is some(at) {
     no_more_letters(few[..few.size - 1], all.without(at))
   }
+}
+
+proof fn same_nights_are_equal(one: Nights, other: Nights) {
+  require every night in 0..max_messages { includes(one, night) == includes(other, night) }
+  claim one == other
+}
+
+// Whatever their order, word signs have the same words, and need the same fuses.
+proof fn word_signs_are_alike(
+  wired: [WiredWord],
+  order: [Word],
+  nights: [Nights],
+  circuits: [Nights],
+  messages: [Message],
+  fuses: FuseCount,
+) {
+  require is_word_sign(wired, messages), fits(wired, fuses)
+  require is_word_order(order, messages), are_nights_of(nights, order, messages)
+  require circuits.all_distinct(each => each), every each in circuits { nights.has(each) }
+  claim circuits.size <= fuses and order.sum(word => word.size) <= length(wired)
+
+  theirs = wired.map(each => each.word)
+  no_more_letters(order, theirs)
+  each_circuit_takes_a_fuse(wired, circuits, messages, fuses)
+}
+
+spec fn fuse_for(nights: Nights, wired: [WiredWord], messages: [Message]) -> Int {
+  at = wired.find_where(each => lights_word(nights, each.word, messages)) else return 0
+  wired[at].fuse
+}
+
+proof fn each_circuit_takes_a_fuse(
+  wired: [WiredWord],
+  circuits: [Nights],
+  messages: [Message],
+  fuses: FuseCount,
+) {
+  require is_word_sign(wired, messages), fits(wired, fuses)
+  require circuits.all_distinct(each => each)
+  require every circuit in circuits { wired.any(each => lights_word(circuit, each.word, messages)) }
+  claim circuits.size <= fuses
+
+  prove every one in circuits {
+    every other in circuits {
+      if fuse_for(one, wired, messages) == fuse_for(other, wired, messages) { one == other }
+    }
+  } by {
+    same_nights_are_equal(one, other)
+  }
+
+  pigeonhole_in_range(circuits, nights => fuse_for(nights, wired, messages), 1, fuses + 1)
 }
