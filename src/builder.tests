@@ -1,4 +1,4 @@
-import ./helpers { messages_of }
+import ./helpers { CommonLetter, Word, messages_of, text_of }
 import ./player
 
 fn built_size(texts: [Str], fuses: FuseCount) -> Int? {
@@ -24,25 +24,20 @@ test "nine messages with nothing in common take all nine fuses" {
   expect built_size(texts, 8) is none
 }
 
-// Few letters, so that generated messages overlap in many ways.
-type Letter = a | b | c
-type Word = List<Letter> where 1 <= it.size <= 6
-type Words = List<Word> where 1 <= it.size <= max_messages
-
-fn message_of(word: [Letter]) -> Message { Message.parse(word.map(letter => letter.name).join("")) }
+type Words = List<Word<6>> where 1 <= it.size <= max_messages
 
 test "with a fuse for each message, even the narrowest beam finds a working sign" (
   words: Words,
   spare: FuseCount,
 ) {
-  messages = words.map(word => message_of(word))
+  messages = words.map(word => Message.parse(text_of(word)))
   fuses = max(spare, messages.size)
   built = search(messages, fuses, 1) else panic("no sign")
   expect sign.solves(built, messages, fuses)
 }
 
 type FewFuses = Int where 1 <= it <= 4
-type HiddenSign = List<(Letter, FewFuses)> where 1 <= it.size <= 16
+type HiddenSign = List<(CommonLetter, FewFuses)> where 1 <= it.size <= 16
 type BeamWidth = Int where 1 <= it <= 40
 
 // Random messages seldom have a sign with few fuses, so these are read off one.
@@ -53,18 +48,18 @@ test "with fewer fuses than messages, a sign that's found works" (
   width: BeamWidth,
 ) {
   words = pulls.map(pull => hidden.filter(tube => not pull[tube.1 - 1]).map(tube => tube.0))
-  messages = words.filter(word => not word.is_empty()).map(word => message_of(word))
+  messages = words.filter(word => not word.is_empty()).map(word => Message.parse(text_of(word)))
   if fuses >= messages.size { return }
   built = search(messages, fuses, width) else return
   expect player.spells_all(built, messages) and built.all(tube => tube.fuse <= fuses)
 }
 
 test "dropping drafts early leaves the beam as it would have been" (
-  words: [Word; 4],
+  words: [Word<6>; 4],
   fuses: FuseCount,
   width: BeamWidth,
 ) {
-  messages = words.map(word => message_of(word))
+  messages = words.map(word => Message.parse(text_of(word)))
   var steps = List<Step>(), beam: List<Draft> = [draft_of(Progress {}, none, messages)]
   while not beam.is_empty() {
     var same_steps = copy steps
@@ -101,13 +96,11 @@ fn can_finish(edit tubes: List<(Char, Int)>, room: Int, messages: [Message], fus
   false
 }
 
-type ShortWord = List<Letter> where 1 <= it.size <= 2
-
 test "on tiny puzzles, no sign is shorter than the one that's built" (
-  words: [ShortWord; 3],
+  words: [Word<2>; 3],
   fuses: FewFuses,
 ) {
-  messages = words.map(word => message_of(word))
+  messages = words.map(word => Message.parse(text_of(word)))
   room = if build(messages, fuses) is some(built) {
     expect sign.solves(built, messages, fuses)
     built.size - 1

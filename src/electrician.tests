@@ -1,4 +1,4 @@
-import ./helpers { draft_of }
+import ./helpers { Letter, draft_of, text_of }
 import ./player
 
 fn finishes(row: Str, draft: Str, puzzle: Puzzle, take patience: Patience = :endless) -> Bool {
@@ -25,15 +25,13 @@ test "the search agrees with trying every way to fill the blanks" (seed: Int) {
     == player.can_finish(row, draft, puzzle.messages, puzzle.fuses)
 }
 
-type Letter = a | b | c | d
-
 // This makes no Puzzle, since finding par for nine such messages is slow.
 test "any part of a working sign can be finished, with nine fuses and nine nights" (
   parts: [(Letter, Fuse, Bool); 10],
   pulls: [sign.Pull; 9],
 ) {
   set_time_limit(120s)
-  row = parts.map(part => part.0.name.upper_ascii()).join("")
+  row = text_of(parts.map(part => part.0))
   tubes = helpers.sign_of(row, parts.map(part => "{part.1}").join(""))
   texts = pulls.map(pull => letters.to_text(sign.lit_letters(tubes, pull)))
   messages = texts.map(text => Message.parse(if text.is_empty() { row } else { text }))

@@ -1,4 +1,4 @@
-import ./helpers
+import ./helpers { Word, text_of }
 import ./letters { Message }
 import ./player
 import ./sign { Sign, Tube }
@@ -1014,9 +1014,7 @@ fn Game.check_scores(edit self, cards: [Card], here: Int) {
   }
 }
 
-type Letter = a | b | c
-type Word = List<Letter> where 1 <= it.size <= 3
-type Words = List<Word> where 2 <= it.size <= 4
+type Words = List<Word<3>> where 2 <= it.size <= 4
 type Attempts = List<Attempt> where 1 <= it.size <= 3
 type MotelNumber = Int where 0 <= it <= 3
 type BoxSize = Int where 0 <= it <= 10
@@ -1069,7 +1067,7 @@ test "every verdict, picture and score agrees with a scorecard" (turns: Turns) {
         if here == cards.size { cards.push(game.read_card()) }
       }
       :friend(words, fuses) => {
-        texts = words.map(word => word.map(letter => letter.name).join("").upper_ascii())
+        texts = words.map(word => text_of(word))
         if game.say("friend {texts.join(", ")}, {fuses}").starts_with("I found no sign") {
           expect fuses < words.size
         } else {

@@ -13,6 +13,15 @@ pub fn sign_of(row: Str, wiring: Str) -> Sign {
 
 pub fn draft_of(typed: Str) -> Draft { typed.chars.map(c => Fuse.of(try c.to_digit(10))) }
 
+// Generated words have few letters, so that they overlap in many ways.
+pub type Letter = a | b | c | d
+pub type CommonLetter = Letter where it is not :d
+pub type Word<longest> = List<CommonLetter> where 1 <= it.size <= longest
+
+pub fn text_of(word: [Letter], alphabet: Str = "ABCD") -> Text {
+  word.map(letter => "{alphabet.char_list()[Int(letter)]}").join("")
+}
+
 // A row, a draft and a puzzle whose messages the row holds, all small enough to try every wiring.
 // Returns none if the puzzle is refused.
 pub fn small_case(seed: Int) -> (Text, Text, Puzzle)? {

@@ -1,4 +1,5 @@
 import random
+import ./helpers { Word, text_of }
 import ./player
 import ./sign { FuseCount }
 import ./view
@@ -36,12 +37,10 @@ fn check_hints(puzzle: Puzzle) {
     == ["My row is {whole}. Wire it, or type answer to see my wiring."]
 }
 
-type Letter = a | b | c
-type Word = List<Letter> where 1 <= it.size <= 5
-type Words = List<Word> where 2 <= it.size <= 5
+type Words = List<Word<5>> where 2 <= it.size <= 5
 
 test "every hint agrees with the picture of the answer" (words: Words, fuses: FuseCount) {
-  texts = words.map(word => word.map(letter => letter.name).join(""))
+  texts = words.map(word => text_of(word))
   puzzle = Puzzle.parse(texts.map(text => text[..]), fuses) catch _ {
     expect fuses < words.size
     return

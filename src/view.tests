@@ -1,4 +1,4 @@
-import ./helpers { messages_of, sign_of }
+import ./helpers { CommonLetter, Word, messages_of, sign_of, text_of }
 import ./player
 
 test "each night shows the lit letters and the fuses to pull" {
@@ -65,14 +65,12 @@ test "each place's number starts under its letter, however long the row" {
   }
 }
 
-type Letter = a | b | c
-
 // This reads the picture back as a player would, and works the fuse box by hand.
 test "each night's picture is the sign with the named fuses pulled" (
-  parts: List<(Letter, Fuse, Bool)>,
+  parts: List<(CommonLetter, Fuse, Bool)>,
 ) {
-  row = parts.map(part => part.0.name.upper_ascii())
-  wanted = parts.filter(part => part.2).map(part => part.0.name.upper_ascii()).join("")
+  row = parts.map(part => text_of([part.0]))
+  wanted = text_of(parts.filter(part => part.2).map(part => part.0))
   if wanted.is_empty() { return }
   tubes = sign_of(row.join(""), parts.map(part => "{part.1}").join(""))
   line = wired_sign(tubes, messages_of([wanted]))[4]
@@ -87,14 +85,16 @@ test "each night's picture is the sign with the named fuses pulled" (
 }
 
 // A letter of a sign, and which of the messages need it.
-data Part { letter: Letter, fuse: Fuse, is_needed: [Bool; 9] }
+data Part { letter: CommonLetter, fuse: Fuse, is_needed: [Bool; 9] }
 type Parts = List<Part> where 1 <= it.size <= 12
 type NightCount = Int where 2 <= it <= 9
 
-const symbols = ['A', 'É', '旅']
+// A plain letter, an accented one and a wide one.
+const alphabet = "AÉ旅"
 
 fn tubes_of(parts: [Part]) -> List<Tube> {
-  parts.map(part => Tube { letter: symbols[Int(part.letter)], fuse: part.fuse })
+  row = text_of(parts.map(part => part.letter), alphabet)
+  sign.wire(row.char_list(), parts.map(part => part.fuse))
 }
 
 // The row holds each of these messages, though the wiring may not spell it.
@@ -156,13 +156,12 @@ test "in color, the picture is the same, and each fuse has its own color" (
   }
 }
 
-type Word = List<Letter> where 1 <= it.size <= 6
-
-fn row_of(word: [Letter]) -> List<Char> { word.map(letter => symbols[Int(letter)]) }
-
-test "a row with no wiring lights as much of each message as fits" (word: Word, wanted: [Word; 3]) {
-  row = row_of(word)
-  messages = wanted.map(each => Message.parse(letters.to_text(row_of(each))))
+test "a row with no wiring lights as much of each message as fits" (
+  word: Word<6>,
+  wanted: [Word<6>; 3],
+) {
+  row = text_of(word, alphabet).char_list()
+  messages = wanted.map(each => Message.parse(text_of(each, alphabet)))
   lines = unwired_row(row, messages)
   expect unwired_row(row, messages, :color).map(line => split_colors(line).0) == lines
   expect player.strip_of(lines, "Sign").symbols == row
