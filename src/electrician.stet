@@ -1,4 +1,4 @@
-// Works out whether a draft can be finished. Unlike the builder's, this search is exhaustive.
+// Works out whether a draft can be finished. Unlike the beam search, this one is exhaustive.
 //
 // It goes along the row, and tries each letter on each set of the nights that want it next. Such a
 // set is a circuit, and each different one takes a fuse.

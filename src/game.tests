@@ -149,7 +149,7 @@ test "a box that my best sign of whole words fits is accepted" {
   }
 }
 
-test "the search sets par where a word sign is missing, longer or too big for the fuse box" {
+test "the beam search sets par where a word sign is missing, longer or too big for the fuse box" {
   var game = hotel_game()
   expect game.visit(each("hot tub, tub hot", "hot tub, bathtub")).answer.size == 9
   expect game.say("friend hotel, motel, 1").starts_with("I found no sign")

@@ -22,6 +22,8 @@ pub fn text_of(word: [Letter], alphabet: Str = "ABCD") -> Text {
   word.map(letter => "{alphabet.char_list()[Int(letter)]}").join("")
 }
 
+pub type FewFuses = Int where 1 <= it <= 4
+
 // A row, a draft and a puzzle whose messages the row holds, all small enough to try every wiring.
 // Returns none if the puzzle is refused.
 pub fn small_case(seed: Int) -> (Text, Text, Puzzle)? {

@@ -49,7 +49,7 @@ test "every hint agrees with the picture of the answer" (words: Words, fuses: Fu
   check_hints(puzzle)
 }
 
-test "the hint has a message for every fuse, though the search finds a sign with a spare one" {
+test "the hint has a message for every fuse, though the beam search finds a sign with a spare one" {
   texts =
     "BBAAABABBAB BBAAAAABBBBABABBBAAB ABBAB BAAABBBBBABBBAAB BBAAAABBABBBAAB BAABBBABBBAB ABBAB"
   check_hints(Puzzle.parse(texts.words().list(), 7))

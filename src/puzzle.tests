@@ -24,7 +24,7 @@ test "two messages may have the same letters" {
 test "par doesn't count a letter that's dark on every night" {
   texts = ["pool ice", "pool coffee", "pool", "ice hot", "coffee ice hot", "pool ice hot", "ice"]
 
-  // The search comes to POOLICOFFEEICEHOT, whose first I no message needs.
+  // The beam search comes to POOLICOFFEEICEHOT, whose first I no message needs.
   expect Puzzle.parse(texts).par() <= "POOLCOFFEEICEHOT".size
 }
 

@@ -36,7 +36,7 @@ make_par() {
 }
 
 make_par "$(messages 2000 ABCDEFGHIJKLMNOPQRSTUVWXYZ)"
-# The search has the most choices when messages want the same letter.
+# The beam search has the most choices when messages want the same letter.
 make_par "$(messages 500 AB)"
 make_par "$(messages 8 A)"
 make_par "$(messages 500 A)"

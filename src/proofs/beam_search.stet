@@ -1,5 +1,5 @@
-// Why a sign that the search finishes always works: each draft's progress is true of its letters.
-part of builder
+// Why a finished candidate always works: each one's progress is true of its letters.
+part of beam_search
 
 spec fn points_before(last: Step?, end: Int) -> Bool {
   if last is some(step) and step.previous is some(at) { at < end } else { true }
@@ -9,7 +9,7 @@ spec fn is_linked(steps: [Step]) -> Bool {
   every at, step in steps { points_before(step, at) }
 }
 
-// The letters of the draft that ends with `last`, from left to right.
+// The letters of the candidate that ends with `last`, from left to right.
 spec fn path_to(last: Step?, steps: [Step]) -> [LitLetter] {
   decreases steps.size
 
@@ -55,26 +55,26 @@ spec fn Progress.is_finished(self, messages: [Message]) -> Bool {
     and every night, message in messages { @spelled[night] == message.letters.size }
 }
 
-spec fn Draft.is_sound(self, steps: [Step], messages: [Message], fuses: Int) -> Bool {
+spec fn Candidate.is_sound(self, steps: [Step], messages: [Message], fuses: Int) -> Bool {
   points_before(@last, steps.size)
     and @progress.fuses_used <= fuses
     and @progress.describes(path_to(@last, steps), messages)
     and (@letters_left != 0 or @progress.is_finished(messages))
 }
 
-spec fn are_sound(drafts: [Draft], steps: [Step], messages: [Message], fuses: Int) -> Bool {
-  every draft in drafts { draft.is_sound(steps, messages, fuses) }
+spec fn are_sound(candidates: [Candidate], steps: [Step], messages: [Message], fuses: Int) -> Bool {
+  every candidate in candidates { candidate.is_sound(steps, messages, fuses) }
 }
 
-proof fn drafts_stay_sound(
-  drafts: [Draft],
+proof fn candidates_stay_sound(
+  candidates: [Candidate],
   steps: [Step],
   more: [Step],
   messages: [Message],
   fuses: Int,
 ) {
-  require are_sound(drafts, steps, messages, fuses), steps.is_prefix_of(more)
-  claim are_sound(drafts, more, messages, fuses)
+  require are_sound(candidates, steps, messages, fuses), steps.is_prefix_of(more)
+  claim are_sound(candidates, more, messages, fuses)
 }
 
 proof fn move_is_described(
@@ -89,19 +89,4 @@ proof fn move_is_described(
   require progress.allows(move, messages, fuses)
   require next.follows(progress, move.nights)
   claim next.describes(path + [move], messages)
-}
-
-// This is the shortest of what's found with each number of fuses from `fewest` to `most`.
-spec fn is_best_found(best: Sign?, messages: [Message], fewest: Int, most: Int) -> Bool {
-  1 <= messages.size <= max_messages
-    and 1 <= fewest
-    and most <= max_fuses
-    and (any fuses in fewest..=most { best == found_with(messages, fuses) })
-    and every fuses in fewest..=most {
-      found_with(messages, fuses) returns _ and is_no_worse(best, found_with(messages, fuses))
-    }
-}
-
-spec fn is_no_worse(one: Sign?, other: Sign?) -> Bool {
-  if other is some(theirs) { one is some(ours) and ours.size <= theirs.size } else { true }
 }
