@@ -42,6 +42,24 @@ fn respelled(word: Str, edit rng: random.Rng) -> Text {
   }
 }
 
+// What a sign shows on some nights, each with some of its fuses pulled, and the fuses and letters
+// that it needs for them.
+data Readings { nights: List<List<Text>>, fuses: Int, length: Int }
+
+fn read_off(hidden: [(Str, Int)], night_count: Int, edit rng: random.Rng) -> Readings {
+  var nights = List<List<Text>>(), nights_of = Map<Int, List<Int>>()
+  while nights.size < night_count {
+    is_lit = List.filled_by(max_fuses, _ => rng.below(2) == 0)
+    lit = hidden.filter(((_, fuse)) => is_lit[fuse])
+    for (_, fuse) in lit { nights_of.get_or_insert(fuse, []).push_unique(nights.size) }
+    if not lit.is_empty() { nights.push(lit.map(((part, _)) => "{part}")) }
+  }
+
+  length =
+    hidden.sum(((part, fuse)) => if nights_of.has(fuse) { part.replace(" ", "").size } else { 0 })
+  Readings { nights, fuses: Set.of(nights_of.values()).size, length }
+}
+
 test "a puzzle made by leaving words out of a sign is accepted, and its par is no longer" (
   seed: Int,
   has_usual_box: Bool,
@@ -49,46 +67,26 @@ test "a puzzle made by leaving words out of a sign is accepted, and its par is n
   set_time_limit(120s)
   var rng = random.new(seed), deck = motel_words.words().list()
   rng.shuffle(edit deck)
-  nights = rng.between(2, max_messages)
-  hidden = deck[..rng.between(2, 12)].map(word => (word, rng.below(usual_fuses(nights))))
-
-  var texts = List<Text>(), nights_of = Map<Text, List<Int>>()
-  while texts.size < nights {
-    is_lit = List.filled_by(max_fuses, _ => rng.below(2) == 0)
-    lit = hidden.filter(((_, fuse)) => is_lit[fuse]).map(((word, _)) => word)
-    for word in lit { nights_of.get_or_insert(word, []).push(texts.size) }
-    if not lit.is_empty() {
-      texts.push(lit.map(word => respelled(word, edit rng)).join(" "))
-    }
-  }
-
-  fuses: FuseCount? = if has_usual_box { none } else { Set.of(nights_of.values()).size }
-  puzzle = Puzzle.parse(texts.map(text => text[..]), fuses)
-  expect puzzle.par() <= nights_of.keys().sum(word => word.size)
+  night_count = rng.between(2, max_messages)
+  hidden = deck[..rng.between(2, 12)].map(word => (word, rng.below(usual_fuses(night_count))))
+  readings = read_off(hidden, night_count, edit rng)
+  texts = readings.nights.map(lit => lit.map(word => respelled(word, edit rng)).join(" "))
+  fuses: FuseCount? = if has_usual_box { none } else { readings.fuses }
+  expect Puzzle.parse(texts.map(text => text[..]), fuses).par() <= readings.length
 }
 
-// Reads messages off a sign, each with some of its fuses pulled, and sets them with the smallest
-// box that the sign fits, or one more fuse.
+// Sets messages that are read off a sign, with the smallest box that it fits, or one more fuse.
 fn check_read_off(hidden: [(Str, Int)], edit rng: random.Rng) {
-  nights = rng.between(2, max_messages)
-  var texts = List<Text>(), nights_of = Map<Int, List<Int>>()
-  while texts.size < nights {
-    is_lit = List.filled_by(max_fuses, _ => rng.below(2) == 0)
-    lit = hidden.filter(((_, fuse)) => is_lit[fuse])
-    if lit.is_empty() { continue }
-    for (_, fuse) in lit { nights_of.get_or_insert(fuse, []).push_unique(texts.size) }
-
+  readings = read_off(hidden, rng.between(2, max_messages), edit rng)
+  var texts = List<Text>()
+  for lit in readings.nights {
     // Spaces are free, so the sign's words can run together once some message has had them.
-    is_known = lit.all(((part, _)) => texts.any(text => " {text} ".contains(" {part} ")))
-    texts.push(
-      lit.map(((part, _)) => part).join(if is_known and rng.below(3) == 0 { "" } else { " " })
-    )
+    is_known = lit.all(part => texts.any(text => " {text} ".contains(" {part} ")))
+    texts.push(lit.join(if is_known and rng.below(3) == 0 { "" } else { " " }))
   }
 
-  fuses = min(Set.of(nights_of.values()).size + rng.below(2), max_fuses)
-  length =
-    hidden.sum(((part, fuse)) => if nights_of.has(fuse) { part.replace(" ", "").size } else { 0 })
-  expect Puzzle.parse(texts.map(text => text[..]), fuses).par() <= length
+  fuses = min(readings.fuses + rng.below(2), max_fuses)
+  expect Puzzle.parse(texts.map(text => text[..]), fuses).par() <= readings.length
 }
 
 const notices = """
@@ -105,7 +103,9 @@ test "a puzzle that's read off three to five notices is accepted, and its par is
   check_read_off(List.filled_by(rng.between(3, 5), at => (deck[at], at)), edit rng)
 }
 
-test "so is one that's read off any ten words or fewer, repeats and all" (seed: Int) {
+test "a puzzle read off up to ten words, with repeats, is accepted, and its par is no longer" (
+  seed: Int,
+) {
   set_time_limit(120s)
   var rng = random.new(seed), deck = motel_words.words().list()
   rng.shuffle(edit deck)
