@@ -14,7 +14,7 @@ import ./view { Style }
 import ./letters { Message }
 
 pub type Game {
-  motels: List<Motel>,
+  pub readonly motels: List<Motel>,
   current: Size = 0,
   rng: Rng,
   style: Style,

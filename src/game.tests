@@ -1,15 +1,8 @@
 import ./helpers { Word, text_of }
 import ./letters { Message }
+import ./play/test_game { TestGame, friends_game, game_of, hotel_game, road_game, set_aside }
 import ./player
 import ./sign { Sign, Tube }
-
-fn game_of(texts: [Str]) -> Game {
-  Game.new([Motel.new("The Test Inn", Puzzle.parse(texts))], seed: 1)
-}
-
-fn hotel_game() -> Game { game_of(["hotel", "motel"]) }
-
-fn Game.say(edit self, line: Str) -> Text { @respond(line).join("\n") }
 
 test "the example in the rules works" {
   var game = game_of(["beds", "bar"])
@@ -59,8 +52,8 @@ test "a slip is answered with its reason" {
 }
 
 test "each motel keeps its own row and score" {
-  var game = Game.new(highway.motels(), seed: 1)
-  for line in ["hmotel", "123333"] { _ = game.say(line) }
+  var game = road_game()
+  game.say_all(["hmotel", "123333"])
   expect game.say("next").starts_with("Motel 2: The Seaside Grill")
   expect game.say("123333") == "Write a row of letters first, and then wire it."
   map = game.respond("map")
@@ -86,52 +79,46 @@ test "a friend's puzzle is added to the road" {
   expect game.respond("map").size == 2
 }
 
-// Sets a friend's puzzle, which has to be accepted.
-fn Game.visit(edit self, puzzle: Str) -> Card {
-  expect @say("friend {puzzle}").contains("A Friend's Place")
-  @read_card()
-}
-
 test "par is no longer than the sign that a friend left words out of" {
   var game = hotel_game()
-  card = game.visit(
+  shown = game.visit(
     "clean beds tv, free beds tub open cheap, tub cheap, tv tub open, free clean tub cheap, "
       + "clean tub, clean beds tub cheap, 7"
   )
-  expect card.answer.size <= 27
+  expect shown.answer.size <= 27
 }
 
 test "a fuse for each word is enough, and more fuses don't make par worse than that" {
   (ending, fuses) = each((", 4", 4), ("", 8))
   var game = hotel_game()
-  card =
+  shown =
     game.visit("hot, hot tv, hot pool, tv pool, hot tv pool, cheap tv pool, cheap hot tv{ending}")
-  expect card.answer.size <= 14 and card.fuses == fuses
+  expect shown.answer.size <= 14 and shown.fuses == fuses
   _ = game.say("cheap hot tv pool")
   expect game.say("11111 222 33 4444").contains("It works!")
 }
 
 test "words are compared by their letters, and share a fuse if they share their nights" {
   var game = hotel_game()
-  card = game.visit(
+  shown = game.visit(
     "TV clean open coffee!, tv open, T.V. open rooms, tv open coffee, Clean rooms, "
       + "tv open rooms coffee, 4"
   )
-  expect card.answer.size <= 22
+  expect shown.answer.size <= 22
   _ = game.say("tv clean open rooms coffee")
   expect game.say("11 22222 1111 33333 444444").contains("It works!")
 }
 
 test "par is no longer than a sign that repeats a word, in any box that it fits" {
   var game = hotel_game()
-  card = game.visit(
+  shown = game.visit(
     "free wifi no pets, no smoking, free wifi free breakfast no smoking, "
       + "free breakfast no smoking, free breakfast no pets no smoking"
   )
-  expect card.answer.size <= 36
+  expect shown.answer.size <= 36
   for fuses in [5, 4] {
     expect game.say("fuses {fuses}").contains("with {fuses} fuses.")
-    expect game.read_card().answer.size <= 36
+    expect game.read_puzzle().answer.size <= 36
   }
 
   _ = game.say("free wifi free breakfast no pets no smoking")
@@ -145,7 +132,7 @@ test "a box that my best sign of whole words fits is accepted" {
   for fuses in [4, 3] {
     reply = game.say("fuses {fuses}")
     expect reply.contains("with {fuses} fuses.") and reply.contains("Your best: 24 letters")
-    expect game.read_card().answer.size <= 24
+    expect game.read_puzzle().answer.size <= 24
   }
 }
 
@@ -175,8 +162,8 @@ test "each hint gives more away" {
 
 test "the first hint skips no fuse, and has no two for the same messages" {
   var game = hotel_game()
-  card = game.visit("pool ice, pool coffee, pool, ice hot, coffee ice hot, pool ice hot, ice")
-  expect card.answer.size <= 16
+  shown = game.visit("pool ice, pool coffee, pool, ice hot, coffee ice hot, pool ice hot, ice")
+  expect shown.answer.size <= 16
   expect game.say("hint") == """
     Here's what each fuse does in my sign:
       Fuse 1 lights 4 letters for POOL ICE / POOL COFFEE / POOL / POOL ICE HOT
@@ -184,26 +171,26 @@ test "the first hint skips no fuse, and has no two for the same messages" {
       Fuse 3 lights 3 letters for POOL ICE / ICE HOT / COFFEE ICE HOT / POOL ICE HOT / ICE
       Fuse 4 lights 3 letters for ICE HOT / COFFEE ICE HOT / POOL ICE HOT
     """
-  expect card.answer == helpers.sign_of("POOLCOFFEEICEHOT", "1111222222333444")
+  expect shown.answer == helpers.sign_of("POOLCOFFEEICEHOT", "1111222222333444")
 }
 
 test "following the last hint doesn't run a command" {
   word = each("EXIT", "QUIT", "HELP", "GO", "SIGN", "FRIEND", "CHECK", "NUDGE")
   var game = game_of([word, word[1..]])
-  for _ in 0..2 { _ = game.say("hint") }
+  game.say_all(["hint", "hint"])
   expect game.say("hint").ends_with("type it as: sign {word}")
-  expect game.say("sign {word}").contains("Now wire it") and not game.is_over
+  expect game.say("sign {word}").contains("Now wire it") and not game.is_over()
 }
 
 test "the row EXIT doesn't end the game at a motel where it's the answer" {
   word = each("exit", "quit")
   var game = hotel_game()
-  for line in ["hmotel", "123333", "friend {word}, it"] { _ = game.say(line) }
-  expect game.say(word).contains("Now wire it") and not game.is_over
+  game.say_all(["hmotel", "123333", "friend {word}, it"])
+  expect game.say(word).contains("Now wire it") and not game.is_over()
   expect game.say("1122").contains("It works! 4 letters, right on par.")
   expect game.say("go 1").contains("Your best: 6 letters")
   _ = game.say(word)
-  expect game.is_over
+  expect game.is_over()
 }
 
 test "a row that starts with a command's word isn't turned down" {
@@ -225,10 +212,8 @@ test "a friend's puzzle without its comma doesn't replace the row" {
   expect game.say("look").contains("Type a wiring for FRIENDSHIP,")
 }
 
-fn inside_frame(line: Str) -> Text { line.split_text("│").get(1) else panic("no frame") }
-
 test "copying the answer makes par at every motel, and at random ones" {
-  var game = Game.new(highway.motels(), seed: 1)
+  var game = road_game()
   for _ in 0..15 {
     answer = game.respond("answer")
     expect not game.say("look").contains("Your best")
@@ -241,13 +226,6 @@ test "copying the answer makes par at every motel, and at random ones" {
 
 // Side by side, these two letters would be read as one Hangul syllable.
 const loose_jamo = "\u{1100} \u{1161}, \u{1161}"
-
-// Asks for every hint, and returns what the last one says to type.
-fn Game.hinted_row(edit self) -> Text {
-  for _ in 0..2 { _ = @say("hint") }
-  hint = @say("hint")
-  hint.cut_text("type it as: ").1 else hint.trim_prefix("My row is ").cut('.').0
-}
 
 test "the last hint's row can be typed back, though its letters could join up" {
   var game = hotel_game()
@@ -266,6 +244,8 @@ test "the answer's row can be typed back, though its letters could join up" {
   expect game.say(inside_frame(answer[2])).contains("It works! 2 letters, right on par.")
 }
 
+fn inside_frame(line: Str) -> Text { line.split_text("│").get(1) else panic("no frame") }
+
 // Sets a puzzle whose par is just this row, and types the row back from each place that prints it.
 fn check_types_back(row: [Char]) {
   spaced = row.map(letter => "{letter}").join(" ")
@@ -274,7 +254,7 @@ fn check_types_back(row: [Char]) {
   for line in [game.hinted_row(), inside_frame(answer[1])] {
     var fresh = copy game
     _ = fresh.say(line)
-    expect fresh.motels[0].round.row == row
+    expect fresh.motels()[0].round.row == row
     (_, some(rest)) = fresh.say("look").cut_text("Type a wiring for ") else panic("no row")
     expect Message.parse(rest.cut(',').0).letters == row
     expect fresh.say(inside_frame(answer[2])).contains("right on par")
@@ -330,16 +310,11 @@ test "a row that looks too hard to wire gets a warning, and may still be wired" 
   expect not game.say("hmotel").contains("lit this way")
 }
 
-fn Game.draft(edit self) -> Text { player.draft_in(@respond("look")) }
-
 test "a draft lasts until another wiring or a different row is accepted" {
   var game = hotel_game()
   _ = game.say("hmotel")
   expect player.draft_in(game.respond("12____")) == "12____"
-  for line in ["12___", "14____", "hotel", "hmotel", "answer", "friend a, b", "ab", "_1", "go 1"] {
-    _ = game.say(line)
-  }
-
+  game.say_all(["12___", "14____", "hotel", "hmotel", "answer", "friend a, b", "ab", "_1", "go 1"])
   expect game.draft() == "12____"
   expect game.say("113333").contains("Not yet.") and game.draft() == "113333"
   _ = game.say("mhotel")
@@ -347,8 +322,8 @@ test "a draft lasts until another wiring or a different row is accepted" {
 }
 
 test "set fills in a draft, which is judged once it has no blank" {
-  var game = Game.new(highway.motels(), seed: 1)
-  for line in ["go 5", "hotbathtub", "set 1-3 1"] { _ = game.say(line) }
+  var game = road_game()
+  game.say_all(["go 5", "hotbathtub", "set 1-3 1"])
   expect player.draft_in(game.respond("set 4-7 2")) == "1112222___"
   expect game.respond("set 8-10 3").has("It works! 10 letters, right on par.")
   expect player.draft_in(game.respond("set 1 _")) == "_112222333"
@@ -368,16 +343,12 @@ test "a set that doesn't fit is turned down with the reason" {
   )
   var game = hotel_game()
   expect game.say("set 4 2") == "Write a row of letters first, and then wire it."
-  for typed in ["hmotel", "12____"] { _ = game.say(typed) }
+  game.say_all(["hmotel", "12____"])
   expect game.say(line) == reason and game.draft() == "12____"
 }
 
-fn Game.say_all(edit self, lines: [Str]) {
-  for line in lines { _ = @say(line) }
-}
-
 test "check follows a draft from blank to working" {
-  var game = Game.new(highway.motels(), seed: 1)
+  var game = road_game()
   game.say_all(["go 5", "hotbathtub"])
   expect game.say("check") == "This row can be wired."
   game.say_all(["set 1-3 1", "set 4-7 2"])
@@ -393,7 +364,7 @@ test "check follows a draft from blank to working" {
 
 test "check and nudge know a hopeless row" {
   (motel, row, fuses) = each((7, "cabsinoes", 5), (1, "hmotelx", 3), (12, "novacancyevanon", 6))
-  var game = Game.new(highway.motels(), seed: 1)
+  var game = road_game()
   game.say_all(["go {motel}", row])
   expect game.say(each("check", "nudge")) == "This row can't be wired with {fuses} fuses."
 }
@@ -411,7 +382,7 @@ test "a row that looks too hard to wire is told whether it is" {
     ),
     (7, "cabsinoes", need_row_or_box),
   )
-  var game = Game.new(highway.motels(), seed: 1)
+  var game = road_game()
 
   // The answer is about the row, whatever its draft.
   game.say_all(["go {motel}", row, each("look", "set 1-8 1")])
@@ -445,8 +416,6 @@ test "a row that's too long to tell about keeps the question" {
   expect game.draft() == "_".repeat(1006)
 }
 
-fn Game.nudge(edit self) -> Text { @respond("nudge")[0] }
-
 test "a nudge takes a letter off its fuse, but leaves the last blank to the player" {
   var game = hotel_game()
   game.say_all(["hmotel", "113333"])
@@ -468,7 +437,7 @@ test "a nudge heeds the letters to the right when it fills, and not when it blan
 
 test "nudges wire all but one letter at the last motel, and use up no hint" {
   set_time_limit(120s)
-  var game = Game.new(highway.motels(), seed: 1)
+  var game = road_game()
   game.say_all(["go 12", "canynovacancyonean"])
   for _ in 0..17 { expect game.nudge().starts_with("Put letter") }
   expect game.nudge().starts_with("One letter to go") and game.draft() == "12223453453331266_"
@@ -479,7 +448,7 @@ test "nudges wire all but one letter at the last motel, and use up no hint" {
 test "check and nudge agree with trying every wiring, until the nudges stop" (seed: Int) {
   set_time_limit(120s)
   (row, typed, puzzle) = helpers.small_case(seed) else return
-  var game = Game.new([Motel.of_friend(puzzle)], seed: 1), draft = typed
+  var game = friends_game(puzzle), draft = typed
   written = game.say(row)
   can_wire = player.can_finish(row, "_".repeat(row.size), puzzle.messages, puzzle.fuses)
   expect written.contains("No other way") != can_wire
@@ -504,7 +473,7 @@ test "check and nudge agree with trying every wiring, until the nudges stop" (se
 test "a new row's reply ends with what I can do next" (seed: Int) {
   set_time_limit(120s)
   (row, _, puzzle) = helpers.small_case(seed) else return
-  var game = Game.new([Motel.of_friend(puzzle)], seed: 1)
+  var game = friends_game(puzzle)
   reply = game.respond(row)
   can_wire = player.can_finish(row, "_".repeat(row.size), puzzle.messages, puzzle.fuses)
   prompt = "Now wire it: type {row.size} digits from 1 to {puzzle.fuses}, one for each letter."
@@ -535,15 +504,13 @@ test "a row may be too long to tell about, unless its draft works" {
 }
 
 test "patience is endless for 30 letters at the twelve motels and random ones" {
-  var game = Game.new(highway.motels(), seed: 1)
+  var game = road_game()
   game.say_all(["random", "next", "friend a, b"])
-  for at, motel in game.motels {
+  for at, motel in game.motels() {
     expect (motel.patience_for(List.filled(30, 'A')) is :endless) == (at < 14)
     expect motel.patience_for(List.filled(31, 'A')) is :limited(_)
   }
 }
-
-fn road_game() -> Game { Game.new(highway.motels(), seed: 1) }
 
 test "spare fuses let a hopeless row be wired" {
   var game = road_game()
@@ -620,11 +587,11 @@ test "a spare fuse isn't refused, and doesn't lengthen par" {
     ("heated stars, air con stars, stars, air con, hot meals heated, 5", 24, 7),
   )
   var game = hotel_game()
-  card = game.visit(puzzle)
-  expect card.answer.size <= par
-  for fuses in card.fuses + 1..=most_fuses {
+  shown = game.visit(puzzle)
+  expect shown.answer.size <= par
+  for fuses in shown.fuses + 1..=most_fuses {
     expect game.say("fuses {fuses}").contains("with {fuses} fuses.")
-    expect game.read_card().answer.size <= par
+    expect game.read_puzzle().answer.size <= par
   }
 }
 
@@ -653,8 +620,6 @@ test "fuses is a row unless a size follows it" {
 test "help gives the fuses command" {
   expect hotel_game().respond("help").any(line => line.starts_with("fuses N "))
 }
-
-const set_aside = "Your wiring on missing fuses is set aside. A bigger box brings it back."
 
 test "a sign on a missing fuse isn't shown or scored, and isn't lost" {
   var game = hotel_game()
@@ -700,7 +665,7 @@ test "a set in a smaller box leaves the other letters' fuses set aside" {
   expect player.draft_in(game.respond("fuses 3")) == "21____"
 }
 
-test "so does a nudge" {
+test "a nudge in a smaller box leaves the other letters' fuses set aside" {
   var game = hotel_game()
   game.say_all(["hotelmotel", "_____33333", "fuses 2", "nudge"])
   expect player.draft_in(game.respond("fuses 3")) == "1____33333"
@@ -717,9 +682,9 @@ test "a draft that a bigger box makes whole is only scored by a set or a wiring"
 test "patience is only endless with the box that a motel began with" {
   var game = road_game()
   game.say_all(["go 7", each("fuses 4", "fuses 6")])
-  expect game.motels[6].patience_for(['A']) is :limited(_)
+  expect game.motels()[6].patience_for(['A']) is :limited(_)
   _ = game.say("fuses 5")
-  expect game.motels[6].patience_for(['A']) is :endless
+  expect game.motels()[6].patience_for(['A']) is :endless
 }
 
 test "a nudge goes by the draft on show, though a bigger box brings back more" {
@@ -781,7 +746,7 @@ test "go, fuses and set each have their own idea of a mistyped number" {
 test "a question mark asks for help, and quit says goodbye" {
   var game = road_game()
   expect game.say("?") == game.say("help")
-  expect game.say("quit") == "We'll leave some of the lights on for you." and game.is_over
+  expect game.say("quit") == "We'll leave some of the lights on for you." and game.is_over()
 }
 
 // Between them, these reach every command, and signs that work, fail and make no sense.
@@ -796,8 +761,8 @@ type TypedLine = Int where 0 <= it < typed_lines.size
 type Input = listed(TypedLine) | noise(List<u8>) | after_command(TypedLine, Text)
 
 // The length of the best sign for each size of box.
-fn Game.bests_at_first_motel(self) -> List<Int?> {
-  List.filled_by(max_fuses, at => @motels[0].round.best_with(at + 1)?.size)
+fn bests_at_first_motel(game: TestGame) -> List<Int?> {
+  List.filled_by(max_fuses, at => game.motels()[0].round.best_with(at + 1)?.size)
 }
 
 test "only quitting ends the game, and no line loses the best sign" (inputs: List<Input>) {
@@ -810,16 +775,16 @@ test "only quitting ends the game, and no line loses the best sign" (inputs: Lis
       :after_command(at, text) => concat([typed_lines[at], " ", text])
     }
 
-    before = game.bests_at_first_motel()
+    before = bests_at_first_motel(game)
     reply = game.respond(line)
     expect not reply.is_empty()
     expect reply.all(text => not text.chars.any(c => c.is_unsafe_to_print()))
-    expect game.is_over == (line.trim().lower_ascii().utf8() is some("quit" | "exit"))
-    for at, best in game.bests_at_first_motel() {
+    expect game.is_over() == (line.trim().lower_ascii().utf8() is some("quit" | "exit"))
+    for at, best in bests_at_first_motel(game) {
       if before[at] is some(length) { expect best is some(now) and now <= length }
     }
 
-    if game.is_over { return }  // main reads no more.
+    if game.is_over() { return }  // main reads no more.
   }
 }
 
@@ -833,6 +798,11 @@ data Card {
   working_signs: List<Sign> = [],
 }
 
+fn Card.read(edit game: TestGame) -> Card {
+  shown = game.read_puzzle()
+  Card { messages: shown.messages, fuses: shown.fuses, answer: shown.answer }
+}
+
 fn Card.draft(self) -> Text {
   @written_draft.chars
     .map(c => if c.to_digit(10) is some(fuse) and fuse > @fuses { "_" } else { "{c}" })
@@ -843,22 +813,6 @@ fn Card.draft(self) -> Text {
 fn Card.best_with(self, fuses: Int) -> Sign? {
   fitting = @working_signs.filter(tubes => tubes.all(tube => tube.fuse <= fuses))
   fitting.first_where(tubes => fitting.all(other => tubes.size <= other.size))
-}
-
-// Fills in a card from what the game prints, and checks that par is a sign that works.
-fn Game.read_card(edit self) -> Card {
-  look = @respond("look")
-  heading = look[..look.find_where(line => line.starts_with("Par ")) else panic("no par")]
-  messages =
-    heading.filter(line => line.starts_with("  Night ")).map(line => Message.parse(line[9..]))
-  pictured = @respond("answer")
-  answer = player.sign_in(pictured)
-  terms = look[messages.size + 1].strip_prefix("Par {answer.size}, with ") else panic("wrong par")
-  fuses = terms[..1].to_int() else panic("no fuses")
-  player.check_picture(pictured, answer, messages)
-  expect player.spells_all(answer, messages) and answer.all(tube => tube.fuse <= fuses)
-  expect pictured.any(line => line.contains("why par is {answer.size}."))
-  Card { messages, fuses, answer }
 }
 
 fn Card.score(self, length: Int) -> Text {
@@ -892,7 +846,7 @@ fn Card.sign_for(self, attempt: Attempt) -> Sign {
   tubes
 }
 
-fn Card.type_row(edit self, edit game: Game, tubes: [Tube]) {
+fn Card.type_row(edit self, edit game: TestGame, tubes: [Tube]) {
   row = tubes.map(tube => tube.letter)
   reply = game.say(row.map(letter => "{letter}").join(" "))
   fits = @messages.all(message => player.has_in_order(row, message.letters))
@@ -907,7 +861,7 @@ fn is_verdict(line: Str) -> Bool {
   line.starts_with("It works!") or line.starts_with("Not yet.")
 }
 
-fn Card.type_wiring(edit self, edit game: Game, tubes: [Tube], blanks: [Place] = []) {
+fn Card.type_wiring(edit self, edit game: TestGame, tubes: [Tube], blanks: [Place] = []) {
   typed = List.filled_by(tubes.size, at => if blanks.any(blank => blank == at) {
     "_"
   } else {
@@ -922,7 +876,7 @@ fn Card.type_wiring(edit self, edit game: Game, tubes: [Tube], blanks: [Place] =
   }
 }
 
-fn Card.type_set(edit self, edit game: Game, first: Int, last: Int, fuse: Int?) {
+fn Card.type_set(edit self, edit game: TestGame, first: Int, last: Int, fuse: Int?) {
   entry = fuse.map(number => "{number}") else "_"
   reply = game.respond("set {first}-{last} {entry}")
   if 1 <= first <= last <= @row.size {
@@ -960,28 +914,28 @@ fn Card.take_wiring(edit self, entries: Str, from: Int, reply: [Text]) {
 }
 
 // Compares the change of box with setting the same puzzle as a friend, in another game.
-fn Card.type_fuses(edit self, edit game: Game, fuses: Int) {
+fn Card.type_fuses(edit self, edit game: TestGame, fuses: Int) {
   var friends = hotel_game(), before = copy game
   offer = friends.say("friend {@messages.map(message => message.text).join(", ")}, {fuses}")
   reply = game.say("fuses {fuses}")
   is_refused = not offer.starts_with("Motel 2: ")
   expect reply == if is_refused { offer } else { game.say("look") }
-  expect game.motels.map(motel => motel.name) == before.motels.map(motel => motel.name)
+  expect game.motels().map(motel => motel.name) == before.motels().map(motel => motel.name)
   if is_refused or fuses == @fuses {
-    expect game.motels == before.motels
+    expect game.motels() == before.motels()
     return
   }
 
   var hinted = copy game
   for line in ["hint", "hint", "hint", "answer"] { expect hinted.say(line) == friends.say(line) }
-  card = game.read_card()
-  expect card.messages == @messages and card.fuses == fuses
+  shown = game.read_puzzle()
+  expect shown.messages == @messages and shown.fuses == fuses
   @fuses = fuses
-  @answer = card.answer
+  @answer = shown.answer
 }
 
-fn Game.check_scores(edit self, cards: [Card], here: Int) {
-  map = @respond("map")
+fn check_scores(edit game: TestGame, cards: [Card], here: Int) {
+  map = game.respond("map")
   expect map.size == cards.size
   for at, card in cards {
     score = card.best_with(card.fuses).map(best => " {card.score(best.size)}") else ""
@@ -990,7 +944,7 @@ fn Game.check_scores(edit self, cards: [Card], here: Int) {
   }
 
   card = cards[here]
-  look = @respond("look")
+  look = game.respond("look")
   expect look[0].starts_with("Motel {here + 1}: ")
   expect look.has("Type a wiring for {letters.to_text(card.row)}, or a new row.")
     != card.row.is_empty()
@@ -1038,7 +992,7 @@ type Turns = List<Turn> where it.size <= 16
 test "every verdict, picture and score agrees with a scorecard" (turns: Turns) {
   set_time_limit(120s)
   var game = hotel_game(), here = 0
-  var cards: List<Card> = [game.read_card()]
+  var cards: List<Card> = [Card.read(edit game)]
   for turn in turns {
     match turn {
       :attempts(attempts) => for attempt in attempts {
@@ -1064,7 +1018,7 @@ test "every verdict, picture and score agrees with a scorecard" (turns: Turns) {
       :next => {
         _ = game.say("next")
         here += 1
-        if here == cards.size { cards.push(game.read_card()) }
+        if here == cards.size { cards.push(Card.read(edit game)) }
       }
       :friend(words, fuses) => {
         texts = words.map(word => text_of(word))
@@ -1072,13 +1026,13 @@ test "every verdict, picture and score agrees with a scorecard" (turns: Turns) {
           expect fuses < words.size
         } else {
           here = cards.size
-          cards.push(game.read_card())
+          cards.push(Card.read(edit game))
           expect cards[here].messages.map(message => message.text) == texts
             and cards[here].fuses == fuses
         }
       }
     }
 
-    game.check_scores(cards, here)
+    check_scores(edit game, cards, here)
   }
 }
