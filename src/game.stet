@@ -383,7 +383,7 @@ fn nudge(edit round: Round, patience: Patience, style: Style) -> List<Text> {
   [step] + view.draft_wiring(round.row, round.draft(), style)
 }
 
-table owners_verdict(letters_over_par: Int) -> Str {
+pub table owners_verdict(letters_over_par: Int) -> Str {
   ..0   => "The owner weeps with joy, and fires the electrician."
   0     => "The owner almost smiles. Have a free bucket of ice."
   1..=2 => "The owner squints at the bill. \"Couldn't it be a little shorter?\""
