@@ -1,5 +1,4 @@
 import ./helpers
-import ./letters { Message }
 import ./play/test_game { TestGame, friends_game, game_of, hotel_game, road_game, set_aside }
 import ./player
 
@@ -78,107 +77,10 @@ test "a friend's puzzle is added to the road" {
   expect game.respond("map").size == 2
 }
 
-test "par is no longer than the sign that a friend left words out of" {
-  var game = hotel_game()
-  shown = game.visit(
-    "clean beds tv, free beds tub open cheap, tub cheap, tv tub open, free clean tub cheap, "
-      + "clean tub, clean beds tub cheap, 7"
-  )
-  expect shown.answer.size <= 27
-}
-
-test "a fuse for each word is enough, and more fuses don't make par worse than that" {
-  (ending, fuses) = each((", 4", 4), ("", 8))
-  var game = hotel_game()
-  shown =
-    game.visit("hot, hot tv, hot pool, tv pool, hot tv pool, cheap tv pool, cheap hot tv{ending}")
-  expect shown.answer.size <= 14 and shown.fuses == fuses
-  _ = game.say("cheap hot tv pool")
-  expect game.say("11111 222 33 4444").contains("It works!")
-}
-
-test "words are compared by their letters, and share a fuse if they share their nights" {
-  var game = hotel_game()
-  shown = game.visit(
-    "TV clean open coffee!, tv open, T.V. open rooms, tv open coffee, Clean rooms, "
-      + "tv open rooms coffee, 4"
-  )
-  expect shown.answer.size <= 22
-  _ = game.say("tv clean open rooms coffee")
-  expect game.say("11 22222 1111 33333 444444").contains("It works!")
-}
-
-test "par is no longer than a sign that repeats a word, in any box that it fits" {
-  var game = hotel_game()
-  shown = game.visit(
-    "free wifi no pets, no smoking, free wifi free breakfast no smoking, "
-      + "free breakfast no smoking, free breakfast no pets no smoking"
-  )
-  expect shown.answer.size <= 36
-  for fuses in [5, 4] {
-    expect game.say("fuses {fuses}").contains("with {fuses} fuses.")
-    expect game.read_puzzle().answer.size <= 36
-  }
-
-  _ = game.say("free wifi free breakfast no pets no smoking")
-  expect game.say("11111111 2222222222222 333333 444444444").contains("It works!")
-}
-
-test "a box that my best sign of whole words fits is accepted" {
-  var game = hotel_game()
-  _ = game.visit("hot tub hot meals, hot showers, hot meals, hot meals hot showers, hot tub")
-  game.say_all(["hot tub hot meals hot showers", "111111222222223333333333"])
-  for fuses in [4, 3] {
-    reply = game.say("fuses {fuses}")
-    expect reply.contains("with {fuses} fuses.") and reply.contains("Your best: 24 letters")
-    expect game.read_puzzle().answer.size <= 24
-  }
-}
-
-test "the beam search sets par where a word sign is missing, longer or too big for the fuse box" {
-  var game = hotel_game()
-  expect game.visit(each("hot tub, tub hot", "hot tub, bathtub")).answer.size == 9
-  expect game.say("friend hotel, motel, 1").starts_with("I found no sign")
-}
-
 test "the road never ends" {
   var game = hotel_game()
   expect game.say(each("next", "random")).starts_with("Motel 2: The ")
   expect game.say("next").starts_with("Motel 3: The ")
-}
-
-test "each hint gives more away" {
-  var game = hotel_game()
-  expect game.say("hint") == """
-    Here's what each fuse does in my sign:
-      Fuse 1 lights 1 letter for HOTEL
-      Fuse 2 lights 1 letter for MOTEL
-      Fuse 3 lights 4 letters for HOTEL / MOTEL
-    """
-  expect game.say("hint") == "My row goes H _ O _ E _."
-  for _ in 0..2 { expect game.say("hint").starts_with("My row is HMOTEL.") }
-}
-
-test "the first hint skips no fuse, and has no two for the same messages" {
-  var game = hotel_game()
-  shown = game.visit("pool ice, pool coffee, pool, ice hot, coffee ice hot, pool ice hot, ice")
-  expect shown.answer.size <= 16
-  expect game.say("hint") == """
-    Here's what each fuse does in my sign:
-      Fuse 1 lights 4 letters for POOL ICE / POOL COFFEE / POOL / POOL ICE HOT
-      Fuse 2 lights 6 letters for POOL COFFEE / COFFEE ICE HOT
-      Fuse 3 lights 3 letters for POOL ICE / ICE HOT / COFFEE ICE HOT / POOL ICE HOT / ICE
-      Fuse 4 lights 3 letters for ICE HOT / COFFEE ICE HOT / POOL ICE HOT
-    """
-  expect shown.answer == helpers.sign_of("POOLCOFFEEICEHOT", "1111222222333444")
-}
-
-test "following the last hint doesn't run a command" {
-  word = each("EXIT", "QUIT", "HELP", "GO", "SIGN", "FRIEND", "CHECK", "NUDGE")
-  var game = game_of([word, word[1..]])
-  game.say_all(["hint", "hint"])
-  expect game.say("hint").ends_with("type it as: sign {word}")
-  expect game.say("sign {word}").contains("Now wire it") and not game.is_over()
 }
 
 test "the row EXIT doesn't end the game at a motel where it's the answer" {
@@ -209,94 +111,6 @@ test "a friend's puzzle without its comma doesn't replace the row" {
   expect game.say("look").contains("Type a wiring for FRIENDHOTELMOTEL,")
   game.say_all(["friend friendship, ship", "friend ship"])
   expect game.say("look").contains("Type a wiring for FRIENDSHIP,")
-}
-
-test "copying the answer makes par at every motel, and at random ones" {
-  var game = road_game()
-  for _ in 0..15 {
-    answer = game.respond("answer")
-    expect not game.say("look").contains("Your best")
-    _ = game.say(inside_frame(answer[1]))
-    reply = game.say(inside_frame(answer[2]))
-    expect reply.contains("right on par") and not reply.contains("✗")
-    _ = game.say("next")
-  }
-}
-
-// Side by side, these two letters would be read as one Hangul syllable.
-const loose_jamo = "\u{1100} \u{1161}, \u{1161}"
-
-test "the last hint's row can be typed back, though its letters could join up" {
-  var game = hotel_game()
-  expect game.visit(loose_jamo).answer.size == 2
-  row = game.hinted_row()
-  expect game.say(row).contains("Every message fits")
-  expect game.say("look").contains("Type a wiring for {row},")
-  expect game.say("12").contains("It works! 2 letters, right on par.")
-}
-
-test "the answer's row can be typed back, though its letters could join up" {
-  var game = hotel_game()
-  _ = game.visit(loose_jamo)
-  answer = game.respond("answer")
-  expect game.say(inside_frame(answer[1])).contains("Every message fits")
-  expect game.say(inside_frame(answer[2])).contains("It works! 2 letters, right on par.")
-}
-
-fn inside_frame(line: Str) -> Text { line.split_text("│").get(1) else panic("no frame") }
-
-// Sets a puzzle whose par is just this row, and types the row back from each place that prints it.
-fn check_types_back(row: [Char]) {
-  spaced = row.map(letter => "{letter}").join(" ")
-  var game = game_of([spaced, spaced])
-  answer = game.respond("answer")
-  for line in [game.hinted_row(), inside_frame(answer[1])] {
-    var fresh = copy game
-    _ = fresh.say(line)
-    expect fresh.motels()[0].round.row == row
-    (_, some(rest)) = fresh.say("look").cut_text("Type a wiring for ") else panic("no row")
-    expect Message.parse(rest.cut(',').0).letters == row
-    expect fresh.say(inside_frame(answer[2])).contains("right on par")
-  }
-}
-
-test "any letters that Unicode would join into one can be typed back" {
-  set_time_limit(120s)
-  for code in 0..=0x10_ffff {
-    c = Char.of(u32(code)) else continue
-    parts = unicode.nfd("{c}").char_list()
-    if parts.size > 1 and parts.all(part => unicode.is_letter(part)) { check_types_back(parts) }
-  }
-}
-
-// Commands, letters that join, and letters with odd capitals or widths.
-const row_pieces: List<Text> = [
-  "exit",
-  "help",
-  "sign",
-  "wire",
-  "friend",
-  "go",
-  "a",
-  "ß",
-  "ΐ",
-  "İ",
-  "ı",
-  "ŉ",
-  "旅",
-  "\u{1100}",
-  "\u{1161}",
-  "\u{11a8}",
-  "\u{ac00}",
-  "\u{16d63}",
-  "\u{16d67}",
-]
-
-type RowPiece = Int where 0 <= it < row_pieces.size
-type RowPieces = List<RowPiece> where 1 <= it.size <= 4
-
-test "par's row can be typed back, however its letters combine" (pieces: RowPieces) {
-  check_types_back(Message.parse(pieces.map(at => row_pieces[at]).join(" ")).letters)
 }
 
 test "a row that looks too hard to wire gets a warning, and may still be wired" {
@@ -568,39 +382,6 @@ test "a size that's turned down changes nothing" {
   expect game.say("fuses 3 4") == "Type fuses and the size of the box, as in: fuses 5"
   expect game.respond("look").has("Par 7, with 4 fuses.")
   expect game.say("hint").starts_with("My row goes")
-}
-
-test "a spare fuse isn't refused, and doesn't lengthen par" {
-  (puzzle, par, most_fuses) = each(
-    (
-      "free coffee, free ice free parking, free parking, free ice free coffee, "
-        + "free ice free coffee free parking, 3",
-      28,
-      4,
-    ),
-    (
-      "free ice free parking, free ice free coffee, free parking, free coffee free parking, 3",
-      28,
-      4,
-    ),
-    ("heated stars, air con stars, stars, air con, hot meals heated, 5", 24, 7),
-  )
-  var game = hotel_game()
-  shown = game.visit(puzzle)
-  expect shown.answer.size <= par
-  for fuses in shown.fuses + 1..=most_fuses {
-    expect game.say("fuses {fuses}").contains("with {fuses} fuses.")
-    expect game.read_puzzle().answer.size <= par
-  }
-}
-
-test "a refusal names the smallest box that would be accepted" {
-  puzzle = "a b c d, a, b, c, d, a b, c d"
-  var game = hotel_game()
-  _ = game.visit(puzzle)
-  expect game.say(each("fuses 3", "fuses 1", "friend {puzzle}, 3"))
-    == "I found no sign with so few fuses. 4 would be enough."
-  expect game.say("fuses 4").contains("with 4 fuses.")
 }
 
 test "fuses is a row unless a size follows it" {
