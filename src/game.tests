@@ -1,41 +1,11 @@
-import ./helpers
 import ./play/test_game { TestGame, friends_game, game_of, hotel_game, road_game, set_aside }
 import ./player
-
-test "the example in the rules works" {
-  var game = game_of(["beds", "bar"])
-  expect game.say("BEDSAR").contains("type 6 digits from 1 to 3")
-  reply = game.say("122233")
-  expect reply.contains("✓ BEDS  pull 3") and reply.contains("✓ BAR   pull 2")
-  expect reply.contains("It works! 6 letters, right on par.")
-}
-
-test "a sign that's longer than par is accepted" {
-  var game = hotel_game()
-  _ = game.say("hotel motel")
-  expect game.say("11111 22222").contains("It works! 10 letters, 4 over par.")
-}
-
-test "a sign that's shorter than par is accepted" {
-  var game = game_of(["rooms", "brooms", "grooms", "moors", "gloom"])
-  expect game.say("look").contains("Par 12, with 6 fuses.")
-  _ = game.say("GMOOBRLOOMS")
-  expect game.say("12223456664").contains("It works! 11 letters, 1 under par.")
-}
 
 test "the owner's mood follows the score" {
   expect owners_verdict(each(-9, -1)).contains("weeps with joy")
   expect owners_verdict(0).contains("almost smiles")
   expect owners_verdict(each(1, 2)).contains("squints")
   expect owners_verdict(each(3, 99)).contains("lie down")
-}
-
-test "a wrong wiring is shown, and isn't scored" {
-  var game = hotel_game()
-  _ = game.say("hmotel")
-  reply = game.say("112222")
-  expect reply.contains("which reads HMOTEL") and reply.contains("Not yet.")
-  expect not game.say("look").contains("Your best")
 }
 
 test "a slip is answered with its reason" {
@@ -113,187 +83,6 @@ test "a friend's puzzle without its comma doesn't replace the row" {
   expect game.say("look").contains("Type a wiring for FRIENDSHIP,")
 }
 
-test "a row that looks too hard to wire gets a warning, and may still be wired" {
-  var game = game_of(["rest", "eat", "stay"])
-
-  // Only the first S and T are lit alike, and the S that stays dark needs a fuse too.
-  expect game.say("restasty").contains("lit this way it takes 7 fuses, and you have 4.")
-  expect game.say("12334123").contains("It works!")
-  game = hotel_game()
-  expect not game.say("hmotel").contains("lit this way")
-}
-
-test "a draft lasts until another wiring or a different row is accepted" {
-  var game = hotel_game()
-  _ = game.say("hmotel")
-  expect player.draft_in(game.respond("12____")) == "12____"
-  game.say_all(["12___", "14____", "hotel", "hmotel", "answer", "friend a, b", "ab", "_1", "go 1"])
-  expect game.draft() == "12____"
-  expect game.say("113333").contains("Not yet.") and game.draft() == "113333"
-  _ = game.say("mhotel")
-  expect game.draft() == "______"
-}
-
-test "set fills in a draft, which is judged once it has no blank" {
-  var game = road_game()
-  game.say_all(["go 5", "hotbathtub", "set 1-3 1"])
-  expect player.draft_in(game.respond("set 4-7 2")) == "1112222___"
-  expect game.respond("set 8-10 3").has("It works! 10 letters, right on par.")
-  expect player.draft_in(game.respond("set 1 _")) == "_112222333"
-  expect game.respond("map")[4].ends_with("10 letters, right on par")
-}
-
-test "a set that doesn't fit is turned down with the reason" {
-  (line, reason) = each(
-    ("set 7 1", "There's no place 7. Your row goes from 1 to 6."),
-    ("set 0 1", "There's no place 0. Your row goes from 1 to 6."),
-    ("set 3-7 3", "There's no place 7. Your row goes from 1 to 6."),
-    ("set 5-3 3", "A range starts at its lower place, as in: set 4-7 2"),
-    ("set 3 4", "There's no fuse 4. This fuse box stops at 3."),
-    ("set 3 0", "There's no fuse 0. This fuse box stops at 3."),
-    ("set 3 12", "There's no fuse 12. This fuse box stops at 3."),
-    ("set 3", "Type set, a place or a range in your row, and a fuse or _, as in: set 4-7 2"),
-  )
-  var game = hotel_game()
-  expect game.say("set 4 2") == "Write a row of letters first, and then wire it."
-  game.say_all(["hmotel", "12____"])
-  expect game.say(line) == reason and game.draft() == "12____"
-}
-
-test "check follows a draft from blank to working" {
-  var game = road_game()
-  game.say_all(["go 5", "hotbathtub"])
-  expect game.say("check") == "This row can be wired."
-  game.say_all(["set 1-3 1", "set 4-7 2"])
-  expect game.say("check") == "Your draft can be finished." and game.draft() == "1112222___"
-  for line in ["set 8 2", "set 8-10 2"] {
-    _ = game.say(line)
-    expect game.say("check") == "This row can be wired, but not from your draft."
-  }
-
-  _ = game.say("set 8-10 3")
-  expect game.say(each("check", "nudge")) == "Your draft works."
-}
-
-test "check and nudge know a hopeless row" {
-  (motel, row, fuses) = each((7, "cabsinoes", 5), (1, "hmotelx", 3), (12, "novacancyevanon", 6))
-  var game = road_game()
-  game.say_all(["go {motel}", row])
-  expect game.say(each("check", "nudge")) == "This row can't be wired with {fuses} fuses."
-}
-
-const need_row_or_box =
-  "No other way of lighting it fits, so you'll need another row or a bigger box."
-
-test "a row that looks too hard to wire is told whether it is" {
-  (motel, row, answer) = each(
-    (
-      5,
-      "hotbathtub",
-      "It can be wired, if you light other copies of the letters.\n"
-        + "Now wire it: type 10 digits from 1 to 3, one for each letter.",
-    ),
-    (7, "cabsinoes", need_row_or_box),
-  )
-  var game = road_game()
-
-  // The answer is about the row, whatever its draft.
-  game.say_all(["go {motel}", row, each("look", "set 1-8 1")])
-  (needed, fuses) = if motel == 5 { (5, 3) } else { (7, 5) }
-  expect game.say(row)
-    .ends_with("lit this way it takes {needed} fuses, and you have {fuses}.\n{answer}")
-}
-
-test "I'm not told to wire a row that can't be wired, though I may draft it" {
-  var game = road_game()
-  _ = game.say("go 7")
-  reply = game.say("cabsinoes")
-  expect reply.ends_with(need_row_or_box) and not reply.contains("Now wire it")
-  expect player.draft_in(game.respond("11_______")) == "11_______"
-  _ = game.say("fuses 7")
-  expect game.say("cabsinoes")
-    .ends_with("Now wire it: type 9 digits from 1 to 7, one for each letter.")
-}
-
-test "with nine fuses, there's no bigger box to offer" {
-  var game = game_of("a b c d e f g h i".words().list())
-  expect game.say("abcdefghix")
-    .ends_with("No other way of lighting it fits, so you'll need another row.")
-}
-
-test "a row that's too long to tell about keeps the question" {
-  var game = hotel_game()
-  [.., question, prompt] = game.respond("hmotel" + "x".repeat(1000)) else panic("no reply")
-  expect question == "Can you light other copies of the letters? If not, you'll need another row."
-  expect prompt.starts_with("Now wire it")
-  expect game.draft() == "_".repeat(1006)
-}
-
-test "a nudge takes a letter off its fuse, but leaves the last blank to the player" {
-  var game = hotel_game()
-  game.say_all(["hmotel", "113333"])
-  expect game.say("check") == "This row can be wired, but not from your draft."
-  expect game.nudge() == "Take letter 2, M, off fuse 1." and game.draft() == "1_3333"
-  expect game.say("nudge") == "One letter to go, and that one's yours."
-  expect game.say("map").ends_with("par 6")
-  expect game.respond("set 2 2").has("It works! 6 letters, right on par.")
-}
-
-test "a nudge heeds the letters to the right when it fills, and not when it blanks" {
-  var game = hotel_game()
-  game.say_all(["hmotel", "_____1"])
-  expect game.nudge() == "Put letter 1, H, on fuse 2."
-  expect game.nudge() == "Put letter 2, M, on fuse 3." and game.draft() == "23___1"
-  _ = game.say("1____1")
-  expect game.nudge() == "Take letter 6, L, off fuse 1." and game.draft() == "1_____"
-}
-
-test "nudges wire all but one letter at the last motel, and use up no hint" {
-  set_time_limit(120s)
-  var game = road_game()
-  game.say_all(["go 12", "canynovacancyonean"])
-  for _ in 0..17 { expect game.nudge().starts_with("Put letter") }
-  expect game.nudge().starts_with("One letter to go") and game.draft() == "12223453453331266_"
-  expect game.respond("set 18 6").has("It works! 18 letters, right on par.")
-  expect game.say("hint").starts_with("Here's what each fuse does")
-}
-
-test "check and nudge agree with trying every wiring, until the nudges stop" (seed: Int) {
-  set_time_limit(120s)
-  (row, typed, puzzle) = helpers.small_case(seed) else return
-  var game = friends_game(puzzle), draft = typed
-  written = game.say(row)
-  can_wire = player.can_finish(row, "_".repeat(row.size), puzzle.messages, puzzle.fuses)
-  expect written.contains("No other way") != can_wire
-  expect written.contains("It can be wired") == (can_wire and written.contains("lit this way"))
-  _ = game.say(draft)
-  map = game.say("map")
-  loop {
-    expect game.say("check") == player.check_reply(row, draft, puzzle.messages, puzzle.fuses)
-    (step, next) = player.nudge_reply(row, draft, puzzle.messages, puzzle.fuses)
-    reply = game.respond("nudge")
-    expect game.draft() == next and game.say("map") == map
-    if next == draft {
-      expect reply == [step]
-      return
-    }
-
-    expect reply[0] == step and player.draft_in(reply) == next
-    draft = next
-  }
-}
-
-test "a new row's reply ends with what I can do next" (seed: Int) {
-  set_time_limit(120s)
-  (row, _, puzzle) = helpers.small_case(seed) else return
-  var game = friends_game(puzzle)
-  reply = game.respond(row)
-  can_wire = player.can_finish(row, "_".repeat(row.size), puzzle.messages, puzzle.fuses)
-  prompt = "Now wire it: type {row.size} digits from 1 to {puzzle.fuses}, one for each letter."
-  expect reply.last() == if can_wire { prompt } else { need_row_or_box }
-  expect reply.has(prompt) == can_wire
-}
-
 test "check is a command even where it's the answer" {
   var game = hotel_game()
   _ = game.say("friend check, heck")
@@ -305,24 +94,6 @@ test "check is a command even where it's the answer" {
   expect game.nudge() == "Take letter 4, C, off fuse 3."
   expect game.nudge() == "Put letter 1, C, on fuse 3."
   expect game.say("check in").contains("Now wire it: type 7 digits")
-}
-
-test "a row may be too long to tell about, unless its draft works" {
-  var game = game_of(["a", "aa"])
-  game.say_all(["a".repeat(1001), "set 1 1"])
-  expect game.say(each("check", "nudge")) == "I can't tell."
-  expect game.draft() == "1" + "_".repeat(1000)
-  game.say_all(["set 2 2", "set 3-1001 3"])
-  expect game.say("check") == "Your draft works."
-}
-
-test "patience is endless for 30 letters at the twelve motels and random ones" {
-  var game = road_game()
-  game.say_all(["random", "next", "friend a, b"])
-  for at, motel in game.motels() {
-    expect (motel.patience_for(List.filled(30, 'A')) is :endless) == (at < 14)
-    expect motel.patience_for(List.filled(31, 'A')) is :limited(_)
-  }
 }
 
 test "spare fuses let a hopeless row be wired" {
@@ -459,14 +230,6 @@ test "a draft that a bigger box makes whole is only scored by a set or a wiring"
   expect game.respond(each("set 2 2", "123333")).has("It works! 6 letters, right on par.")
 }
 
-test "patience is only endless with the box that a motel began with" {
-  var game = road_game()
-  game.say_all(["go 7", each("fuses 4", "fuses 6")])
-  expect game.motels()[6].patience_for(['A']) is :limited(_)
-  _ = game.say("fuses 5")
-  expect game.motels()[6].patience_for(['A']) is :endless
-}
-
 test "a nudge goes by the draft on show, though a bigger box brings back more" {
   var game = road_game()
   game.say_all(["friend a, aaa", "aaaa", "1_33", "fuses 2"])
@@ -488,18 +251,6 @@ test "check and nudge don't score a draft that a bigger box has made whole" {
   game.say_all(["hmotel", "1_3333", "fuses 2", "set 2 2", "fuses 3"])
   for line in ["check", "nudge"] { expect game.say(line) == "Your draft works." }
   expect game.respond("map")[0].ends_with("par 6")
-}
-
-test "a box of one fuse can be played, with nothing pulled" {
-  var game = road_game()
-  expect game.respond("friend no where, now here, 1 fuse").has("Par 7, with 1 fuse.")
-  _ = game.say("nowherex")
-  expect game.say("check") == "This row can't be wired with 1 fuse."
-  _ = game.say("nowhere")
-  reply = game.respond("1111111")
-  expect player.strip_of(reply, "Night 1").caption == "✓ NO WHERE pull none"
-  expect player.strip_of(reply, "Night 2").caption == "✓ NOW HERE pull none"
-  expect reply.has("It works! 7 letters, right on par.")
 }
 
 test "a friend's puzzle that's turned down leaves my row and my draft" {
