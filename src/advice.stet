@@ -6,16 +6,6 @@ import ./sign { Fuse, FuseCount, max_fuses }
 
 pub type Outlook = bad_row | bad_draft | good_row | works | good_draft
 
-pub fn Outlook.text(self, fuses: Int) -> Text {
-  match self {
-    :bad_row => "This row can't be wired with {fuses.with_noun("fuse", "fuses")}."
-    :bad_draft => "This row can be wired, but not from your draft."
-    :good_row => "This row can be wired."
-    :works => "Your draft works."
-    :good_draft => "Your draft can be finished."
-  }
-}
-
 pub spec fn true_outlook(row: List<Char>, draft: Draft, puzzle: Puzzle) -> Outlook {
   if not drafts.can_be_wired(row, puzzle) { return :bad_row }
   if not drafts.can_be_finished(row, draft, puzzle) { return :bad_draft }

@@ -1,13 +1,6 @@
 // Slips, help and quitting, and what holds of any line. The other commands' tests are in play/.
 import ./play/test_game { TestGame, hotel_game, road_game }
 
-test "the owner's mood follows the score" {
-  expect owners_verdict(each(-9, -1)).contains("weeps with joy")
-  expect owners_verdict(0).contains("almost smiles")
-  expect owners_verdict(each(1, 2)).contains("squints")
-  expect owners_verdict(each(3, 99)).contains("lie down")
-}
-
 test "a slip is answered with its reason" {
   var game = hotel_game()
   expect game.say("123") == "Write a row of letters first, and then wire it."

@@ -1,8 +1,8 @@
 // Plays whole games, beside a scorecard that's kept by hand.
-import ../game { owners_verdict }
 import ../helpers { FewFuses, Word, text_of }
 import ../letters { Message }
 import ../player
+import ../replies { owners_verdict }
 import ../sign { Sign, Tube }
 import ./test_game { TestGame, hotel_game, set_aside }
 
