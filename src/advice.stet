@@ -1,8 +1,8 @@
-// What the player is told about their own row and draft.
+// Works out what to tell the player about their own row and draft. replies.stet has the words.
 import ./drafts { Draft }
 import ./electrician { Patience }
 import ./puzzle { Puzzle }
-import ./sign { Fuse, FuseCount, max_fuses }
+import ./sign { Fuse }
 
 pub type Outlook = bad_row | bad_draft | good_row | works | good_draft
 
@@ -30,33 +30,19 @@ pub fn outlook(row: List<Char>, draft: Draft, puzzle: Puzzle, edit patience: Pat
   }
 }
 
-const other_copies = "It can be wired, if you light other copies of the letters."
-const open_question = "Can you light other copies of the letters? If not, you'll need another row."
+// Whether a row that takes too many fuses as it's first drawn can be lit in another way that fits.
+pub type OtherLighting = exists | impossible | unknown
 
-fn no_other_way(fuses: FuseCount) -> Text {
-  way_out = if fuses < max_fuses { "another row or a bigger box" } else { "another row" }
-  "No other way of lighting it fits, so you'll need {way_out}."
-}
+pub fn other_lighting(row: List<Char>, puzzle: Puzzle, patience: Patience) -> OtherLighting {
+  claim match result {
+    :exists => drafts.can_be_wired(row, puzzle)
+    :impossible => not drafts.can_be_wired(row, puzzle)
+    :unknown => not patience.is_enough_for(row)
+  }
 
-pub fn wiring_prompt(length: Size, fuses: FuseCount) -> Text {
-  "Now wire it: type {length.with_noun("digit", "digits")} from 1 to {fuses}, one for each letter."
-}
-
-// How to end the reply to a row that takes too many fuses as it's first drawn.
-pub fn other_lighting(row: List<Char>, puzzle: Puzzle, patience: Patience) -> List<Text> {
-  claim result
-      == (if drafts.can_be_wired(row, puzzle) {
-        [other_copies, wiring_prompt(row.size, puzzle.fuses)]
-      } else {
-        [no_other_way(puzzle.fuses)]
-      })
-    or (result == [open_question, wiring_prompt(row.size, puzzle.fuses)]
-      and not patience.is_enough_for(row))
-
-  prompt = wiring_prompt(row.size, puzzle.fuses)
   var left = patience
-  can_wire = electrician.can_wire(row, puzzle, edit left) catch _ { return [open_question, prompt] }
-  if can_wire { [other_copies, prompt] } else { [no_other_way(puzzle.fuses)] }
+  can_wire = electrician.can_wire(row, puzzle, edit left) catch _ { return :unknown }
+  if can_wire { :exists } else { :impossible }
 }
 
 pub type Nudge = no_step(Outlook) | take_off(at: Size, Fuse) | put_on(at: Size, Fuse) | last_letter

@@ -184,9 +184,10 @@ fn Game.obey(edit self, command: Command) -> List<Text> {
   }
 
   match command {
-    :write(row) => {
-      patience = @motel().patience_for(row)
-      write(edit @round(), row, patience, @style)
+    :write(row) => if @round().write(row) {
+      replies.new_row(row, @round().puzzle, @patience(), @style)
+    } else {
+      replies.unfit_row(row, @round().puzzle, @style)
     }
     :wire(wiring) => {
       works = @round().wire(wiring)
@@ -241,25 +242,4 @@ fn Game.go(edit self, number: Int) -> List<Text> {
 fn Game.deal(edit self) -> List<Text> {
   @check_in(dealer.deal(edit @rng))
   @look()
-}
-
-fn write(edit round: Round, row: List<Char>, patience: Patience, style: Style) -> List<Text> {
-  var lines = view.unwired_row(row, round.puzzle.messages, style)
-  if not round.write(row) {
-    return lines + ["That row doesn't hold every message in order. Try another, or type help."]
-  }
-
-  fuses = round.puzzle.fuses
-  needed = view.fuses_as_drawn(row, round.puzzle.messages)
-  if needed > fuses {
-    lines.push(
-      "Every message fits, but lit this way it takes {needed} fuses, and you have {fuses}."
-    )
-    lines.append(advice.other_lighting(row, round.puzzle, patience))
-  } else {
-    lines.push("Every message fits. Letters that are lit on the same nights can share a fuse.")
-    lines.push(advice.wiring_prompt(row.size, fuses))
-  }
-
-  lines
 }

@@ -2,11 +2,12 @@
 import unicode
 import ./advice { Nudge, Outlook }
 import ./drafts
+import ./electrician { Patience }
 import ./highway { Motel }
 import ./letters
 import ./puzzle { Puzzle }
 import ./round { Round }
-import ./sign
+import ./sign { FuseCount, max_fuses }
 import ./view { Style }
 
 const rules = """
@@ -43,8 +44,6 @@ const command_list = """
   help       show this
   quit       leave
   """
-
-pub const not_yet = "Not yet. Letters can only share a fuse if they're lit on the same nights."
 
 fn lines_of(text: Str) -> List<Text> { text.lines().map(line => "{line}") }
 
@@ -99,6 +98,61 @@ pub fn answer(puzzle: Puzzle, style: Style) -> List<Text> {
   view.wired_sign(puzzle.par_sign, puzzle.messages, style)
     + ["That's my sign, and why par is {puzzle.par()}. A shorter one would count too."]
 }
+
+pub fn unfit_row(row: List<Char>, puzzle: Puzzle, style: Style) -> List<Text> {
+  view.unwired_row(row, puzzle.messages, style)
+    + ["That row doesn't hold every message in order. Try another, or type help."]
+}
+
+pub fn new_row(row: List<Char>, puzzle: Puzzle, patience: Patience, style: Style) -> List<Text> {
+  view.unwired_row(row, puzzle.messages, style) + what_next(row, puzzle, patience)
+}
+
+const other_copies = "It can be wired, if you light other copies of the letters."
+const open_question = "Can you light other copies of the letters? If not, you'll need another row."
+
+fn no_other_way(fuses: FuseCount) -> Text {
+  way_out = if fuses < max_fuses { "another row or a bigger box" } else { "another row" }
+  "No other way of lighting it fits, so you'll need {way_out}."
+}
+
+fn wiring_prompt(length: Size, fuses: FuseCount) -> Text {
+  "Now wire it: type {length.with_noun("digit", "digits")} from 1 to {fuses}, one for each letter."
+}
+
+// Asks for a wiring of a row that holds every message, unless it's known to have none.
+fn what_next(row: List<Char>, puzzle: Puzzle, patience: Patience) -> List<Text> {
+  claim if view.fuses_as_drawn(row, puzzle.messages) > puzzle.fuses {
+    result[1..]
+        == (if drafts.can_be_wired(row, puzzle) {
+          [other_copies, wiring_prompt(row.size, puzzle.fuses)]
+        } else {
+          [no_other_way(puzzle.fuses)]
+        })
+      or (result[1..] == [open_question, wiring_prompt(row.size, puzzle.fuses)]
+        and not patience.is_enough_for(row))
+  }
+
+  fuses = puzzle.fuses
+  needed = view.fuses_as_drawn(row, puzzle.messages)
+  var lines = List<Text>()
+  if needed <= fuses {
+    lines.push("Every message fits. Letters that are lit on the same nights can share a fuse.")
+  } else {
+    lines.push(
+      "Every message fits, but lit this way it takes {needed} fuses, and you have {fuses}."
+    )
+    match advice.other_lighting(row, puzzle, patience) {
+      :exists => lines.push(other_copies)
+      :unknown => lines.push(open_question)
+      :impossible => return lines + [no_other_way(fuses)]
+    }
+  }
+
+  lines + [wiring_prompt(row.size, fuses)]
+}
+
+pub const not_yet = "Not yet. Letters can only share a fuse if they're lit on the same nights."
 
 // Shows the draft that the player has just changed, and how it was judged if it has no blank.
 pub fn verdict(round: Round, works: Bool, style: Style) -> List<Text> {
