@@ -1,7 +1,7 @@
 // The conversation with the player. It takes a line and returns lines, and uses no ports.
 import random { Rng }
 import ./advice
-import ./command { Command }
+import ./commands { Command }
 import ./dealer
 import ./drafts { Draft }
 import ./electrician { Patience }
@@ -9,7 +9,7 @@ import ./highway { Motel }
 import ./letters { Message }
 import ./puzzle { Puzzle }
 import ./replies
-import ./round { Round, changes_one_at_most, is_harmless }
+import ./rounds { Round, changes_one_at_most, is_harmless }
 import ./sign { max_fuses }
 import ./view { Style }
 
@@ -26,7 +26,7 @@ pub type Game {
 
 spec fn keeps_scores(before: [Motel], after: [Motel]) -> Bool {
   before.size <= after.size
-    and every at, motel in before { round.keeps_best(motel.round, after[at].round) }
+    and every at, motel in before { rounds.keeps_best(motel.round, after[at].round) }
 }
 
 spec fn command_in(line: [u8], messages: [Message]) -> Command? {
@@ -48,9 +48,9 @@ spec fn keeps_other_fuses(command: Command?, before: Round, after: Round) -> Boo
   match command {
     some(:wire(_)) => true
     some(:write(_)) if after.row != before.row => true
-    some(:set(patch)) => round.changes_only(before, after, patch.first, patch.last)
+    some(:set(patch)) => rounds.changes_only(before, after, patch.first, patch.last)
     some(:nudge) => changes_one_at_most(before, after)
-    else => round.keeps_wiring(before, after)
+    else => rounds.keeps_wiring(before, after)
   }
 }
 
@@ -62,7 +62,7 @@ spec fn is_fitting_row(line: [u8], messages: [Message]) -> Bool {
 }
 
 spec fn is_friend_line(line: [u8], messages: [Message]) -> Bool {
-  line.utf8() is some(text) and command.is_surely_friend(text, messages)
+  line.utf8() is some(text) and commands.is_surely_friend(text, messages)
 }
 
 pub fn Game.new(take motels: List<Motel>, seed: Int, style: Style = :plain) -> Game {
@@ -158,12 +158,12 @@ pub fn Game.respond(edit self, line: [u8]) -> List<Text> {
   // Only `fuses` changes a puzzle. It gives what a friend would get, or else changes nothing.
   claim command is some(:resize(_)) or @motels[old @current].round.puzzle == was.puzzle
   claim if command is some(:resize(fuses)) {
-    if fuses != was.puzzle.fuses and round.friends_puzzle(was.puzzle, fuses) is some(resized) {
+    if fuses != was.puzzle.fuses and rounds.friends_puzzle(was.puzzle, fuses) is some(resized) {
       @current == old @current
         and @round().puzzle == resized
         and resized.fuses == fuses
         and @motel().next_hint is :circuits
-        and round.keeps_work(was, @round())
+        and rounds.keeps_work(was, @round())
     } else {
       identical(self, old self)
     }

@@ -2,7 +2,7 @@
 import ./electrician { Patience }
 import ./hints { Hint }
 import ./puzzle { Puzzle }
-import ./round { Round }
+import ./rounds { Round }
 import ./sign { FuseCount }
 
 pub data Motel {
@@ -28,11 +28,11 @@ pub fn Motel.resize(edit self, fuses: FuseCount) {
   claim if succeeds and fuses != old @round.puzzle.fuses {
     @round.puzzle.fuses == fuses
       and self == Motel { ..old self, round: @round, next_hint: :circuits }
-      and round.friends_puzzle(old @round.puzzle, fuses) == @round.puzzle
-      and round.keeps_work(old @round, @round)
+      and rounds.friends_puzzle(old @round.puzzle, fuses) == @round.puzzle
+      and rounds.keeps_work(old @round, @round)
   }
 
-  claim if fails { round.friends_puzzle(old @round.puzzle, fuses) is none }
+  claim if fails { rounds.friends_puzzle(old @round.puzzle, fuses) is none }
 
   if fuses == @round.puzzle.fuses { return }
   @round.resize(fuses)

@@ -1,5 +1,5 @@
 // Gives away the sign that set par, a little at a time.
-import ./command { Command }
+import ./commands { Command }
 import ./letters
 import ./puzzle { Puzzle }
 import ./sign

@@ -6,7 +6,7 @@ import ./electrician { Patience }
 import ./highway { Motel }
 import ./letters
 import ./puzzle { Puzzle }
-import ./round { Round }
+import ./rounds { Round }
 import ./sign { FuseCount, max_fuses }
 import ./view { Style }
 
