@@ -6,6 +6,8 @@ import ./letters
 import ./puzzle { Puzzle }
 import ./sign { Fuse, FuseCount, Sign, max_fuses }
 
+part rules/rounds
+
 pub type Round {
   pub readonly puzzle: Puzzle,
   // This is empty until a row has been accepted.
@@ -31,6 +33,25 @@ pub type Round {
       }
     }
   }
+
+pub type WiringError =
+  | no_row
+  | wrong_count(letters: Int, digits: Int)
+  | no_such_fuse(Int, last: Int)
+  | no_such_place(Int, last: Int)
+
+WiringError is Shown {
+  fn text(self) -> Text {
+    match self {
+      :no_row => "Write a row of letters first, and then wire it."
+      :wrong_count(letter_count, digits) => {
+        "Give one fuse for each letter: that's {letter_count.with_noun("digit", "digits")}, not {digits}."
+      }
+      :no_such_fuse(fuse, last) => "There's no fuse {fuse}. This fuse box stops at {last}."
+      :no_such_place(place, last) => "There's no place {place}. Your row goes from 1 to {last}."
+    }
+  }
+}
 
 pub fn Round.new(take puzzle: Puzzle) -> Round { Round { puzzle } }
 
@@ -59,54 +80,6 @@ pub fn Round.resize(edit self, fuses: FuseCount) {
   claim keeps_work(old self, self)
 
   @puzzle = Puzzle.new(copy @puzzle.messages, fuses)
-}
-
-// What a friend gets by setting the same messages with this many fuses, or none if it's refused.
-pub spec fn friends_puzzle(puzzle: Puzzle, fuses: FuseCount) -> Puzzle? {
-  if Puzzle.new(puzzle.messages, fuses) returns accepted { accepted } else { none }
-}
-
-// Nothing is lost, so a box of the old size would bring it all back. Each fuse of the draft and the
-// best sign stay in play if they fit, though a bigger box may bring back a sign as short or
-// shorter.
-pub spec fn keeps_work(before: Round, after: Round) -> Bool {
-  after.row == before.row
-    and keeps_wiring(before, after)
-    and after.bests == before.bests
-    and (every at, entry in before.draft() {
-      if entry is some(fuse) and fuse <= after.puzzle.fuses { after.draft().get(at) == some(entry) }
-    })
-    and if before.best() is some(was) and was.all(tube => tube.fuse <= after.puzzle.fuses) {
-      after.best() is some(now)
-        and (now == was or (after.puzzle.fuses > before.puzzle.fuses and now.size <= was.size))
-    } else {
-      true
-    }
-}
-
-// Outside these places, which count from 1, each letter has the fuse that it had, even one that's
-// set aside. So its fuse is the same in a box of any size.
-pub spec fn changes_only(before: Round, after: Round, first: Int, last: Int) -> Bool {
-  after.wiring.size == before.wiring.size
-    and every at, entry in before.wiring { first <= at + 1 <= last or after.wiring[at] == entry }
-}
-
-pub spec fn changes_one_at_most(before: Round, after: Round) -> Bool {
-  after.wiring.size == before.wiring.size and every at, entry in before.wiring {
-    after.wiring[at] == entry or changes_only(before, after, at + 1, at + 1)
-  }
-}
-
-pub spec fn keeps_wiring(before: Round, after: Round) -> Bool { after.wiring == before.wiring }
-
-// The messages are the same, and each best sign is still there, unless a shorter one has replaced
-// it.
-pub spec fn keeps_best(before: Round, after: Round) -> Bool {
-  after.puzzle.messages == before.puzzle.messages and every fuses in 1..=max_fuses {
-    if before.best_with(fuses) is some(was) {
-      after.best_with(fuses) is some(now) and (now == was or now.size < was.size)
-    }
-  }
 }
 
 // Takes the row as the one to wire, if it holds every message in order.
@@ -140,25 +113,6 @@ pub fn Round.write(edit self, row: [Char]) -> Bool {
   true
 }
 
-pub type WiringError =
-  | no_row
-  | wrong_count(letters: Int, digits: Int)
-  | no_such_fuse(Int, last: Int)
-  | no_such_place(Int, last: Int)
-
-WiringError is Shown {
-  fn text(self) -> Text {
-    match self {
-      :no_row => "Write a row of letters first, and then wire it."
-      :wrong_count(letter_count, digits) => {
-        "Give one fuse for each letter: that's {letter_count.with_noun("digit", "digits")}, not {digits}."
-      }
-      :no_such_fuse(fuse, last) => "There's no fuse {fuse}. This fuse box stops at {last}."
-      :no_such_place(place, last) => "There's no place {place}. Your row goes from 1 to {last}."
-    }
-  }
-}
-
 // The draft that's on show once the patch is made.
 pub fn Round.patched(self, patch: Patch) -> Draft {
   claim fails
@@ -188,15 +142,6 @@ pub fn Round.patched(self, patch: Patch) -> Draft {
   } else {
     draft[at]
   })
-}
-
-// There's a row, and the wiring gives each of its letters a blank or one of the box's fuses.
-pub spec fn Round.can_take(self, wiring: [Fuse?]) -> Bool {
-  0 < @row.size and drafts.fits(wiring, @row, @puzzle.fuses)
-}
-
-pub spec fn Round.is_solved_by(self, wiring: Draft) -> Bool {
-  0 < wiring.size and drafts.works(@row, wiring, @puzzle)
 }
 
 // Takes the wiring as the draft, and returns whether it's a whole sign that works.
@@ -233,17 +178,6 @@ pub fn Round.set(edit self, patch: Patch) -> Bool {
   draft = @patched(patch)
   for at in patch.first - 1..patch.last { @wiring[at] = draft[at] }
   @judge()
-}
-
-// A draft that works is scored, and nothing else is. No score gets worse.
-pub spec fn is_judged(before: Round, after: Round, works: Bool) -> Bool {
-  works == after.is_solved_by(after.draft())
-    and (not works or (after.best() is some(best) and best.size <= after.row.size))
-    and keeps_best(before, after)
-    and every fuses in 1..=max_fuses {
-      after.best_with(fuses) == before.best_with(fuses)
-        or (works and after.best_with(fuses) == drafts.to_sign(after.row, after.draft()))
-    }
 }
 
 // The shortest sign that has worked is kept, for each size of box that it fits.
@@ -302,11 +236,4 @@ pub fn Round.nudge(edit self, patience: Patience) -> Nudge {
   }
 
   step
-}
-
-// A draft that could be finished still can, and it hasn't been completed for the player.
-pub spec fn is_harmless(before: Round, after: Round) -> Bool {
-  (after.draft() == before.draft() or after.draft().has(none))
-    and (drafts.can_be_finished(after.row, after.draft(), after.puzzle)
-      or not drafts.can_be_finished(before.row, before.draft(), before.puzzle))
 }
