@@ -86,7 +86,7 @@ pub fn look(motel: Motel, number: Int, style: Style) -> List<Text> {
   if round.row.is_empty() {
     lines.push("Type one row of letters that holds every message in order.")
   } else {
-    lines.append(view.draft_wiring(round.row, round.draft(), style))
+    lines.append(view.draft_wiring(round.row, round.shown_draft(), style))
     lines.push("Type a wiring for {letters.row_text(round.row)}, or a new row.")
   }
 
@@ -157,13 +157,13 @@ pub const not_yet = "Not yet. Letters can only share a fuse if they're lit on th
 // Shows the draft that the player has just changed, and how it was judged if it has no blank.
 pub fn verdict(round: Round, works: Bool, style: Style) -> List<Text> {
   proved require round.row.size > 0
-  claim if works and not round.draft().has(none) {
+  claim if works and not round.shown_draft().has(none) {
     result.has("It works! {view.score(round.row.size, round.puzzle.par_sign.size)}.")
   }
 
-  claim if not works and not round.draft().has(none) { result.has(not_yet) }
+  claim if not works and not round.shown_draft().has(none) { result.has(not_yet) }
 
-  draft = round.draft()
+  draft = round.shown_draft()
   tubes = drafts.to_sign(round.row, draft) else return view.draft_wiring(round.row, draft, style)
   var lines = view.wired_sign(tubes, round.puzzle.messages, style)
   length = round.row.size
@@ -208,5 +208,5 @@ pub fn nudge(step: Nudge, round: Round, style: Style) -> List<Text> {
     :put_on(at, fuse) => "Put letter {at + 1}, {round.row[at]}, on fuse {fuse}."
   }
 
-  [told] + view.draft_wiring(round.row, round.draft(), style)
+  [told] + view.draft_wiring(round.row, round.shown_draft(), style)
 }

@@ -1,4 +1,7 @@
-// The player's work on one puzzle: a row, its draft wiring, and the best sign so far.
+// The player's work on one puzzle: a row, its draft, and the best sign so far.
+//
+// A wiring is what the player types. It's kept as the stored draft, and the shown draft is the part
+// of that which fits the fuse box.
 import ./advice { Nudge, Outlook }
 import ./drafts { Draft, Patch }
 import ./electrician { Patience }
@@ -12,13 +15,13 @@ pub type Round {
   pub readonly puzzle: Puzzle,
   // This is empty until a row has been accepted.
   pub readonly row: List<Char> = [],
-  // The draft, with any fuses that this box lacks.
-  wiring: Draft = [],
+  // The draft, with any fuses that are set aside because this box lacks them.
+  stored_draft: Draft = [],
   // The best sign for each size of fuse box, from one fuse up.
   bests: [Sign?; max_fuses] = [none; max_fuses],
 }
   claim @row.is_empty() or letters.holds_all(@row, @puzzle.messages)
-  claim @wiring.size == @row.size
+  claim @stored_draft.size == @row.size
   // Only a sign that works, and fits the box, is ever scored.
   claim every fuses in 1..=max_fuses {
     if @bests[fuses - 1] is some(best) { sign.is_solution(best, @puzzle.messages, fuses) }
@@ -55,10 +58,10 @@ WiringError is Shown {
 
 pub fn Round.new(take puzzle: Puzzle) -> Round { Round { puzzle } }
 
-pub fn Round.draft(self) -> Draft {
+pub fn Round.shown_draft(self) -> Draft {
   claim drafts.fits(result, @row, @puzzle.fuses)
 
-  drafts.within(@wiring, @puzzle.fuses)
+  drafts.within(@stored_draft, @puzzle.fuses)
 }
 
 // The shortest sign that has worked, of those that fit a box of this size.
@@ -68,7 +71,7 @@ pub fn Round.best(self) -> Sign? { @best_with(@puzzle.fuses) }
 
 // A bigger box would bring back a best sign, or some of the draft.
 pub fn Round.has_work_set_aside(self) -> Bool {
-  @best() != @best_with(max_fuses) or @draft() != @wiring
+  @best() != @best_with(max_fuses) or @shown_draft() != @stored_draft
 }
 
 // Sets the same messages with a box of this size. The player's work stays.
@@ -86,8 +89,9 @@ pub fn Round.resize(edit self, fuses: FuseCount) {
 pub fn Round.write(edit self, row: [Char]) -> Bool {
   claim result == letters.holds_all(row, @puzzle.messages)
   claim @row == if result { row } else { old @row }
-  claim @draft() == if @row == old @row { (old self).draft() } else { drafts.blank(row.size) }
-  claim @row != old @row or keeps_wiring(old self, self)
+  claim @shown_draft()
+    == if @row == old @row { (old self).shown_draft() } else { drafts.blank(row.size) }
+  claim @row != old @row or keeps_stored_draft(old self, self)
   claim @bests == old @bests and @puzzle == old @puzzle
 
   // No row is turned down that could have been wired.
@@ -108,7 +112,7 @@ pub fn Round.write(edit self, row: [Char]) -> Bool {
     return false
   }
 
-  if row != @row { @wiring = drafts.blank(row.size) }
+  if row != @row { @stored_draft = drafts.blank(row.size) }
   @row = row
   true
 }
@@ -121,7 +125,11 @@ pub fn Round.patched(self, patch: Patch) -> Draft {
       or (patch.fuse is some(fuse) and (fuse < 1 or fuse > @puzzle.fuses)))
   claim if succeeds {
     @can_take(result) and every at, entry in result {
-      if patch.first <= at + 1 <= patch.last { entry == patch.fuse } else { entry == @draft()[at] }
+      if patch.first <= at + 1 <= patch.last {
+        entry == patch.fuse
+      } else {
+        entry == @shown_draft()[at]
+      }
     }
   }
 
@@ -136,7 +144,7 @@ pub fn Round.patched(self, patch: Patch) -> Draft {
     entry = fuse
   }
 
-  draft = @draft()
+  draft = @shown_draft()
   List.filled_by(@row.size, at => if patch.first <= at + 1 <= patch.last {
     entry
   } else {
@@ -150,7 +158,9 @@ pub fn Round.wire(edit self, wiring: [Fuse?]) -> Bool {
   claim succeeds == @can_take(wiring)
   claim if (old self).is_solved_by(wiring) { succeeds and result }
   claim if fails { self == old self }
-  claim if succeeds { @draft() == wiring and is_judged(old self, self, result) }
+  claim if succeeds {
+    @shown_draft() == wiring and is_judged(old self, self, result)
+  }
 
   if @row.is_empty() { fail WiringError.no_row }
   if wiring.size != @row.size { fail WiringError.wrong_count(@row.size, wiring.size) }
@@ -160,7 +170,7 @@ pub fn Round.wire(edit self, wiring: [Fuse?]) -> Bool {
     }
   }
 
-  @wiring = wiring
+  @stored_draft = wiring
   @judge()
 }
 
@@ -170,23 +180,23 @@ pub fn Round.set(edit self, patch: Patch) -> Bool {
   claim fails == ((old self).patched(patch) fails)
   claim if fails { self == old self }
   claim if succeeds {
-    @draft() == (old self).patched(patch) and is_judged(old self, self, result)
+    @shown_draft() == (old self).patched(patch) and is_judged(old self, self, result)
   }
 
   claim changes_only(old self, self, patch.first, patch.last)
 
   draft = @patched(patch)
-  for at in patch.first - 1..patch.last { @wiring[at] = draft[at] }
+  for at in patch.first - 1..patch.last { @stored_draft[at] = draft[at] }
   @judge()
 }
 
 // The shortest sign that has worked is kept, for each size of box that it fits.
 fn Round.judge(edit self) -> Bool {
   proved require @row.size > 0
-  claim @row == old @row and @puzzle == old @puzzle and @wiring == old @wiring
+  claim @row == old @row and @puzzle == old @puzzle and @stored_draft == old @stored_draft
   claim is_judged(old self, self, result)
 
-  tubes = drafts.to_sign(@row, @draft()) else return false
+  tubes = drafts.to_sign(@row, @shown_draft()) else return false
   if not sign.solves(tubes, @puzzle.messages, @puzzle.fuses) { return false }
   for fuses in 1..=max_fuses {
     if @bests[fuses - 1] is some(best) and best.size <= tubes.size { continue }
@@ -197,12 +207,12 @@ fn Round.judge(edit self) -> Bool {
 }
 
 pub fn Round.check(self, patience: Patience) -> Outlook {
-  claim if succeeds { result == advice.true_outlook(@row, @draft(), @puzzle) }
+  claim if succeeds { result == advice.true_outlook(@row, @shown_draft(), @puzzle) }
   claim if @row.size > 0 and patience.is_enough_for(@row) { succeeds }
 
   if @row.is_empty() { fail WiringError.no_row }
   var left = patience
-  advice.outlook(@row, @draft(), @puzzle, edit left)
+  advice.outlook(@row, @shown_draft(), @puzzle, edit left)
 }
 
 // Takes one step for the player.
@@ -210,28 +220,21 @@ pub fn Round.nudge(edit self, patience: Patience) -> Nudge {
   claim @row == old @row and @puzzle == old @puzzle and @bests == old @bests
   claim if fails { self == old self }
   claim if @row.size > 0 and patience.is_enough_for(@row) { succeeds }
-  claim if succeeds {
-    advice.is_right_nudge(result, @row, (old self).draft(), @puzzle) and match result {
-      :take_off(at, _) => @draft() == (old self).draft().with_item_at(at, none)
-      :put_on(at, fuse) => @draft() == (old self).draft().with_item_at(at, fuse)
-      :no_step(_) | :last_letter => @draft() == (old self).draft()
-    }
-  }
-
   claim is_harmless(old self, self)
   claim if succeeds {
-    match result {
-      :take_off(at, _) | :put_on(at, _) => changes_only(old self, self, at + 1, at + 1)
+    advice.is_right_nudge(result, @row, (old self).shown_draft(), @puzzle) and match result {
+      :take_off(at, _) => sets_one_place(old self, self, at, none)
+      :put_on(at, fuse) => sets_one_place(old self, self, at, fuse)
       :no_step(_) | :last_letter => self == old self
     }
   }
 
   if @row.is_empty() { fail WiringError.no_row }
   var left = patience
-  step = advice.nudge(@row, @draft(), @puzzle, edit left)
+  step = advice.nudge(@row, @shown_draft(), @puzzle, edit left)
   match step {
-    :take_off(at, _) => @wiring[at] = none
-    :put_on(at, fuse) => @wiring[at] = fuse
+    :take_off(at, _) => @stored_draft[at] = none
+    :put_on(at, fuse) => @stored_draft[at] = fuse
     :no_step(_) | :last_letter => {}
   }
 

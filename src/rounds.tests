@@ -46,7 +46,7 @@ test "a smaller box sets aside what doesn't fit, and a bigger one brings it back
   before = copy round
   round.resize(2)
   expect round.puzzle.par() == 10 and round.has_work_set_aside()
-  expect round.best() is none and round.draft() == helpers.draft_of("12____")
+  expect round.best() is none and round.shown_draft() == helpers.draft_of("12____")
   round.resize(3)
   expect round == before
 }

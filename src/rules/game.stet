@@ -70,7 +70,7 @@ spec fn a_fitting_row_is_taken(turn: Turn, after: Game) -> Bool {
 // That's so whether or not it works.
 spec fn a_fitting_wiring_becomes_the_draft(turn: Turn, after: Game) -> Bool {
   wiring = turn.wiring() else return true
-  not turn.was().can_take(wiring) or after.round().draft() == wiring
+  not turn.was().can_take(wiring) or after.round().shown_draft() == wiring
 }
 
 // The reply gives the row's length against par.
@@ -112,7 +112,7 @@ spec fn other_letters_keep_their_fuses(turn: Turn, after: Game) -> Bool {
     some(:write(_)) if turn.now(after).row != turn.was().row => true
     some(:set(patch)) => rounds.changes_only(turn.was(), turn.now(after), patch.first, patch.last)
     some(:nudge) => rounds.changes_one_at_most(turn.was(), turn.now(after))
-    else => rounds.keeps_wiring(turn.was(), turn.now(after))
+    else => rounds.keeps_stored_draft(turn.was(), turn.now(after))
   }
 }
 
@@ -129,8 +129,12 @@ spec fn a_short_row_is_checked_truly(turn: Turn, reply: [Text]) -> Bool {
       and not turn.before.motel().is_from_friend
       and was.puzzle.fuses == turn.before.motel().first_fuses
       and 1 <= was.row.size <= 30 {
-    reply
-      == [replies.outlook(advice.true_outlook(was.row, was.draft(), was.puzzle), was.puzzle.fuses)]
+    reply == [
+      replies.outlook(
+        advice.true_outlook(was.row, was.shown_draft(), was.puzzle),
+        was.puzzle.fuses,
+      ),
+    ]
   } else {
     true
   }

@@ -17,18 +17,28 @@ pub spec fn friends_puzzle(puzzle: Puzzle, fuses: FuseCount) -> Puzzle? {
 
 // What a move keeps, from the round before it to the round after.
 
-pub spec fn keeps_wiring(before: Round, after: Round) -> Bool { after.wiring == before.wiring }
+pub spec fn keeps_stored_draft(before: Round, after: Round) -> Bool {
+  after.stored_draft == before.stored_draft
+}
 
 // Outside these places, which count from 1, each letter has the fuse that it had, even one that's
 // set aside. So its fuse is the same in a box of any size.
 pub spec fn changes_only(before: Round, after: Round, first: Int, last: Int) -> Bool {
-  after.wiring.size == before.wiring.size
-    and every at, entry in before.wiring { first <= at + 1 <= last or after.wiring[at] == entry }
+  after.stored_draft.size == before.stored_draft.size and every at, entry in before.stored_draft {
+    first <= at + 1 <= last or after.stored_draft[at] == entry
+  }
+}
+
+// This place, which counts from 0, now shows this entry, and no other has changed.
+spec fn sets_one_place(before: Round, after: Round, at: Size, entry: Fuse?) -> Bool {
+  at < before.row.size
+    and after.shown_draft() == before.shown_draft().with_item_at(at, entry)
+    and changes_only(before, after, at + 1, at + 1)
 }
 
 pub spec fn changes_one_at_most(before: Round, after: Round) -> Bool {
-  after.wiring.size == before.wiring.size and every at, entry in before.wiring {
-    after.wiring[at] == entry or changes_only(before, after, at + 1, at + 1)
+  after.stored_draft.size == before.stored_draft.size and every at, entry in before.stored_draft {
+    after.stored_draft[at] == entry or changes_only(before, after, at + 1, at + 1)
   }
 }
 
@@ -47,10 +57,12 @@ pub spec fn keeps_best(before: Round, after: Round) -> Bool {
 // shorter.
 pub spec fn keeps_work(before: Round, after: Round) -> Bool {
   after.row == before.row
-    and keeps_wiring(before, after)
+    and keeps_stored_draft(before, after)
     and after.bests == before.bests
-    and (every at, entry in before.draft() {
-      if entry is some(fuse) and fuse <= after.puzzle.fuses { after.draft().get(at) == some(entry) }
+    and (every at, entry in before.shown_draft() {
+      if entry is some(fuse) and fuse <= after.puzzle.fuses {
+        after.shown_draft().get(at) == some(entry)
+      }
     })
     and if before.best() is some(was) and was.all(tube => tube.fuse <= after.puzzle.fuses) {
       after.best() is some(now)
@@ -61,19 +73,19 @@ pub spec fn keeps_work(before: Round, after: Round) -> Bool {
 }
 
 // A draft that works is scored, and nothing else is. No score gets worse.
-pub spec fn is_judged(before: Round, after: Round, works: Bool) -> Bool {
-  works == after.is_solved_by(after.draft())
+spec fn is_judged(before: Round, after: Round, works: Bool) -> Bool {
+  works == after.is_solved_by(after.shown_draft())
     and (not works or (after.best() is some(best) and best.size <= after.row.size))
     and keeps_best(before, after)
     and every fuses in 1..=max_fuses {
       after.best_with(fuses) == before.best_with(fuses)
-        or (works and after.best_with(fuses) == drafts.to_sign(after.row, after.draft()))
+        or (works and after.best_with(fuses) == drafts.to_sign(after.row, after.shown_draft()))
     }
 }
 
 // A draft that could be finished still can, and it hasn't been completed for the player.
 pub spec fn is_harmless(before: Round, after: Round) -> Bool {
-  (after.draft() == before.draft() or after.draft().has(none))
-    and (drafts.can_be_finished(after.row, after.draft(), after.puzzle)
-      or not drafts.can_be_finished(before.row, before.draft(), before.puzzle))
+  (after.shown_draft() == before.shown_draft() or after.shown_draft().has(none))
+    and (drafts.can_be_finished(after.row, after.shown_draft(), after.puzzle)
+      or not drafts.can_be_finished(before.row, before.shown_draft(), before.puzzle))
 }
