@@ -3,7 +3,7 @@
 // It goes along the row, and tries each letter on each set of the nights that want it next. Such a
 // set is a circuit, and each different one takes a fuse.
 import ./drafts { Draft }
-import ./fuse_box { Circuit, FuseBox }
+import ./fuse_box { FuseBox }
 import ./letters { Message }
 import ./night_sets { Night, Nights, includes, is_inside, max_messages, with_night }
 import ./puzzle { Puzzle }
@@ -45,7 +45,7 @@ type Count = u16 where it <= longest_row
 // How much of each message the first `at` letters have spelled.
 data Progress { at: Count = 0, spelled: [Count; max_messages] = [0; max_messages] }
 
-fn Progress.after(self, circuit: Circuit) -> Progress {
+fn Progress.after(self, circuit: Nights) -> Progress {
   proved require @at < longest_row and every count in @spelled { count <= @at }
   claim result.follows(self, circuit)
 
@@ -74,13 +74,13 @@ fn end_of_last(letter: Char, wanted: [Char]) -> Size {
 }
 
 // The nights whose messages have this after their first `count` letters. None is a message's end.
-fn nights_with(letter: Char?, count: Size, messages: [Message]) -> Circuit {
+fn nights_with(letter: Char?, count: Size, messages: [Message]) -> Nights {
   require messages.size <= max_messages
   claim every night, message in messages {
     includes(result, night) == (message.letters.get(count) == letter)
   }
 
-  Circuit(night_sets.nights_where(messages.map(message => message.letters.get(count) == letter)))
+  night_sets.nights_where(messages.map(message => message.letters.get(count) == letter))
 }
 
 fn unused_fuses(draft: [Fuse?], fuses: FuseCount) -> List<Fuse> {
@@ -88,7 +88,7 @@ fn unused_fuses(draft: [Fuse?], fuses: FuseCount) -> List<Fuse> {
 }
 
 // A set of nights for each number of letters that a message may have spelled.
-type NightsByCount = List<Circuit>
+type NightsByCount = List<Nights>
 
 type Job {
   row: List<Char>,
@@ -145,7 +145,7 @@ fn Job.chances(self, box: FuseBox) -> Chances {
 }
 
 // Steps back over one letter. Unless its circuit is settled, it may be lit or dark on any night.
-fn chances_before(later: [Circuit], wanting: [Circuit], settled: Circuit?) -> NightsByCount {
+fn chances_before(later: [Nights], wanting: [Nights], settled: Nights?) -> NightsByCount {
   require wanting.size == later.size
   claim result.size == later.size and every count, nights in result {
     every night in 0..max_messages {
@@ -198,7 +198,7 @@ fn Job.waiting(self, progress: Progress) -> Nights {
 }
 
 // Each night that still needs the letter has a circuit that's only lit on such nights.
-fn Need.is_served(self, circuits: [Circuit], progress: Progress) -> Bool {
+fn Need.is_served(self, circuits: [Nights], progress: Progress) -> Bool {
   proved require @until.size <= max_messages
   claim if @can_be_served(circuits, progress) { result }
 
@@ -308,7 +308,7 @@ fn Search.try_letter(
 
   if not notes.seen.add(progress) { return false }
 
-  waiting = Circuit(job.waiting(progress))
+  waiting = job.waiting(progress)
   proof some_circuit_is_next(job, box, progress, waiting)
   proof next_subset(waiting, waiting)
   spec before = notes
@@ -317,7 +317,7 @@ fn Search.try_letter(
     invariant is_inside(circuit, waiting)
     invariant if old @patience is :endless { @patience is :endless }
     invariant job.has_dead_ends(@notes_by_box) and job.adds_dead_ends(before, notes, box)
-    invariant every tried: Circuit {
+    invariant every tried: Nights {
       if tried > circuit and is_inside(tried, waiting) { not job.can_end_by(box, progress, tried) }
     }
 
@@ -333,7 +333,7 @@ fn Search.try_circuit(
   job: Job,
   box: FuseBox,
   progress: Progress,
-  circuit: Circuit,
+  circuit: Nights,
   edit notes: Notes,
 ) -> Bool {
   proved require job.is_sound(progress)

@@ -1,11 +1,11 @@
-// Sets of nights, such as those on which a letter is lit.
+// Sets of nights, such as those on which a letter is lit. Those of a fuse are called its circuit.
 import ./sign { max_fuses }
 
 // With a fuse for each message, there's always a sign.
 pub const max_messages = max_fuses
 
-// A set of nights, with a bit for each message.
-pub type Nights = Int where 0 <= it < 1 << max_messages
+// A set of nights, with a bit for each message. It's narrow because the searches keep millions.
+pub type Nights = u16 where it < 1 << max_messages
 
 pub type Night = Int where 0 <= it < max_messages
 

@@ -4,7 +4,7 @@ import ./letters { Message }
 import ./sign { Fuse, Pull, Tube, max_fuses }
 
 // One night's look at a sign: which letters glow, and what to say beside them.
-data Night { lit: List<Bool>, caption: Text }
+data NightPicture { lit: List<Bool>, caption: Text }
 
 // Every letter takes two columns, so that a wide one lines up too. A letter with no width of its
 // own gets a space before it, or it could join a wide one there.
@@ -38,7 +38,7 @@ fn edge(left: Str, columns: Size, right: Str) -> Text {
 }
 
 // Draws the whole row and any wiring, and below them each night.
-fn board(row: [Char], wiring: [Fuse], nights: [Night], style: Style) -> List<Text> {
+fn board(row: [Char], wiring: [Fuse], nights: [NightPicture], style: Style) -> List<Text> {
   require every night in nights { night.lit.size == row.size }
 
   tubes = List.filled_by(row.size, at => style.glowing(row[at], wiring.get(at)))
@@ -64,7 +64,7 @@ fn describe_pull(pull: Pull) -> Text {
 }
 
 // The night is drawn with this pull, which spells the message if any can, or else comes closest.
-spec fn shows_best_pull(night: Night, tubes: [Tube], wanted: [Char], pull: Pull) -> Bool {
+spec fn shows_best_pull(night: NightPicture, tubes: [Tube], wanted: [Char], pull: Pull) -> Bool {
   night.lit == tubes.map(tube => not sign.is_pulled(pull, tube.fuse))
     and if sign.can_spell(tubes, wanted) {
       sign.reading(tubes, pull) == wanted and sign.has_no_idle_fuse(tubes, pull)
@@ -73,7 +73,7 @@ spec fn shows_best_pull(night: Night, tubes: [Tube], wanted: [Char], pull: Pull)
     }
 }
 
-fn wired_night(tubes: [Tube], message: Message, text_width: Int) -> Night {
+fn wired_night(tubes: [Tube], message: Message, text_width: Int) -> NightPicture {
   proved require letters.is_held(sign.row_of(tubes), message.letters)
   claim any pull in 0..sign.pull_count { shows_best_pull(result, tubes, message.letters, pull) }
   claim result.caption.starts_with("✓") == sign.can_spell(tubes, message.letters)
@@ -88,7 +88,7 @@ fn wired_night(tubes: [Tube], message: Message, text_width: Int) -> Night {
     "✓ {text}  {describe_pull(pull)}"
   }
 
-  Night { lit: tubes.map(tube => tube.is_lit(pull)), caption }
+  NightPicture { lit: tubes.map(tube => tube.is_lit(pull)), caption }
 }
 
 fn widest(messages: [Message]) -> Int {
@@ -103,18 +103,20 @@ pub fn wired_sign(tubes: [Tube], messages: [Message], style: Style = :plain) -> 
   board(sign.row_of(tubes), tubes.map(tube => tube.fuse), nights, style)
 }
 
-fn unwired_night(row: [Char], message: Message, text_width: Int) -> Night {
+fn unwired_night(row: [Char], message: Message, text_width: Int) -> NightPicture {
   claim result.lit.size == row.size
 
   places = letters.earliest_places(row, message.letters)
   var lit = List.filled(row.size, false)
   for at in places { lit[at] = true }
-  if places.size == message.letters.size { return Night { lit, caption: "  {message.text}" } }
+  if places.size == message.letters.size {
+    return NightPicture { lit, caption: "  {message.text}" }
+  }
 
   missing = message.letters[places.size]
   found = letters.row_text(message.letters[..places.size])
   problem = if found.is_empty() { "there's no {missing}" } else { "no {missing} after {found}" }
-  Night { lit, caption: "✗ {unicode.pad_end(message.text, text_width)}  {problem}" }
+  NightPicture { lit, caption: "✗ {unicode.pad_end(message.text, text_width)}  {problem}" }
 }
 
 // Shows the earliest place for each message in a row that has no wiring yet.

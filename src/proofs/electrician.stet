@@ -3,11 +3,11 @@
 part of electrician
 
 // The rest of a sign, and the circuit of each fuse.
-spec data Ending { tubes: List<Tube>, plan: List<Circuit> }
+spec data Ending { tubes: List<Tube>, plan: List<Nights> }
 
-spec fn circuit_in(plan: [Circuit], fuse: Fuse) -> Circuit { plan.get(fuse - 1) else 0 }
+spec fn circuit_in(plan: [Nights], fuse: Fuse) -> Nights { plan.get(fuse - 1) else 0 }
 
-spec fn lit_on(tubes: [Tube], plan: [Circuit], night: Night) -> [Char] {
+spec fn lit_on(tubes: [Tube], plan: [Nights], night: Night) -> [Char] {
   first = tubes.first() else return []
   rest = lit_on(tubes[1..], plan, night)
   if includes(circuit_in(plan, first.fuse), night) { [first.letter] + rest } else { rest }
@@ -45,11 +45,11 @@ spec fn Job.can_end(self, box: FuseBox, progress: Progress) -> Bool {
   any ending: Ending { box.allows(ending.plan) and @is_ending(ending, progress) }
 }
 
-spec fn Ending.starts_with(self, circuit: Circuit) -> Bool {
+spec fn Ending.starts_with(self, circuit: Nights) -> Bool {
   @tubes.size > 0 and circuit_in(@plan, @tubes[0].fuse) == circuit
 }
 
-spec fn Job.can_end_by(self, box: FuseBox, progress: Progress, circuit: Circuit) -> Bool {
+spec fn Job.can_end_by(self, box: FuseBox, progress: Progress, circuit: Nights) -> Bool {
   any ending: Ending {
     box.allows(ending.plan) and @is_ending(ending, progress) and ending.starts_with(circuit)
   }
@@ -66,10 +66,10 @@ proof fn inside_by_bits(nights: Nights, others: Nights) {
   claim is_inside(nights, others) == ((nights & others) == nights)
 }
 
-proof fn next_subset(circuit: Circuit, waiting: Circuit) {
+proof fn next_subset(circuit: Nights, waiting: Nights) {
   require is_inside(circuit, waiting)
   claim if circuit > 0 { is_inside((circuit - 1) & waiting, waiting) }
-  claim every other: Circuit {
+  claim every other: Nights {
     if is_inside(other, waiting) {
       other <= waiting and (other >= circuit or other <= ((circuit - 1) & waiting))
     }
@@ -78,7 +78,7 @@ proof fn next_subset(circuit: Circuit, waiting: Circuit) {
 
 // One step.
 
-spec fn Progress.follows(self, before: Progress, circuit: Circuit) -> Bool {
+spec fn Progress.follows(self, before: Progress, circuit: Nights) -> Bool {
   @at == before.at + 1 and every night in 0..max_messages {
     @spelled[night] == before.spelled[night] + if includes(circuit, night) { 1 } else { 0 }
   }
@@ -88,32 +88,32 @@ spec fn Job.wants_next(self, progress: Progress, night: Night) -> Bool {
   progress.at < @row.size and @wanted(night).get(progress.spelled[night]) == @row[progress.at]
 }
 
-spec fn Job.may_light(self, progress: Progress, circuit: Circuit) -> Bool {
+spec fn Job.may_light(self, progress: Progress, circuit: Nights) -> Bool {
   progress.at < @row.size and every night in 0..max_messages {
     if includes(circuit, night) { @wants_next(progress, night) }
   }
 }
 
-proof fn first_letter_is_wanted(job: Job, progress: Progress, ending: Ending, circuit: Circuit) {
+proof fn first_letter_is_wanted(job: Job, progress: Progress, ending: Ending, circuit: Nights) {
   require job.is_ending(ending, progress), ending.starts_with(circuit)
   claim job.may_light(progress, circuit)
 }
 
-proof fn some_circuit_is_next(job: Job, box: FuseBox, progress: Progress, waiting: Circuit) {
+proof fn some_circuit_is_next(job: Job, box: FuseBox, progress: Progress, waiting: Nights) {
   require progress.at < job.row.size
   require every night in 0..max_messages {
     includes(waiting, night) == job.wants_next(progress, night)
   }
 
   claim if job.can_end(box, progress) {
-    any circuit: Circuit {
+    any circuit: Nights {
       is_inside(circuit, waiting) and job.can_end_by(box, progress, circuit)
     }
   }
 
   prove every ending: Ending {
     if box.allows(ending.plan) and job.is_ending(ending, progress) {
-      any circuit: Circuit {
+      any circuit: Nights {
         is_inside(circuit, waiting) and job.can_end_by(box, progress, circuit)
       }
     }
@@ -126,7 +126,7 @@ proof fn some_circuit_is_next(job: Job, box: FuseBox, progress: Progress, waitin
 proof fn rest_is_ending(
   job: Job,
   progress: Progress,
-  circuit: Circuit,
+  circuit: Nights,
   next: Progress,
   whole: Ending,
   rest: Ending,
@@ -141,12 +141,12 @@ proof fn step_keeps_endings(
   job: Job,
   box: FuseBox,
   progress: Progress,
-  circuit: Circuit,
+  circuit: Nights,
   next_box: FuseBox?,
   next: Progress,
 ) {
   require job.is_sound(progress), job.may_light(progress, circuit), next.follows(progress, circuit)
-  require every plan: List<Circuit> {
+  require every plan: List<Nights> {
     (next_box is some(after) and after.allows(plan))
       == (box.allows(plan) and fuse_box.has_fuse_for(plan, circuit, job.draft[progress.at]))
   }
@@ -193,7 +193,7 @@ proof fn last_place_ends(job: Job, box: FuseBox, progress: Progress) {
 
 // Looking ahead, a night at a time.
 
-spec fn are_nights_with(by_count: [Circuit], letter: Char?, messages: [Message]) -> Bool {
+spec fn are_nights_with(by_count: [Nights], letter: Char?, messages: [Message]) -> Bool {
   messages.size <= max_messages and every count, nights in by_count {
     every night, message in messages {
       includes(nights, night) == (message.letters.get(count) == letter)
@@ -201,11 +201,11 @@ spec fn are_nights_with(by_count: [Circuit], letter: Char?, messages: [Message])
   }
 }
 
-spec fn may_be_lit(settled: Circuit?, night: Night) -> Bool {
+spec fn may_be_lit(settled: Nights?, night: Night) -> Bool {
   if settled is some(circuit) { includes(circuit, night) } else { true }
 }
 
-spec fn may_be_dark(settled: Circuit?, night: Night) -> Bool {
+spec fn may_be_dark(settled: Nights?, night: Night) -> Bool {
   if settled is some(circuit) { not includes(circuit, night) } else { true }
 }
 
@@ -230,7 +230,7 @@ spec fn Job.has_shape(self, chances: [NightsByCount]) -> Bool {
   chances.size == @row.size + 1 and every by_count in chances { by_count.size == @finished.size }
 }
 
-spec fn Job.are_chances_at(self, by_count: [Circuit], box: FuseBox, at: Int) -> Bool {
+spec fn Job.are_chances_at(self, by_count: [Nights], box: FuseBox, at: Int) -> Bool {
   by_count.size == @finished.size and every count, nights in by_count {
     every night in 0..@messages.size {
       includes(nights, night) == @may_finish(box, night, at, count)
@@ -246,7 +246,7 @@ proof fn night_has_a_chance(
   job: Job,
   box: FuseBox,
   tubes: [Tube],
-  plan: [Circuit],
+  plan: [Nights],
   night: Night,
   at: Int,
   count: Int,
@@ -300,13 +300,13 @@ spec fn Need.is_open(self, progress: Progress, night: Night) -> Bool {
   night < @until.size and progress.spelled[night] < @until[night]
 }
 
-spec fn Need.can_use(self, circuit: Circuit, progress: Progress) -> Bool {
+spec fn Need.can_use(self, circuit: Nights, progress: Progress) -> Bool {
   every night in 0..max_messages {
     if includes(circuit, night) { @is_open(progress, night) }
   }
 }
 
-spec fn Need.can_be_served(self, circuits: [Circuit], progress: Progress) -> Bool {
+spec fn Need.can_be_served(self, circuits: [Nights], progress: Progress) -> Bool {
   every night in 0..max_messages {
     if @is_open(progress, night) {
       any circuit in circuits { includes(circuit, night) and @can_use(circuit, progress) }
@@ -314,7 +314,7 @@ spec fn Need.can_be_served(self, circuits: [Circuit], progress: Progress) -> Boo
   }
 }
 
-proof fn lit_letter_has_a_tube(tubes: [Tube], plan: [Circuit], night: Night, letter: Char) {
+proof fn lit_letter_has_a_tube(tubes: [Tube], plan: [Nights], night: Night, letter: Char) {
   claim lit_on(tubes, plan, night).has(letter) == any tube in tubes {
     tube.letter == letter and includes(circuit_in(plan, tube.fuse), night)
   }
@@ -375,9 +375,9 @@ spec fn traded(tube: Tube, one: Fuse, other: Fuse) -> Tube {
 
 proof fn lit_alike(
   tubes: [Tube],
-  plan: [Circuit],
+  plan: [Nights],
   others: [Tube],
-  other_plan: [Circuit],
+  other_plan: [Nights],
   night: Night,
 ) {
   require tubes.size == others.size
@@ -401,7 +401,7 @@ proof fn swap_keeps_endings(
 ) {
   require job.is_sound(progress), one <= job.fuses, other <= job.fuses
   require not job.draft[progress.at..].has(one), not job.draft[progress.at..].has(other)
-  require every plan: List<Circuit> {
+  require every plan: List<Nights> {
     if box.allows(plan) { swapped.allows(fuse_box.swapped_plan(plan, one, other)) }
   }
 
@@ -448,7 +448,7 @@ spec fn Job.has_dead_ends(self, notes_by_box: Map<FuseBox, Notes>) -> Bool {
 
 // An ending of the whole row is a sign that the judge accepts, and the other way around.
 
-proof fn lit_as_pulled(tubes: [Tube], plan: [Circuit], night: Night, pull: sign.Pull) {
+proof fn lit_as_pulled(tubes: [Tube], plan: [Nights], night: Night, pull: sign.Pull) {
   require every tube in tubes {
     sign.is_pulled(pull, tube.fuse) != includes(circuit_in(plan, tube.fuse), night)
   }
@@ -458,7 +458,7 @@ proof fn lit_as_pulled(tubes: [Tube], plan: [Circuit], night: Night, pull: sign.
   if tubes.size > 0 { lit_as_pulled(tubes[1..], plan, night, pull) }
 }
 
-proof fn night_can_be_spelled(tubes: [Tube], plan: [Circuit], night: Night) {
+proof fn night_can_be_spelled(tubes: [Tube], plan: [Nights], night: Night) {
   claim sign.can_spell(tubes, lit_on(tubes, plan, night))
 
   dark = sign.pulled_fuses(sign.pull_count - 1)
@@ -487,7 +487,7 @@ proof fn endings_are_solutions(job: Job, puzzle: Puzzle) {
   }
 }
 
-spec fn plan_of(pulls: List<sign.Pull>, fuses: Int) -> [Circuit] {
+spec fn plan_of(pulls: List<sign.Pull>, fuses: Int) -> [Nights] {
   require pulls.size <= max_messages, 0 <= fuses <= sign.max_fuses
   claim result.size == fuses and every at, circuit in result {
     every night in 0..max_messages {
@@ -497,7 +497,7 @@ spec fn plan_of(pulls: List<sign.Pull>, fuses: Int) -> [Circuit] {
 
   if fuses == 0 { return [] }
   plan_of(pulls, fuses - 1)
-    + [Circuit(night_sets.nights_where(pulls.map(pull => not sign.is_pulled(pull, fuses))))]
+    + [night_sets.nights_where(pulls.map(pull => not sign.is_pulled(pull, fuses)))]
 }
 
 proof fn solutions_are_endings(job: Job, puzzle: Puzzle) {

@@ -1,41 +1,36 @@
 // Why counting fuses is enough: a box has a plan just when it takes no more fuses than it has.
 part of fuse_box
 
-spec fn is_consistent(numbered: [Circuit?], in_use: [Circuit]) -> Bool {
+spec fn is_consistent(numbered: [Nights?], in_use: [Nights]) -> Bool {
   in_use.all_distinct(circuit => circuit) and every entry in numbered {
     if entry is some(circuit) { in_use.has(circuit) }
   }
 }
 
-spec fn fuses_taken(numbered: [Circuit?], in_use: [Circuit]) -> Int {
+spec fn fuses_taken(numbered: [Nights?], in_use: [Nights]) -> Int {
   numbered.count(entry => entry is not none) + in_use.count(circuit => not numbered.has(circuit))
 }
 
-spec fn is_plan_for(plan: [Circuit], numbered: [Circuit?], in_use: [Circuit]) -> Bool {
+spec fn is_plan_for(plan: [Nights], numbered: [Nights?], in_use: [Nights]) -> Bool {
   plan.size == numbered.size
     and (every at, entry in numbered { entry is none or entry == plan[at] })
     and every circuit in in_use { plan.has(circuit) }
 }
 
-proof fn order_is_ignored(numbered: [Circuit?], in_use: [Circuit], sorted: [Circuit]) {
+proof fn order_is_ignored(numbered: [Nights?], in_use: [Nights], sorted: [Nights]) {
   require is_permutation(sorted, in_use), is_consistent(numbered, in_use)
   claim fuses_taken(numbered, sorted) == fuses_taken(numbered, in_use)
   claim is_consistent(numbered, sorted)
-  claim every circuit: Circuit { sorted.has(circuit) == in_use.has(circuit) }
+  claim every circuit: Nights { sorted.has(circuit) == in_use.has(circuit) }
 }
 
-proof fn numbering_is_ignored(numbered: [Circuit?], shuffled: [Circuit?], in_use: [Circuit]) {
+proof fn numbering_is_ignored(numbered: [Nights?], shuffled: [Nights?], in_use: [Nights]) {
   require is_permutation(shuffled, numbered)
   claim fuses_taken(shuffled, in_use) == fuses_taken(numbered, in_use)
 }
 
-proof fn one_less_unnumbered(
-  before: [Circuit?],
-  after: [Circuit?],
-  in_use: [Circuit],
-  added: Circuit,
-) {
-  require every each: Circuit { after.has(each) == (each == added or before.has(each)) }
+proof fn one_less_unnumbered(before: [Nights?], after: [Nights?], in_use: [Nights], added: Nights) {
+  require every each: Nights { after.has(each) == (each == added or before.has(each)) }
   require in_use.all_distinct(each => each)
   claim in_use.count(each => not before.has(each)) - in_use.count(each => not after.has(each))
     == if in_use.has(added) and not before.has(added) { 1 } else { 0 }
@@ -46,7 +41,7 @@ proof fn one_less_unnumbered(
 }
 
 // Giving a number to a circuit in use only takes another fuse if it already has one.
-proof fn numbering_takes(numbered: [Circuit?], in_use: [Circuit], at: Int, circuit: Circuit) {
+proof fn numbering_takes(numbered: [Nights?], in_use: [Nights], at: Int, circuit: Nights) {
   require 0 <= at < numbered.size and numbered[at] is none
   require in_use.all_distinct(each => each), in_use.has(circuit)
   claim fuses_taken(numbered.with_item_at(at, circuit), in_use)
@@ -55,7 +50,7 @@ proof fn numbering_takes(numbered: [Circuit?], in_use: [Circuit], at: Int, circu
   one_less_unnumbered(numbered, numbered.with_item_at(at, circuit), in_use, circuit)
 }
 
-proof fn plan_has_room(plan: [Circuit], numbered: [Circuit?], in_use: [Circuit]) {
+proof fn plan_has_room(plan: [Nights], numbered: [Nights?], in_use: [Nights]) {
   require is_plan_for(plan, numbered, in_use), in_use.all_distinct(each => each)
   claim fuses_taken(numbered, in_use) <= plan.size
   decreases numbered.count(entry => entry is none)
@@ -68,7 +63,7 @@ proof fn plan_has_room(plan: [Circuit], numbered: [Circuit?], in_use: [Circuit])
   }
 }
 
-spec fn plan_for(numbered: [Circuit?], in_use: [Circuit]) -> [Circuit] {
+spec fn plan_for(numbered: [Nights?], in_use: [Nights]) -> [Nights] {
   require fuses_taken(numbered, in_use) <= numbered.size, in_use.all_distinct(each => each)
   claim is_plan_for(result, numbered, in_use)
   decreases numbered.count(entry => entry is none)
@@ -82,13 +77,13 @@ spec fn plan_for(numbered: [Circuit?], in_use: [Circuit]) -> [Circuit] {
   numbered.map(entry => entry else 0)
 }
 
-pub spec fn FuseBox.some_plan(self) -> [Circuit] {
+pub spec fn FuseBox.some_plan(self) -> [Nights] {
   claim @allows(result)
 
   plan_for(@numbered[..@size], @circuits[..@circuit_count])
 }
 
-pub proof fn full_box_has_every_circuit(box: FuseBox, plan: [Circuit], circuit: Circuit) {
+pub proof fn full_box_has_every_circuit(box: FuseBox, plan: [Nights], circuit: Nights) {
   require box.is_full(), box.allows(plan), plan.has(circuit)
   claim box.in_use().has(circuit)
 
