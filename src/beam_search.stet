@@ -5,7 +5,9 @@
 // promising candidates of each length.
 import ./letters { Message }
 import ./lighting { LitLetter, lit_on }
-import ./night_sets { Nights, includes, is_inside, max_messages, only, with_night }
+import ./night_sets {
+  Nights, includes, is_inside, is_subset, max_messages, next_subset, nights_waiting, only,
+}
 import ./sign { FuseCount, Sign, max_fuses }
 
 part proofs/beam_search
@@ -48,26 +50,6 @@ fn Progress.after(self, nights: Nights) -> Progress {
   next
 }
 
-// The nights whose messages need this letter next.
-fn Progress.waiting_for(self, letter: Char, messages: [Message]) -> Nights {
-  require messages.size <= max_messages
-  claim every night, message in messages {
-    includes(result, night) == (message.letters.get(@spelled[night]) == letter)
-  }
-
-  var waiting: Nights = 0
-  for night, message in messages {
-    invariant every other in 0..messages.size {
-      includes(waiting, other)
-        == (other < night and messages[other].letters.get(@spelled[other]) == letter)
-    }
-
-    if message.letters.get(@spelled[night]) == letter { waiting = with_night(waiting, night) }
-  }
-
-  waiting
-}
-
 fn Progress.moves(self, messages: [Message], fuses: FuseCount) -> List<LitLetter> {
   require messages.size <= max_messages
   proved require @fuses_used <= fuses
@@ -79,12 +61,11 @@ fn Progress.moves(self, messages: [Message], fuses: FuseCount) -> List<LitLetter
 
     if includes(seen, night) { continue }
     letter = message.letters.get(@spelled[night]) else continue
-    waiting = @waiting_for(letter, messages)
+    waiting = nights_waiting(letter, messages, other => @spelled[other])
     seen |= waiting
     if @fuses_used == fuses {
       for nights in @circuits[..@fuses_used] {
-        proof night_sets.overlap_is_inside(nights, waiting)
-        if (nights & waiting) == nights { moves.push(LitLetter { letter, nights }) }
+        if is_subset(nights, waiting) { moves.push(LitLetter { letter, nights }) }
       }
     } else {
       var nights = waiting
@@ -92,7 +73,7 @@ fn Progress.moves(self, messages: [Message], fuses: FuseCount) -> List<LitLetter
         invariant is_inside(nights, waiting)
 
         moves.push(LitLetter { letter, nights })
-        nights = (nights - 1) & waiting  // This is the next smaller subset.
+        nights = next_subset(nights, waiting)
       }
     }
   }

@@ -5,7 +5,10 @@
 import ./drafts { Draft }
 import ./fuse_box { FuseBox }
 import ./letters { Message }
-import ./night_sets { Night, Nights, includes, is_inside, max_messages, with_night }
+import ./night_sets {
+  Night, Nights, includes, is_inside, is_subset, max_messages, next_subset, nights_waiting,
+  with_night,
+}
 import ./puzzle { Puzzle }
 import ./sign { Fuse, FuseCount, Tube }
 
@@ -178,25 +181,6 @@ fn Job.has_chance(self, chances: [NightsByCount], progress: Progress) -> Bool {
   true
 }
 
-// The nights whose messages want the row's next letter next.
-fn Job.waiting(self, progress: Progress) -> Nights {
-  proved require progress.at < @row.size
-  claim every night in 0..max_messages { includes(result, night) == @wants_next(progress, night) }
-
-  var waiting: Nights = 0
-  for night, message in @messages {
-    invariant every other in 0..max_messages {
-      includes(waiting, other) == (other < night and @wants_next(progress, other))
-    }
-
-    if message.letters.get(progress.spelled[night]) == @row[progress.at] {
-      waiting = with_night(waiting, night)
-    }
-  }
-
-  waiting
-}
-
 // Each night that still needs the letter has a circuit that's only lit on such nights.
 fn Need.is_served(self, circuits: [Nights], progress: Progress) -> Bool {
   proved require @until.size <= max_messages
@@ -217,13 +201,10 @@ fn Need.is_served(self, circuits: [Nights], progress: Progress) -> Bool {
       if is_inside(each, needing) { is_inside(each, served) }
     }
 
-    proof inside_by_bits(circuit, needing)
-    if (circuit & needing) == circuit { served |= circuit }
+    if is_subset(circuit, needing) { served |= circuit }
   }
 
-  proof inside_by_bits(served, needing)
-  proof inside_by_bits(needing, served)
-  served == needing
+  is_subset(needing, served)
 }
 
 fn Job.lacks_fuse(self, box: FuseBox, progress: Progress) -> Bool {
@@ -308,9 +289,9 @@ fn Search.try_letter(
 
   if not notes.seen.add(progress) { return false }
 
-  waiting = job.waiting(progress)
+  waiting = nights_waiting(job.row[progress.at], job.messages, night => progress.spelled[night])
   proof some_circuit_is_next(job, box, progress, waiting)
-  proof next_subset(waiting, waiting)
+  proof night_sets.no_subset_is_greater(waiting)
   spec before = notes
   var circuit = waiting
   loop {
@@ -321,10 +302,9 @@ fn Search.try_letter(
       if tried > circuit and is_inside(tried, waiting) { not job.can_end_by(box, progress, tried) }
     }
 
-    proof next_subset(circuit, waiting)
     if @try_circuit(job, box, progress, circuit, edit notes) { return true }
     if circuit == 0 { return false }
-    circuit = (circuit - 1) & waiting  // This is the next smaller subset.
+    circuit = next_subset(circuit, waiting)
   }
 }
 

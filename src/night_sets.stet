@@ -1,4 +1,5 @@
 // Sets of nights, such as those on which a letter is lit. Those of a fuse are called its circuit.
+import ./letters { Message }
 import ./sign { max_fuses }
 
 // With a fuse for each message, there's always a sign.
@@ -34,12 +35,62 @@ pub fn nights_where(is_lit: [Bool]) -> Nights {
   nights
 }
 
+// The nights whose messages have this letter next, given how much of each has been spelled.
+pub inline fn nights_waiting(
+  letter: Char,
+  messages: [Message],
+  spelled: fn(Night) -> Size,
+) -> Nights {
+  require messages.size <= max_messages
+  claim every night in 0..max_messages {
+    includes(result, night)
+      == (night < messages.size and messages[night].letters.get(spelled(night)) == letter)
+  }
+
+  var waiting: Nights = 0
+  for night, message in messages {
+    invariant every other in 0..max_messages {
+      includes(waiting, other)
+        == (other < night and messages[other].letters.get(spelled(other)) == letter)
+    }
+
+    if message.letters.get(spelled(night)) == letter { waiting = with_night(waiting, night) }
+  }
+
+  waiting
+}
+
 pub spec fn is_inside(nights: Nights, others: Nights) -> Bool {
   every night in 0..max_messages {
     if includes(nights, night) { includes(others, night) }
   }
 }
 
-pub proof fn overlap_is_inside(nights: Nights, others: Nights) {
-  claim is_inside(nights & others, others)
+pub fn is_subset(nights: Nights, whole: Nights) -> Bool {
+  claim result == is_inside(nights, whole)
+
+  (nights & whole) == nights
+}
+
+// Steps down through the subsets of `whole`, in the order of their numbers, and skips none.
+pub fn next_subset(nights: Nights, whole: Nights) -> Nights {
+  proved require nights != 0 and is_inside(nights, whole)
+  claim is_inside(result, whole) and result < nights
+  claim every other: Nights {
+    if is_inside(other, whole) { other >= nights or other <= result }
+  }
+
+  (nights - 1) & whole
+}
+
+// So those steps start at the whole set.
+pub proof fn no_subset_is_greater(whole: Nights) {
+  claim every nights: Nights {
+    if is_inside(nights, whole) { nights <= whole }
+  }
+}
+
+pub proof fn same_nights_are_equal(one: Nights, other: Nights) {
+  require every night in 0..max_messages { includes(one, night) == includes(other, night) }
+  claim one == other
 }

@@ -60,22 +60,6 @@ proof fn ends_with(job: Job, box: FuseBox, progress: Progress, ending: Ending) {
   claim job.can_end(box, progress)
 }
 
-// Sets of nights.
-
-proof fn inside_by_bits(nights: Nights, others: Nights) {
-  claim is_inside(nights, others) == ((nights & others) == nights)
-}
-
-proof fn next_subset(circuit: Nights, waiting: Nights) {
-  require is_inside(circuit, waiting)
-  claim if circuit > 0 { is_inside((circuit - 1) & waiting, waiting) }
-  claim every other: Nights {
-    if is_inside(other, waiting) {
-      other <= waiting and (other >= circuit or other <= ((circuit - 1) & waiting))
-    }
-  }
-}
-
 // One step.
 
 spec fn Progress.follows(self, before: Progress, circuit: Nights) -> Bool {

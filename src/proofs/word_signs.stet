@@ -190,11 +190,6 @@ proof fn no_more_letters(few: [Word], all: [Word]) {
   }
 }
 
-proof fn same_nights_are_equal(one: Nights, other: Nights) {
-  require every night in 0..max_messages { includes(one, night) == includes(other, night) }
-  claim one == other
-}
-
 // Whatever their order, word signs have the same words, and need the same fuses.
 proof fn word_signs_are_alike(
   wired: [WiredWord],
@@ -235,7 +230,7 @@ proof fn each_circuit_takes_a_fuse(
       if fuse_for(one, wired, messages) == fuse_for(other, wired, messages) { one == other }
     }
   } by {
-    same_nights_are_equal(one, other)
+    night_sets.same_nights_are_equal(one, other)
   }
 
   pigeonhole_in_range(circuits, nights => fuse_for(nights, wired, messages), 1, fuses + 1)
