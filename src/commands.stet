@@ -1,4 +1,7 @@
-// Reads one line that the player typed.
+// Reads one line that the player typed, and chooses between a command and a row.
+//
+// Any word may be a row, even a command's. So `Command.parse` goes by the line's words, and then
+// `Command.read` overrules it where that would hurt a player who had typed a row for this motel.
 import unicode
 import ./drafts { Draft, Patch }
 import ./letters { Message }
@@ -46,6 +49,92 @@ CommandError is Shown {
   }
 }
 
+// Reads a line at a motel with these messages. A line whose own letters hold them all is taken as
+// that row, rather than end the game or be turned down.
+pub fn Command.read(line: Str, messages: [Message]) -> Command {
+  own_row = fitting_row(line, messages)
+  command = Command.parse(line) catch e {
+    // As a row, a mistyped `friend hotel motel` would replace the player's draft.
+    if own_row is some(row) and not is_surely_friend(line, messages) { return :write(row) }
+    fail e
+  }
+
+  row = own_row else return command
+  match command {
+    :quit => :write(row)
+
+    // In a row such as SIGN IN, the first word's letters are needed too.
+    :write(rest) if not letters.holds_every_message(rest, messages) => :write(row)
+
+    // The other commands lose nothing, and the row can still be typed after `sign`.
+    else => command
+  }
+}
+
+// The text's letters, if they hold every message.
+fn fitting_row(text: Str, messages: [Message]) -> List<Char>? {
+  typed = Message.parse(text) catch _ { return none }
+  if letters.holds_every_message(typed.letters, messages) { typed.letters } else { none }
+}
+
+// The line starts with `friend`, and holds every message without that word's letters, so they
+// weren't meant for the sign.
+pub fn is_surely_friend(line: Str, messages: [Message]) -> Bool {
+  (first_word, rest) = split_line(line)
+  first_word == "friend" and fitting_row(rest, messages) is not none
+}
+
+// Reads a line by its words alone. One that isn't a command is a wiring if it starts with a digit
+// or a blank, and otherwise a row of letters.
+pub fn Command.parse(line: Str) -> Command {
+  (first_word, rest) = split_line(line)
+  match (first_word[..], rest) {
+    ("" | "look", "") => :look
+    ("check", "") => :check
+    ("nudge", "") => :nudge
+    ("hint", "") => :hint
+    ("answer", "") => :answer
+    ("next", "") => :next
+    ("go", _) if is_meant_for_go(rest) => :go(rest.to_int() else fail CommandError.bad_motel)
+    ("map", "") => :map
+    ("random", "") => :deal
+    ("fuses", _) if is_meant_for_fuses(rest) => :resize(parse_size(rest))
+    ("friend", _) => parse_friend(rest)
+    ("help" | "?", "") => :help
+    ("quit" | "exit", "") => :quit
+    ("sign", _) => :write(Message.parse(rest).letters)
+    ("set", _) if is_meant_for_set(rest) => :set(parse_patch(rest))
+    ("wire", _) => :wire(parse_wiring(rest))
+    _ if first_word[0] is '0'..='9' | '_' => :wire(parse_wiring(line))
+    _ => :write(Message.parse(line).letters)
+  }
+}
+
+// The line's first word, in small letters, and the rest of it.
+fn split_line(line: Str) -> (Text, Str) {
+  (first_word, after) = unicode.split_prefix_where(unicode.trim(line), c => not c.is_space())
+  (first_word.lower_ascii(), unicode.trim(after))
+}
+
+// `go`, `fuses` and `set` take numbers, but may also start a row, as in GO WEST, FUSES SALE and SET
+// SAIL. What follows the word decides, and a command whose numbers are mistyped gets an example.
+
+// Only a letter makes it a row, so `go` alone and `go !` are asked for a number.
+fn is_meant_for_go(rest: Str) -> Bool { not has_letter(rest) }
+
+// It takes a digit too, in any script, so `fuses` alone and `fuses !` are the row FUSES.
+fn is_meant_for_fuses(rest: Str) -> Bool {
+  not has_letter(rest) and rest.chars.any(c => unicode.is_digit(c))
+}
+
+// It takes a digit or a blank before any letter, so `set` alone is a row too. A later letter is a
+// mistyped fuse, as in `set 1 x`.
+fn is_meant_for_set(rest: Str) -> Bool {
+  rest.chars.first_where(c => unicode.is_letter(c) or c is '0'..='9' | '_') is some('0'..='9' | '_')
+}
+
+fn has_letter(text: Str) -> Bool { text.chars.any(c => unicode.is_letter(c)) }
+
 fn parse_wiring(text: Str) -> Draft {
   var wiring = Draft()
   for c in text.chars {
@@ -63,11 +152,6 @@ fn parse_wiring(text: Str) -> Draft {
   wiring
 }
 
-// A digit or a blank comes before any letter, so this isn't the end of a row such as SET SAIL.
-fn looks_like_patch(text: Str) -> Bool {
-  text.chars.first_where(c => unicode.is_letter(c) or c is '0'..='9' | '_') is some('0'..='9' | '_')
-}
-
 fn patch_number(text: Str) -> Int { text.to_int() else fail CommandError.bad_set }
 
 // Reads what follows `set`, such as "4 2" or "4-7 _".
@@ -78,10 +162,6 @@ fn parse_patch(text: Str) -> Patch {
   last = patch_number(to else from)
   if first > last { fail CommandError.falling_range }
   Patch { first, last, fuse: if entry == "_" { none } else { patch_number(entry) } }
-}
-
-fn looks_like_size(text: Str) -> Bool {
-  text.chars.any(c => unicode.is_digit(c)) and not text.chars.any(c => unicode.is_letter(c))
 }
 
 // Reads what follows `fuses`. A number that's too long for an Int is out of range like any other.
@@ -106,61 +186,4 @@ fn parse_friend(text: Str) -> Command {
   }
 
   :friend(items.map(item => Message.parse(item)), fuses)
-}
-
-// The line's first word, in small letters, and the rest of it.
-fn split_line(line: Str) -> (Text, Str) {
-  (first_word, after) = unicode.split_prefix_where(unicode.trim(line), c => not c.is_space())
-  (first_word.lower_ascii(), unicode.trim(after))
-}
-
-// A line that isn't a command is a wiring if it starts with a digit or a blank, and otherwise a row
-// of letters.
-pub fn Command.parse(line: Str) -> Command {
-  (first_word, rest) = split_line(line)
-  match (first_word[..], rest) {
-    ("" | "look", "") => :look
-    ("check", "") => :check
-    ("nudge", "") => :nudge
-    ("hint", "") => :hint
-    ("answer", "") => :answer
-    ("next", "") => :next
-    ("go", _) if not rest.chars.any(c => unicode.is_letter(c)) =>
-      :go(rest.to_int() else fail CommandError.bad_motel)
-    ("map", "") => :map
-    ("random", "") => :deal
-    ("fuses", _) if looks_like_size(rest) => :resize(parse_size(rest))
-    ("friend", _) => parse_friend(rest)
-    ("help" | "?", "") => :help
-    ("quit" | "exit", "") => :quit
-    ("sign", _) => :write(Message.parse(rest).letters)
-    ("set", _) if looks_like_patch(rest) => :set(parse_patch(rest))
-    ("wire", _) => :wire(parse_wiring(rest))
-    _ if first_word[0] is '0'..='9' | '_' => :wire(parse_wiring(line))
-    _ => :write(Message.parse(line).letters)
-  }
-}
-
-// The line starts with `friend`, and holds every message without that word's letters, so they
-// weren't meant for the sign.
-pub fn is_surely_friend(line: Str, messages: [Message]) -> Bool {
-  (first_word, rest) = split_line(line)
-  if first_word != "friend" { return false }
-  typed = Message.parse(rest) catch _ { return false }
-  letters.holds_every_message(typed.letters, messages)
-}
-
-// Reads a line at a motel with these messages. If the line's own letters hold them all, it's taken
-// as that row rather than end the game or be turned down, unless it's surely `friend`.
-pub fn Command.read(line: Str, messages: [Message]) -> Command {
-  typed = Message.parse(line) catch _ { return Command.parse(line) }
-  if not letters.holds_every_message(typed.letters, messages) { return Command.parse(line) }
-  if is_surely_friend(line, messages) { return Command.parse(line) }
-
-  command = Command.parse(line) catch _ { return :write(typed.letters) }
-  match command {
-    :quit => :write(typed.letters)
-    :write(row) if not letters.holds_every_message(row, messages) => :write(typed.letters)
-    else => command
-  }
 }
