@@ -84,6 +84,10 @@ fn Game.obey(edit self, command: Command) -> List<Text> {
     @round().row == row
   }
 
+  claim command is :wire(_) | :set(_) or every fuses in 1..=max_fuses {
+    @motels[old @current].round.best_with(fuses) == (old self).round().best_with(fuses)
+  }
+
   match command {
     :write(row) => if @round().write(row) {
       replies.new_row(row, @round().puzzle, @patience(), @style)
