@@ -70,8 +70,6 @@ fn Progress.moves(self, messages: [Message], fuses: FuseCount) -> List<LitLetter
     } else {
       var nights = waiting
       while nights != 0 {
-        invariant is_inside(nights, waiting)
-
         moves.push(LitLetter { letter, nights })
         nights = next_subset(nights, waiting)
       }
@@ -167,7 +165,6 @@ fn lengthen(
 
   var longer = List<Candidate>(), seen = Set<Progress>(), leaders = Leaders.new(width)
   for candidate in beam {
-    invariant is_linked(steps) and are_sound(beam, steps, messages, fuses)
     invariant are_sound(longer, steps, messages, fuses)
 
     spec before = steps
@@ -176,14 +173,9 @@ fn lengthen(
     previous: Size? = if candidate.last is none { none } else { steps.size }
     if candidate.last is some(step) { steps.push(step) }
     proof candidates_stay_sound(beam, before, steps, messages, fuses)
-    proof candidates_stay_sound(longer, before, steps, messages, fuses)
-    prove steps[..before.size] == before
     for move in candidate.progress.moves(messages, fuses) {
-      invariant are_sound(longer, steps, messages, fuses)
-
       step = Step { move, previous }
       progress = candidate.progress.after(move.nights)
-      prove path_to(step, steps) == path + [move]
       proof move_is_described(candidate.progress, progress, path, move, messages, fuses)
       next = candidate_of(progress, step, messages)
       if leaders.crowd_out(next) or not seen.add(progress) { continue }

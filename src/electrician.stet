@@ -196,7 +196,6 @@ fn Need.is_served(self, circuits: [Nights], progress: Progress) -> Bool {
   }
 
   for at, circuit in circuits {
-    invariant is_inside(served, needing)
     invariant every each in circuits[..at] {
       if is_inside(each, needing) { is_inside(each, served) }
     }

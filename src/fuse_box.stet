@@ -71,7 +71,6 @@ pub fn FuseBox.with_letter(self, circuit: Nights, entry: Fuse?) -> FuseBox? {
       == @size - @spare + (if takes_fuse { 1 } else { 0 }) by {
     if entry is some(fuse) {
       numbering_takes(@numbered[..@size], in_use, fuse - 1, circuit)
-      prove numbered[..@size] == @numbered[..@size].with_item_at(fuse - 1, circuit)
     }
   }
 

@@ -30,6 +30,7 @@ pub fn wire(lit_row: [LitLetter], allowed: ProofOnly<List<Nights>>) -> Sign {
 
   var built = Sign(), circuits = List<Nights>()
   for at, lit in lit_row {
+    // Each letter so far is on the fuse for its nights, which is why every night can be spelled.
     invariant is_wiring_of(built, lit_row[..at], circuits)
     invariant every fuse in 1..=circuits.size { built.any(tube => tube.fuse == fuse) }
 

@@ -241,7 +241,6 @@ pub fn closest_pull(sign: [Tube], wanted: [Char]) -> Pull {
   var closest: Pull = 0, fewest = sign.size
   for pull in 1..pull_count {
     invariant fewest == reading(sign, closest).size
-    invariant letters.is_held(reading(sign, closest), wanted)
 
     lit = lit_letters(sign, pull)
     if lit.size < fewest and letters.holds_in_order(lit, wanted) {

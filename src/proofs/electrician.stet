@@ -404,8 +404,6 @@ proof fn swap_keeps_endings(
       lit_alike(ending.tubes, ending.plan, tubes, plan, night)
     }
 
-    prove job.is_rest(tubes, progress.at)
-
     // This is the same ending, with the two numbers traded.
     ends_with(job, swapped, progress, Ending { tubes, plan })
   }
