@@ -109,8 +109,8 @@ A spare fuse never hurts. For the same messages in the same order, a box that's 
 accepted one is accepted too, and its par is no longer. A refusal names the smallest box that would
 be accepted.
 
-Beyond that, the program doesn't try every sign. Par needn't be the shortest, and a puzzle with fewer fuses
-than messages may be refused though it has an answer.
+Beyond that, the program doesn't try every sign. Par needn't be the shortest, and a puzzle with
+fewer fuses than messages may be refused though it has an answer.
 
 ## What's proved, and what's only tested
 
@@ -196,9 +196,9 @@ commas isn't taken as a row unless the row needs that word.
 
 These are proved:
 
-- Unless `check` gives up, its verdict is the true one: it finds that a draft can be finished exactly
-  when the judge would accept some way of filling it. The same goes for the answer about lighting a
-  new row another way. `check` changes nothing.
+- Unless `check` gives up, its verdict is the true one: it finds that a draft can be finished
+  exactly when some way of filling it would be accepted. The same goes for the answer about lighting
+  a new row another way. `check` changes nothing.
 - Unless `nudge` gives up, it blanks the leftmost letter whose fuse can't stay with those to its
   left, or gives the leftmost blank the lowest fuse that will do. It takes no step if the row can't
   be wired, the draft works or the last blank is all that's left to do. It never spoils a draft that
