@@ -1,6 +1,8 @@
-// What the game promises of every line. Game.respond claims each of these, in this order.
+// What the game promises. Game.respond claims each rule about a turn, in the order that's used
+// here.
 part of game
 
+// Game claims this of all its methods.
 spec fn keeps_scores(before: [Motel], after: [Motel]) -> Bool {
   before.size <= after.size
     and every at, motel in before { rounds.keeps_best(motel.round, after[at].round) }
